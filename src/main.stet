@@ -1,0 +1,51 @@
+// spending STATEMENT
+//
+// Sorts the lines of a card statement into categories.
+import cli
+import io
+import screen_io { ScreenIo }
+import system
+import terminal
+import extra/term_ui as ui
+import ./app { App }
+import ./statement
+import ./view
+
+// Sorts the lines of a card statement into categories.
+data Options { statement: cli.File }
+
+Options is cli.Cli { statement as "STATEMENT" }
+
+// How long the program has to finish after a signal such as SIGTERM.
+const time_to_stop = 5s
+
+// Takes over the terminal, runs the view until it ends, and then puts the terminal back.
+fn run_on_screen(edit app: App) -> ui.Ending {
+  (ending, received) = terminal.full_screen(time_to_stop, screen => with ScreenIo = screen.io() {
+    ui.run(edit app, (edit draft, edit provider) => with ui.View = edit provider {
+      view.show(edit draft)
+    })
+  })
+
+  // If a signal stopped the program, it exits by that signal once main has returned.
+  if received is some(signal) { Signals.exit_with_signal(signal) }
+  ending
+}
+
+fn main() -> u8 {
+  options = cli.read<Options>("spending") catch e { return cli.report(e) }
+  file = io.read(options.statement.path()) catch e { return io.report(1, "spending: {e}") }
+  entries = statement.read(file) catch e {
+    return io.report(1, "spending: can't read the statement: {system.unquoted_line(e.reason)}")
+  }
+
+  var app = App { entries }
+  ending = run_on_screen(edit app) catch e {
+    return io.report(1, "spending: can't use the terminal: {e}")
+  }
+
+  match ending {
+    :quit => 0
+    :interrupted => 130  // as a shell reports Ctrl-C
+  }
+}
