@@ -8,13 +8,20 @@ import system
 import terminal
 import extra/term_ui as ui
 import ./app { App }
+import ./dates
 import ./statement
 import ./view
 
 // Sorts the lines of a card statement into categories.
-data Options { statement: cli.File }
+data Options {
+  statement: cli.File,
+  date_order: dates.Order?,    // how to read a date such as 03/04/2026
+  purchases: statement.Sign?,  // the sign that the statement gives to purchases
+}
 
-Options is cli.Cli { statement as "STATEMENT" }
+Options is cli.Cli {
+  statement as "STATEMENT", date_order as "--dates", purchases as "--purchases"
+}
 
 // How long the program has to finish after a signal such as SIGTERM.
 const time_to_stop = 5s
@@ -35,7 +42,8 @@ fn run_on_screen(edit app: App) -> ui.Ending {
 fn main() -> u8 {
   options = cli.read<Options>("spending") catch e { return cli.report(e) }
   file = io.read(options.statement.path()) catch e { return io.report(1, "spending: {e}") }
-  entries = statement.read(file) catch e {
+  hints = statement.Hints { dates: options.date_order, purchases: options.purchases }
+  entries = statement.read(file, hints) catch e {
     return io.report(1, "spending: can't read the statement: {system.unquoted_line(e.reason)}")
   }
 

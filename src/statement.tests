@@ -1,5 +1,5 @@
-fn summary(file: [u8]) -> List<Text> {
-  read(file).map(entry => "{entry.date} {entry.description} {entry.amount}")
+fn summary(file: [u8], hints: Hints = Hints {}) -> List<Text> {
+  read(file, hints).map(entry => "{entry.date} {entry.description} {entry.amount}")
 }
 
 fn refusal(file: Str) -> Text {
@@ -16,13 +16,50 @@ test "columns are found by their titles, below any heading" {
     ,,,
     2026-12-06,-3.5,2026-12-05, 12" SUBS
     """
-  expect summary(file) == ["2026-12-03 SMITH, JONES 1200.00", `2026-12-05 12" SUBS -3.50`]
+  expect summary(file, Hints { purchases: :positive })
+    == ["2026-12-03 SMITH, JONES 1200.00", `2026-12-05 12" SUBS -3.50`]
 }
 
 test "semicolons, a byte-order mark and Latin-1 are understood" {
   expected: List<Text> = ["2026-12-03 CAFÉ 4.50"]
   expect summary("\u{feff}Date;Payee;Amount\r\n2026-12-03;CAFÉ;4,50\r\n") == expected
   expect summary(concat(["Date,Payee,Amount\n2026-12-03,CAF", [0xc9], ",4.50"])) == expected
+}
+
+fn amounts(titles: Str, cells: [Str], hints: Hints = Hints {}) -> List<Amount> {
+  lines = cells.map(cell => "2026-12-03,SHOP,{cell}\n").join("")
+  read("Date,Description,{titles}\n{lines}", hints).map(entry => entry.amount)
+}
+
+test "purchases come out positive, however the bank marks them" {
+  expected: List<Amount> = [5, 7, -2]
+  expect amounts("Amount", ["5", "7", "-2"]) == expected
+  expect amounts("Amount", ["-5", "-7", "2"]) == expected
+  expect amounts("Amount", ["5", "7 DR", "2 CR"]) == expected
+  expect amounts("Amount,Type", ["5,Debit", "7,Debit", "2,Credit"]) == expected
+  expect amounts("Amount,Type", ["-5,Sale", "-7,Sale", "2,Return"]) == expected
+  expect amounts("Debit,Credit", ["5,", "7,0.00", "0.00,2"]) == expected
+  expect amounts("Debit,Credit", ["-5,", "-7,", ",-2"]) == expected
+  expect amounts("Debit,Credit", ["5,", "7,", "-2,"]) == expected
+}
+
+test "the user says which sign is a purchase, if the lines don't" {
+  expect amounts("Amount", ["5", "-2"]) fails Unreadable { .. }
+  expect amounts("Amount", ["5", "-2"], Hints { purchases: :negative }) == [-5, 2]
+  expect amounts("Amount", ["-5"], Hints { purchases: :positive }) == [-5]
+}
+
+test "a line needs a debit or a credit, and not both" {
+  expect amounts("Debit,Credit", [each("5,2", ",")]) fails Unreadable { .. }
+}
+
+test "one date settles the order of them all, or else the user does" {
+  start = "Date,Description,Amount\n03/12/2026,A,1\n"
+  expect summary("{start}25/12/2026,B,1")[0] == "2026-12-03 A 1.00"
+  expect summary("{start}03/25/2026,B,1")[0] == "2026-03-12 A 1.00"
+  expect refusal(start).contains("--dates")
+  expect summary(start, Hints { dates: :day_first }) == ["2026-12-03 A 1.00"]
+  expect refusal("{start}03/25/2026,B,1\n25/12/2026,C,1").starts_with("line 4: can't read the date")
 }
 
 test "one bad line refuses the whole statement" {
