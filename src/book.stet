@@ -1,0 +1,77 @@
+// Everything that the household has loaded and decided.
+import time { YearMonth }
+import ./merchant { Merchant }
+import ./money { Amount }
+import ./parts { Category, Part }
+import ./statement { Entry }
+
+// Paying the card off is on the statement, but it isn't spending.
+pub const card_payment: Category = 0
+
+const first_categories: List<Text> = [
+  "Card payment",
+  "Groceries",
+  "Eating out",
+  "Transport",
+  "Home",
+  "Bills",
+  "Health",
+  "Clothing",
+  "Fun",
+  "Gifts",
+]
+
+// A position in the book's list of lines.
+pub type LineId = Size
+
+// What the user said about a line.
+pub type Choice = unmade | filed(List<Part>)
+
+// `month` is the statement's, so it may not be the month of the entry's date.
+pub data Line { month: YearMonth, entry: Entry, merchant: Merchant, choice: Choice = :unmade }
+
+// The lines are frozen so that copies of the book share them.
+pub type Book { pub readonly categories: List<Text>, pub readonly lines: List<Frozen<Line>> = [] }
+  // A split adds up to its line.
+  claim every line in @lines {
+    if line.choice is :filed(split) { adds_up(split, line.entry.amount) }
+  }
+
+pub spec fn adds_up(split: [Part], amount: Amount) -> Bool {
+  split.size > 0 and split.sum(part => part.amount) == amount
+}
+
+pub table Refusal  | message: Str {
+  no_such_category | "There's no such category."
+  wrong_total      | "The parts don't add up to the line."
+}
+
+pub fn Book.new() -> Book { Book { categories: first_categories } }
+
+pub fn Book.add_line(edit self, month: YearMonth, take entry: Entry) {
+  @lines.push(Frozen.of(Line { month, merchant: Merchant.of(entry.description), entry }))
+}
+
+// Returns the months that have lines, earliest first.
+pub fn Book.months(self) -> List<YearMonth> {
+  Set.of(@lines.map(line => line.month)).keys().sorted()
+}
+
+// Files a line by hand, under one category or several.
+pub fn Book.file(edit self, id: LineId, take split: List<Part>) {
+  require id < @lines.size
+
+  if split.any(part => part.category >= @categories.size) { fail Refusal.no_such_category }
+  if split.is_empty() or parts.total(split) != @lines[id].entry.amount { fail Refusal.wrong_total }
+  @lines[id] = with_choice(@lines[id], :filed(split.sorted_by(part => part.category)))
+}
+
+pub fn Book.clear_choice(edit self, id: LineId) {
+  require id < @lines.size
+
+  @lines[id] = with_choice(@lines[id], :unmade)
+}
+
+fn with_choice(line: Line, take choice: Choice) -> Frozen<Line> {
+  Frozen.of(Line { ..line, choice })
+}

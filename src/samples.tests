@@ -1,0 +1,34 @@
+// Small books for the tests.
+import time { Date, YearMonth }
+import ./book { Book, LineId }
+import ./money { Amount }
+import ./parts { Category, Part }
+import ./statement { Entry }
+
+pub const november = YearMonth { year: 2026, month: 11 }
+pub const december = YearMonth { year: 2026, month: 12 }
+
+pub const groceries: Category = 1
+pub const eating_out: Category = 2
+pub const transport: Category = 3
+pub const home: Category = 4
+
+pub fn entry(date: Str, description: Str, amount: Amount) -> Entry {
+  Entry { date: Date.parse(date) else panic("a test's dates are valid"), description, amount }
+}
+
+// Returns a book with these lines on December's statement, a day apart.
+pub fn book_of(lines: [(Str, Amount)]) -> Book {
+  var ledger = Book.new()
+  for index, (description, amount) in lines {
+    ledger.add_line(december, entry("2026-12-{(index + 1).zero_pad(2)}", description, amount))
+  }
+
+  ledger
+}
+
+pub fn part(category: Category, amount: Amount) -> Part { Part { category, amount } }
+
+pub fn file_under(edit ledger: Book, id: LineId, category: Category) {
+  ledger.file(id, [part(category, ledger.lines[id].entry.amount)])
+}
