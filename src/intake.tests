@@ -1,0 +1,52 @@
+import ./samples { december, entry, november }
+import ./totals
+
+const fare = entry("2026-11-14", "BUS", 2.50)
+const shoes = entry("2026-11-20", "SHOES", 80)
+const bread = entry("2026-12-10", "BAKERY", 4)
+
+test "a statement stays whole, in date order, under the month of its last line" {
+  var ledger = Book.new()
+  expect add(edit ledger, [bread, shoes])
+    == Receipt { month: december, added: 2, known: 0, lookalikes: 0 }
+  expect ledger.lines.map(line => (line.month, line.entry))
+    == [(december, shoes), (december, bread)]
+}
+
+test "a file that's loaded again adds nothing, even if it was put under another month" {
+  var ledger = Book.new()
+  _ = add(edit ledger, [shoes, bread, bread], each(none, some(november)))
+  expect add(edit ledger, [shoes, bread, bread]).known == 3 and ledger.lines.size == 3
+}
+
+test "a later export of the same month adds only what's new" {
+  var ledger = Book.new()
+  _ = add(edit ledger, [shoes, bread])
+  expect add(edit ledger, [shoes, bread, bread]).added == 1
+  expect totals.of(ledger, december).statement == 88
+}
+
+test "identical lines on two statements both count, and are pointed out" {
+  var ledger = Book.new()
+  _ = add(edit ledger, [fare])
+  expect add(edit ledger, [fare, bread]).lookalikes == 1
+  expect totals.of(ledger, november).statement == 2.50
+  expect totals.of(ledger, december).statement == 6.50
+}
+
+test "a history goes under calendar months, and skips what any statement has" {
+  var ledger = Book.new()
+  _ = add(edit ledger, [shoes, bread])
+  expect add(edit ledger, [entry("2026-10-01", "RENT", 900), fare, shoes, bread]).added == 2
+  expect ledger.months().map(month => totals.of(ledger, month).statement) == [900, 2.50, 84]
+}
+
+test "any statement is counted exactly once" (first: Entry, others: List<Entry>) {
+  entries = others + [first] + others
+  var ledger = Book.new()
+  for _ in 0..2 {
+    _ = add(edit ledger, entries)
+    expect ledger.lines.size == entries.size
+    expect ledger.lines.sum(line => line.entry.amount) == entries.sum(each => each.amount)
+  }
+}
