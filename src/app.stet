@@ -1,4 +1,104 @@
-// The state of the interface, and what the user can do to it.
-import ./statement { Entry }
+// The state of the interface, and what the user can do to it. This knows nothing about the screen.
+import time { YearMonth }
+import ./book { Book, LineId }
+import ./parts { Category, Part }
+import ./standing
 
-pub data App { entries: List<Entry>, selected: Size = 0 }
+// Where the user was before a change, for undo.
+data Version { book: Frozen<Book>, month: YearMonth, selected: Size }
+
+pub type App {
+  pub readonly book: Frozen<Book>,
+  pub readonly month: YearMonth,
+  // A position in `rows()`.
+  pub selected: Size = 0,
+  pub notice: Text = "",
+  past: List<Version> = [],
+}
+
+pub fn App.new(take ledger: Book, month: YearMonth) -> App {
+  var app = App { book: Frozen.of(ledger), month }
+  app.show_month(month)
+  app
+}
+
+// Returns the month's lines in date order.
+pub fn App.rows(self) -> List<LineId> {
+  var ids = List<LineId>()
+  for id, line in @book.lines {
+    if line.month == @month { ids.push(id) }
+  }
+
+  ids.sorted_by(id => @book.lines[id].entry.date)
+}
+
+pub fn App.selected_line(self) -> LineId? { @rows().get(@selected) }
+
+pub fn App.show_earlier_month(edit self) {
+  if @book.months().last_where(month => month < @month) is some(month) { @show_month(month) }
+}
+
+pub fn App.show_later_month(edit self) {
+  if @book.months().first_where(month => month > @month) is some(month) { @show_month(month) }
+}
+
+fn App.show_month(edit self, month: YearMonth) {
+  @month = month
+  @selected = @undecided_row(0) else 0
+}
+
+// Returns the first undecided row from `start` on, going round to the top if need be.
+fn App.undecided_row(self, start: Size) -> Size? {
+  rows = @rows()
+  for step in 0..rows.size {
+    row = (start + step) % rows.size
+    if standing.of(@book.lines, rows[row]).is_undecided() { return row }
+  }
+
+  none
+}
+
+pub fn App.go_to_next_undecided(edit self) {
+  if @undecided_row(@selected + 1) is some(row) {
+    @selected = row
+  } else {
+    @notice = "Every line of this month is decided."
+  }
+}
+
+pub fn App.file_under(edit self, category: Category) {
+  id = @selected_line() else return
+  split: List<Part> = [Part { category, amount: @book.lines[id].entry.amount }]
+  if @change(ledger => ledger.file(id, split)) { @go_to_next_undecided() }
+}
+
+pub fn App.clear_choice(edit self) {
+  id = @selected_line() else return
+  if @book.lines[id].choice is :unmade {
+    @notice = "This line has no choice of yours to clear."
+  } else {
+    _ = @change(ledger => ledger.clear_choice(id))
+  }
+}
+
+pub fn App.undo(edit self) {
+  if @past.pop() is some(version) {
+    (@book, @month, @selected) = (version.book, version.month, version.selected)
+    @notice = "Undone."
+  } else {
+    @notice = "There's nothing to undo."
+  }
+}
+
+// Every change to the book goes through here. If it's refused, this says why and returns false.
+fn App.change(edit self, apply: fn(edit Book) fails book.Refusal) -> Bool {
+  var changed = copy @book.value
+  apply(edit changed) catch refusal {
+    @notice = refusal.message
+    return false
+  }
+
+  @past.push(Version { book: @book, month: @month, selected: @selected })
+  @book = Frozen.of(changed)
+  true
+}

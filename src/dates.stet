@@ -51,3 +51,5 @@ pub fn month_named(word: Str) -> Int? {
   index = try month_names.find_where(name => name.lower_ascii().starts_with(start))
   index + 1
 }
+
+pub fn month_name(month: time.Month) -> Str { month_names[month - 1] }

@@ -23,7 +23,7 @@ pub fn add(edit ledger: Book, entries: [Entry], given_month: YearMonth? = none) 
   // in another month only counts if the whole file is already there.
   unseen = missing_from(ledger.lines, by_date)
   fresh = if is_history or unseen.is_empty() {
-    unseen
+    copy unseen
   } else {
     missing_from(ledger.lines.filter(line => line.month == month), by_date)
   }

@@ -8,7 +8,9 @@ import system
 import terminal
 import extra/term_ui as ui
 import ./app { App }
+import ./book { Book }
 import ./dates
+import ./intake
 import ./statement
 import ./view
 
@@ -47,7 +49,9 @@ fn main() -> u8 {
     return io.report(1, "spending: can't read the statement: {system.unquoted_line(e.reason)}")
   }
 
-  var app = App { entries }
+  var ledger = Book.new()
+  receipt = intake.add(edit ledger, entries)
+  var app = App.new(ledger, receipt.month)
   ending = run_on_screen(edit app) catch e {
     return io.report(1, "spending: can't use the terminal: {e}")
   }

@@ -1,15 +1,45 @@
 // What the screen shows, and what each key does.
 import extra/term_ui as ui
+import extra/tui { Run, Style }
 import ./app { App }
-import ./merchant { Merchant }
+import ./lines_page
 import ./money
+import ./styles
+import ./totals
+import ./wording
 
 pub fn show(edit state: App) {
-  state.selected = ui.list("lines", state.entries.size, state.selected, row => {
-    entry = state.entries[row]
-    ui.label("{entry.date}  {Merchant.of(entry.description).text()}  {money.show(entry.amount)}")
+  // A notice stays until the next key, which goes on to do its usual job.
+  ui.intercept_keys(_ => {
+    state.notice.clear()
+    false
   })
 
+  heading(state)
+  lines_page.show(edit state)
+  if ui.is_pressed(:left) { state.show_earlier_month() }
+  if ui.is_pressed(:right) { state.show_later_month() }
+  if ui.is_pressed(:char('u'), help: "undo") { state.undo() }
   if ui.is_pressed(:char('q'), help: "quit") { ui.quit() }
+  if not state.notice.is_empty() { ui.text(state.notice, style: styles.notice) }
   ui.key_help()
+}
+
+fn heading(state: App) {
+  months = state.book.months()
+  earlier = if months.any(month => month < state.month) { "← " } else { "" }
+  later = if months.any(month => month > state.month) { " →" } else { "" }
+  ui.label("{earlier}{wording.month(state.month)}{later}", style: styles.strong)
+
+  sums = totals.of(state.book, state.month)
+  undecided =
+    "undecided {money.show(sums.undecided)} ({sums.undecided_lines.with_noun("line", "lines")})"
+  ui.styled_text([
+    Run { text: "Filed {money.show(sums.by_category.sum())} + " },
+    Run {
+      text: undecided,
+      style: if sums.undecided_lines > 0 { styles.undecided } else { styles.good },
+    },
+    Run { text: " = statement {money.show(sums.statement)}" },
+  ])
 }

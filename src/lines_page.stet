@@ -1,0 +1,91 @@
+// The page that lists a month's lines, and files them.
+import extra/term_ui as ui
+import extra/tui { Run }
+import ./app { App }
+import ./book { Book, LineId }
+import ./money
+import ./standing { Reason }
+import ./styles
+import ./wording
+
+const columns = [
+  ui.TableColumn { title: "Date", width: :fixed(6) },
+  ui.TableColumn { title: "Merchant" },
+  ui.TableColumn { title: "Amount", width: :fixed(13), align: :right },
+  ui.TableColumn { title: "Category" },
+  ui.TableColumn { title: "By", width: :fixed(6) },
+]
+
+// The keys in the order of a keyboard. Each files a line under the category of that number.
+const category_keys = "1234567890"
+
+pub fn show(edit state: App) {
+  rows = state.rows()
+  ui.separator()
+  state.selected = ui.table_list(
+    "lines",
+    columns,
+    rows.size,
+    state.selected,
+    takes_focus: false,
+    (row, column) => cell(state.book, rows[row], column),
+  )
+
+  id = rows.get(state.selected) else return
+  ui.separator()
+  details(state.book, id)
+  category_shortcuts(edit state)
+  if ui.is_pressed(:char('n'), help: "next") { state.go_to_next_undecided() }
+  if ui.is_pressed(:char('x'), help: "clear") { state.clear_choice() }
+}
+
+table decided_by(reason: Reason) -> Str {
+  :unexplained => ""
+  :by_hand     => "hand"
+}
+
+fn cell(ledger: Book, id: LineId, column: Size) {
+  line = ledger.lines[id]
+  now = standing.of(ledger.lines, id)
+  style = if now.is_undecided() { styles.undecided } else { styles.plain }
+  text = match column {
+    0 => wording.day(line.entry.date)
+    1 => line.merchant.text()
+    2 => money.show(line.entry.amount)
+    3 => if now.is_undecided() { "?" } else { wording.filing(ledger, now.parts) }
+    else => decided_by(now.reason)
+  }
+
+  ui.label(text, style: style, align: columns[column].align)
+}
+
+fn details(ledger: Book, id: LineId) {
+  entry = ledger.lines[id].entry
+  ui.column(height: :fixed(4), () => {
+    ui.label("{entry.date}  {money.show(entry.amount)}  {entry.description}", style: styles.strong)
+    ui.text(explanation(ledger, id))
+  })
+}
+
+fn explanation(ledger: Book, id: LineId) -> Text {
+  now = standing.of(ledger.lines, id)
+  match now.reason {
+    :unexplained => "What was this for?"
+    :by_hand => "You chose {wording.filing(ledger, now.parts)}."
+  }
+}
+
+fn category_shortcuts(edit state: App) {
+  var runs = List<Run>()
+  for key in category_keys.chars {
+    category = key.to_digit(10) else panic("the keys are digits")
+    name = state.book.categories.get(category) else continue
+
+    // A space that doesn't break keeps a key on the same row as its name.
+    runs.push(Run { text: "{key}\u{a0}", style: styles.key })
+    runs.push(Run { text: "{name.replace(" ", "\u{a0}")}  " })
+    if ui.is_pressed(:char(key)) { state.file_under(category) }
+  }
+
+  ui.styled_text(runs)
+}

@@ -1,0 +1,39 @@
+import ./samples { book_of, december, entry, november }
+import ./screen { Screen, down, left, right, up }
+
+fn three_lines() -> Book {
+  book_of([("SAFEWAY #1234", 12.34), ("SQ *CORNER CAFE 12/02", 4.50), ("SHELL 5744", 40)])
+}
+
+test "a digit files the line, and the next undecided one is presented" {
+  var screen = Screen.new(three_lines())
+  expect screen.press("").contains("2026-12-01 12.34 SAFEWAY #1234\nWhat was this for?")
+  shown = screen.press("1")
+  expect shown.contains("01 Dec SAFEWAY 12.34 Groceries hand\n02 Dec CORNER CAFE 4.50 ?")
+  expect shown.contains("Filed 12.34 + undecided 44.50 (2 lines) = statement 56.84")
+  expect shown.contains("4.50 SQ *CORNER CAFE 12/02")
+}
+
+test "lines that were skipped come round again" {
+  var screen = Screen.new(three_lines())
+  expect screen.press("nn3").contains("12.34 SAFEWAY #1234")
+  expect screen.press("12").contains("Every line of this month is decided.")
+  expect not screen.press(up).contains("Every line")
+}
+
+test "a choice can be changed, cleared and undone" {
+  var screen = Screen.new(three_lines())
+  expect screen.press("1{up}4").contains("SAFEWAY 12.34 Home")
+  expect screen.press("{up}x").contains("SAFEWAY 12.34 ?")
+  expect screen.press("{down}uu").contains("You chose Groceries.")
+  expect screen.press("uu").contains("There's nothing to undo.")
+  expect screen.state.book.value == three_lines()
+}
+
+test "the arrows move between months" {
+  var ledger = three_lines()
+  ledger.add_line(november, entry("2026-11-05", "BAKERY", 3))
+  var screen = Screen.new(ledger)
+  expect screen.press(left).contains("November 2026 →") and screen.press(left).contains("BAKERY")
+  expect screen.press(right).contains("← December 2026")
+}

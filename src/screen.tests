@@ -1,0 +1,26 @@
+// Runs the view with no terminal.
+import extra/term_ui as ui
+import ./app { App }
+import ./book { Book }
+import ./samples { december }
+import ./view
+
+pub const up = "\x1b[A"
+pub const down = "\x1b[B"
+pub const right = "\x1b[C"
+pub const left = "\x1b[D"
+pub const escape = "\x1b"
+
+pub data Screen { state: App, session: ui.Session }
+
+pub fn Screen.new(take ledger: Book, size: (Int, Int) = (80, 24)) -> Screen {
+  Screen { state: App.new(ledger, december), session: ui.Session.new(size) }
+}
+
+// Types the keys, and returns the screen's text with each run of spaces as one.
+pub fn Screen.press(edit self, keys: Str) -> Text {
+  @session.send_keys(keys)
+  frame =
+    @session.render((edit provider) => with ui.View = edit provider { view.show(edit @state) })
+  frame.text().replace("\u{a0}", " ").lines().map(line => line.words().list().join(" ")).join("\n")
+}

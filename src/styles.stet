@@ -1,0 +1,10 @@
+// What each color means.
+import extra/tui { Style }
+
+pub const plain = Style {}
+pub const strong = Style { bold: true }
+pub const quiet = Style { dim: true }
+pub const key = Style { color: :cyan, bold: true }
+pub const good = Style { color: :green }
+pub const undecided = Style { color: :yellow }
+pub const notice = Style { color: :magenta, bold: true }

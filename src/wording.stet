@@ -1,0 +1,18 @@
+// How the book's contents are put into words.
+import time { Date, YearMonth }
+import ./book { Book }
+import ./dates
+import ./money
+import ./parts { Part }
+
+pub fn month(shown: YearMonth) -> Text { "{dates.month_name(shown.month)} {shown.year}" }
+
+pub fn day(date: Date) -> Text {
+  "{date.day.zero_pad(2)} {dates.month_name(date.month).first_bytes(3)}"
+}
+
+// Returns "Groceries" for one part, or "Groceries 30.00 + Home 20.00" for a split.
+pub fn filing(ledger: Book, split: [Part]) -> Text {
+  if split is [only] { return ledger.categories[only.category] }
+  split.map(part => "{ledger.categories[part.category]} {money.show(part.amount)}").join(" + ")
+}
