@@ -13,6 +13,8 @@ pub type App {
   // A position in `rows()`.
   pub selected: Size = 0,
   pub notice: Text = "",
+  pub readonly has_unsaved_changes: Bool = false,
+  pub readonly save_problem: Text? = none,
   past: List<Version> = [],
 }
 
@@ -84,11 +86,16 @@ pub fn App.clear_choice(edit self) {
 pub fn App.undo(edit self) {
   if @past.pop() is some(version) {
     (@book, @month, @selected) = (version.book, version.month, version.selected)
+    @has_unsaved_changes = true
     @notice = "Undone."
   } else {
     @notice = "There's nothing to undo."
   }
 }
+
+pub fn App.mark_saved(edit self) { (@has_unsaved_changes, @save_problem) = (false, none) }
+
+pub fn App.mark_save_failed(edit self, problem: Str) { @save_problem = problem }
 
 // Every change to the book goes through here. If it's refused, this says why and returns false.
 fn App.change(edit self, apply: fn(edit Book) fails book.Refusal) -> Bool {
@@ -100,5 +107,6 @@ fn App.change(edit self, apply: fn(edit Book) fails book.Refusal) -> Bool {
 
   @past.push(Version { book: @book, month: @month, selected: @selected })
   @book = Frozen.of(changed)
+  @has_unsaved_changes = true
   true
 }

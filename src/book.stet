@@ -8,7 +8,12 @@ import ./statement { Entry }
 // Paying the card off is on the statement, but it isn't spending.
 pub const card_payment: Category = 0
 
-const first_categories: List<Text> = [
+pub type CategoryName = Text
+  where not it.is_blank() and not it.chars.any(char => char.is_unsafe_to_print())
+
+pub type Categories = List<CategoryName> where it.size > card_payment
+
+const first_categories: Categories = [
   "Card payment",
   "Groceries",
   "Eating out",
@@ -31,7 +36,7 @@ pub type Choice = unmade | filed(List<Part>)
 pub data Line { month: YearMonth, entry: Entry, merchant: Merchant, choice: Choice = :unmade }
 
 // The lines are frozen so that copies of the book share them.
-pub type Book { pub readonly categories: List<Text>, pub readonly lines: List<Frozen<Line>> = [] }
+pub type Book { pub readonly categories: Categories, pub readonly lines: List<Frozen<Line>> = [] }
   // A split adds up to its line.
   claim every line in @lines {
     if line.choice is :filed(split) { adds_up(split, line.entry.amount) }
@@ -46,7 +51,7 @@ pub table Refusal  | message: Str {
   wrong_total      | "The parts don't add up to the line."
 }
 
-pub fn Book.new() -> Book { Book { categories: first_categories } }
+pub fn Book.new(take categories: Categories = first_categories) -> Book { Book { categories } }
 
 pub fn Book.add_line(edit self, month: YearMonth, take entry: Entry) {
   @lines.push(Frozen.of(Line { month, merchant: Merchant.of(entry.description), entry }))

@@ -1,63 +1,164 @@
-// spending STATEMENT
+// spending [STATEMENT]
 //
-// Sorts the lines of a card statement into categories.
+// Sorts the lines of a card statement into categories. Everything is kept in the book's folder, and
+// is saved as it changes.
 import cli
 import io
 import screen_io { ScreenIo }
+import settings
 import system
 import terminal
+import time { YearMonth }
 import extra/term_ui as ui
 import ./app { App }
 import ./book { Book }
+import ./book_file
 import ./dates
 import ./intake
 import ./statement
 import ./view
+import ./wording
 
-// Sorts the lines of a card statement into categories.
+// Sorts a card statement into categories. With no STATEMENT, it carries on where you left off.
 data Options {
-  statement: cli.File,
+  statement: cli.File?,
+  folder: cli.File?,           // where the book is kept, instead of ~/.local/share/spending
+  month: YearMonth?,           // the statement's month, or the one to show, as in 2026-12
   date_order: dates.Order?,    // how to read a date such as 03/04/2026
   purchases: statement.Sign?,  // the sign that the statement gives to purchases
 }
 
 Options is cli.Cli {
-  statement as "STATEMENT", date_order as "--dates", purchases as "--purchases"
+  statement as "STATEMENT"
+  folder as "--book FOLDER"
+  month as "--month YYYY-MM"
+  date_order as "--dates"
+  purchases as "--purchases"
 }
 
 // How long the program has to finish after a signal such as SIGTERM.
 const time_to_stop = 5s
+const time_between_retries = 2s
+
+type Failure { message: Text }
+
+fn book_folder(options: Options) -> Path {
+  if options.folder is some(named) { return named.path() }
+  usual = (settings.path("XDG_DATA_HOME/spending")
+      else settings.path("HOME/.local/share/spending")) catch e {
+    fail Failure { message: "{e}" }
+  }
+
+  usual else fail Failure { message: "HOME isn't set, so name a folder with --book" }
+}
+
+// Two copies of the program would overwrite each other's choices, so only one may have the book.
+fn lock_book(folder: Path) -> io.Lock {
+  {
+    io.make_private_folders(folder)
+    io.lock("{folder}/", 0s)
+  } catch e {
+    if e.reason is :busy {
+      fail Failure { message: "the book is open in another window" }
+    }
+
+    fail Failure { message: "can't open the book: {e}" }
+  }
+}
+
+fn load(folder: Path) -> Book {
+  bytes = io.read("{folder}/book.json") catch e {
+    if e.reason is :missing { return Book.new() }
+    fail Failure { message: "can't read the book: {e}" }
+  }
+
+  book_file.decode(bytes) catch e { fail Failure { message: "book.json is damaged: {e.reason}" } }
+}
+
+fn save(folder: Path, ledger: Book) {
+  io.save_private("{folder}/book.json", book_file.encode(ledger)) catch e {
+    fail Failure { message: "can't save the book: {e}" }
+  }
+}
+
+fn add_statement(edit ledger: Book, path: Path, options: Options) -> intake.Receipt {
+  file = io.read(path) catch e { fail Failure { message: "can't read the statement: {e}" } }
+  hints = statement.Hints { dates: options.date_order, purchases: options.purchases }
+  entries = statement.read(file, hints) catch e {
+    fail Failure { message: "can't read the statement: {e.reason}" }
+  }
+
+  intake.add(edit ledger, entries, options.month)
+}
+
+// Loads the book, adds the statement if there is one, and chooses the month to show.
+fn open_book(folder: Path, options: Options) -> App {
+  var ledger = load(folder), wanted = options.month, notice = ""
+  if options.statement is some(file) {
+    receipt = add_statement(edit ledger, file.path(), options)
+    if receipt.added > 0 { save(folder, ledger) }
+    wanted = if ledger.months().has(receipt.month) { receipt.month } else { none }
+    notice = wording.receipt(receipt)
+  }
+
+  months = ledger.months()
+  latest = months.last()
+    else fail Failure { message: "the book is empty: name a statement's CSV file" }
+  month = wanted else latest
+  if not months.has(month) {
+    fail Failure { message: "the book has no lines for {month}" }
+  }
+
+  var app = App.new(ledger, month)
+  app.notice = notice
+  app
+}
+
+// A change is saved before the frame that shows it is painted. After a failure, the user can keep
+// working, and the save is tried again every so often.
+fn autosave(folder: Path, edit app: App) {
+  if app.has_unsaved_changes and app.save_problem is none { try_to_save(folder, edit app) }
+  if app.save_problem is not none and ui.every("retry", time_between_retries) {
+    try_to_save(folder, edit app)
+  }
+}
+
+fn try_to_save(folder: Path, edit app: App) {
+  save(folder, app.book) catch failure { return app.mark_save_failed(failure.message) }
+  app.mark_saved()
+}
 
 // Takes over the terminal, runs the view until it ends, and then puts the terminal back.
-fn run_on_screen(edit app: App) -> ui.Ending {
+fn run_on_screen(folder: Path, edit app: App) -> ui.Ending {
   (ending, received) = terminal.full_screen(time_to_stop, screen => with ScreenIo = screen.io() {
     ui.run(edit app, (edit draft, edit provider) => with ui.View = edit provider {
+      autosave(folder, edit draft)
       view.show(edit draft)
     })
-  })
+  }) catch e {
+    fail Failure { message: "can't use the terminal: {e}" }
+  }
 
   // If a signal stopped the program, it exits by that signal once main has returned.
   if received is some(signal) { Signals.exit_with_signal(signal) }
   ending
 }
 
-fn main() -> u8 {
-  options = cli.read<Options>("spending") catch e { return cli.report(e) }
-  file = io.read(options.statement.path()) catch e { return io.report(1, "spending: {e}") }
-  hints = statement.Hints { dates: options.date_order, purchases: options.purchases }
-  entries = statement.read(file, hints) catch e {
-    return io.report(1, "spending: can't read the statement: {system.unquoted_line(e.reason)}")
-  }
-
-  var ledger = Book.new()
-  receipt = intake.add(edit ledger, entries)
-  var app = App.new(ledger, receipt.month)
-  ending = run_on_screen(edit app) catch e {
-    return io.report(1, "spending: can't use the terminal: {e}")
-  }
-
+fn run(options: Options) -> u8 {
+  folder = book_folder(options)
+  _lock = lock_book(folder)
+  var app = open_book(folder, options)
+  ending = run_on_screen(folder, edit app)
+  if app.has_unsaved_changes { save(folder, app.book) }
   match ending {
     :quit => 0
     :interrupted => 130  // as a shell reports Ctrl-C
+  }
+}
+
+fn main() -> u8 {
+  options = cli.read<Options>("spending") catch e { return cli.report(e) }
+  run(options) catch failure {
+    io.report(1, "spending: {system.unquoted_line(failure.message)}")
   }
 }

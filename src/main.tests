@@ -1,44 +1,113 @@
-// These tests run the real main on a fake terminal. Time is simulated, so waiting takes no time.
-import sockets { FakeSignals }
-import system { FakeDisk, FakeEnv, FakeLog, FakeStdin, FakeStdout }
-import unix { FakeTerminal }
+// These tests run the real main on a simulated machine.
+import extra/tui
+import server/scenarios { CommandResult, HostProcess, becomes_true, run_command, start_command }
 
-fn disk_with_statement() -> FakeDisk {
-  var disk = FakeDisk.new()
-  disk.files["december.csv"] = copy "Date,Description,Amount\n2026-12-03,BAKERY,4.50\n".bytes
-  disk
+const statement_file = """
+  Date,Description,Amount
+  2026-12-03,CORNER BAKERY 0042,4.50
+  2026-12-05,SHELL 5744,40.00
+  """
+
+fn with_machine(scene: fn()) {
+  scenarios.run(main, autostart: false, files: [("december.csv", statement_file)], scene)
 }
 
-with Env = FakeEnv { vars: Map(), arguments: ["december.csv"] },
-  Fs, Disk = disk_with_statement(),
-  Log = FakeLog.new(),
-  Signals = FakeSignals.new(),
-  Stdin = FakeStdin { input: [], stays_open: true },
-  Stdout, Console = FakeStdout.new(),
-  Terminal = FakeTerminal.new()
-
-test "q quits, and the terminal is put back" {
-  // If the q were lost, the program would rightly keep running.
-  run_as_written()
-  Stdin.after(2s, "q")
-  expect main() == 0 and Terminal.mode is :normal
-  expect Stdout.out.contains("BAKERY")
+fn text_of(program: HostProcess) -> Text {
+  var pane = tui.Pane.new(80, 24, 0)
+  _ = pane.push(program.terminal_output().bytes)
+  pane.frame(0).text()
 }
 
-test "Ctrl-C isn't a success" {
-  run_as_written()
-  Stdin.after(1s, "\x03")
-  expect main() == 130
+// Types the keys, and waits for the screen to show the text.
+fn press(program: HostProcess, keys: Str, expected: Str) {
+  program.type_text(keys)
+  expect becomes_true(5s, () => text_of(program).contains(expected))
 }
 
-test "the terminal is put back after SIGTERM" {
-  run_as_written()  // If the signal were lost, the program would rightly keep running.
-  Signals.after(1s, :term)
-  _ = main()
-  expect Terminal.mode is :normal and Signals.exit_signal == :term
+fn start(arguments: Str, expected: Str) -> HostProcess {
+  program = start_command("--book book {arguments}", has_terminal: true)
+  press(program, "", expected)
+  program
 }
 
-test "it says so if there's no terminal" {
-  Terminal.attached = false
-  expect main() == 1 and Log.lines.any(line => line.contains("can't use the terminal"))
+fn quit(program: HostProcess, keys: Str = "q") -> Int? {
+  program.type_text(keys)
+  program.wait_for_exit(5s)
+}
+
+fn refusal(arguments: Str) -> Text {
+  result = run_command("--book book {arguments}")
+  expect result.exit_code == 1 and result.stdout.is_empty()
+  result.stderr.trim_prefix("spending: ").trim()
+}
+
+test "a choice that's on the screen survives a kill" with scenarios {
+  with_machine(() => {
+    first = start("december.csv", "Added 2 lines.")
+    press(first, "1", "Filed 4.50")
+    first.signal(:kill)
+    _ = first.wait_for_exit(1s)
+
+    second = start("december.csv", "2 lines were already in the book.")
+    press(second, "", "Filed 4.50 + undecided 40.00 (1 line) = statement 44.50")
+    expect quit(second) == 0
+  })
+}
+
+test "a choice that's typed just before quitting is saved" with scenarios {
+  with_machine(() => {
+    (keys, code) = each(("q", 0), ("\x03", 130))
+    expect quit(start("december.csv", "SHELL"), "1{keys}") == code
+    expect quit(start("", "Filed 4.50")) == 0
+  })
+}
+
+test "a second copy is kept out while the first has the book" with scenarios {
+  with_machine(() => {
+    first = start("december.csv", "SHELL")
+    expect refusal("december.csv") == "the book is open in another window"
+    press(first, "1", "Filed 4.50")
+    expect quit(first) == 0
+    expect quit(start("", "Filed 4.50")) == 0
+  })
+}
+
+fn set_free_bytes(free: Int) {
+  scenarios.main_host().edit_disk(disk => disk.free_bytes = free)
+}
+
+test "a save that fails is shown, and is tried again" with scenarios {
+  with_machine(() => {
+    program = start("december.csv", "SHELL")
+    set_free_bytes(0)
+    press(program, "1", "NOT SAVED")
+    set_free_bytes(1_000_000)
+    expect becomes_true(5s, () => not text_of(program).contains("NOT SAVED"))
+    program.signal(:kill)
+    _ = program.wait_for_exit(1s)
+    expect quit(start("", "Filed 4.50")) == 0
+  })
+}
+
+test "quitting with choices that can't be saved is a failure" with scenarios {
+  with_machine(() => {
+    program = start("december.csv", "SHELL")
+    set_free_bytes(0)
+    press(program, "1", "NOT SAVED")
+    expect quit(program) == 1
+      and program.terminal_output().contains("spending: can't save the book")
+  })
+}
+
+test "it says why it can't start, and leaves a damaged book alone" with scenarios {
+  with_machine(() => {
+    expect refusal("") == "the book is empty: name a statement's CSV file"
+    expect refusal("missing.csv").contains("no such file")
+    expect refusal("december.csv").starts_with("can't use the terminal")
+    expect refusal("--month 2026-01") == "the book has no lines for 2026-01"
+
+    scenarios.write_file("book/book.json", "shopping list")
+    expect refusal("december.csv").starts_with("book.json is damaged")
+    expect scenarios.read_file("book/book.json") == "shopping list"
+  })
 }

@@ -8,3 +8,4 @@ pub const key = Style { color: :cyan, bold: true }
 pub const good = Style { color: :green }
 pub const undecided = Style { color: :yellow }
 pub const notice = Style { color: :magenta, bold: true }
+pub const warning = Style { color: :red, bold: true }

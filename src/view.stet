@@ -22,6 +22,7 @@ pub fn show(edit state: App) {
   if ui.is_pressed(:char('u'), help: "undo") { state.undo() }
   if ui.is_pressed(:char('q'), help: "quit") { ui.quit() }
   if not state.notice.is_empty() { ui.text(state.notice, style: styles.notice) }
+  if state.save_problem is some(problem) { ui.text("NOT SAVED: {problem}", style: styles.warning) }
   ui.key_help()
 }
 
@@ -32,8 +33,7 @@ fn heading(state: App) {
   ui.label("{earlier}{wording.month(state.month)}{later}", style: styles.strong)
 
   sums = totals.of(state.book, state.month)
-  undecided =
-    "undecided {money.show(sums.undecided)} ({sums.undecided_lines.with_noun("line", "lines")})"
+  undecided = "undecided {money.show(sums.undecided)} ({wording.lines(sums.undecided_lines)})"
   ui.styled_text([
     Run { text: "Filed {money.show(sums.by_category.sum())} + " },
     Run {

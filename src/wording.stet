@@ -2,6 +2,7 @@
 import time { Date, YearMonth }
 import ./book { Book }
 import ./dates
+import ./intake { Receipt }
 import ./money
 import ./parts { Part }
 
@@ -15,4 +16,19 @@ pub fn day(date: Date) -> Text {
 pub fn filing(ledger: Book, split: [Part]) -> Text {
   if split is [only] { return ledger.categories[only.category] }
   split.map(part => "{ledger.categories[part.category]} {money.show(part.amount)}").join(" + ")
+}
+
+pub fn lines(count: Size) -> Text { count.with_noun("line", "lines") }
+
+pub fn receipt(loaded: Receipt) -> Text {
+  var text = "Added {lines(loaded.added)}."
+  if loaded.known > 0 {
+    text += " {loaded.known.with_noun("line was", "lines were")} already in the book."
+  }
+
+  if loaded.lookalikes > 0 {
+    text += " Check for an overlap: another month has {lines(loaded.lookalikes)} just the same."
+  }
+
+  text
 }

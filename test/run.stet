@@ -23,6 +23,7 @@ fn main() {
     output: :terminal,
     rows: 24,
     columns: 80,
+    settings: [exec.EnvVar { name: "XDG_DATA_HOME", value: "data" }],
     input_permit: exec.any_input(),
   }
 

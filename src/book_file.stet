@@ -1,0 +1,66 @@
+// The book as JSON. Someone may have edited the file, so it's entered again through the book's own
+// methods, which refuse whatever they'd refuse from the keyboard.
+import json { Json }
+import time { Date, YearMonth }
+import ./book { Book, Categories, Line }
+import ./money { Amount }
+import ./parts { Part }
+import ./statement { Entry }
+
+data SavedBook { categories: Categories, lines: List<SavedLine> }
+SavedBook is Json { is_saved = true }
+
+// A line has `parts` only if it was filed by hand.
+data SavedLine {
+  month: YearMonth,
+  date: Date,
+  description: Text,
+  amount: Amount,
+  parts: List<Part>?,
+}
+
+pub data Damaged { reason: Text }
+
+pub fn encode(ledger: Book) -> Text {
+  saved = SavedBook {
+    categories: ledger.categories,
+    lines: ledger.lines.map(line => saved_line(line)),
+  }
+
+  json.pretty(json.encode(saved)) + "\n"
+}
+
+fn saved_line(line: Line) -> SavedLine {
+  Entry { date, description, amount } = line.entry
+  SavedLine {
+    month: line.month,
+    date,
+    description,
+    amount,
+    parts: if line.choice is :filed(split) { split } else { none },
+  }
+}
+
+pub fn decode(bytes: [u8]) -> Book {
+  saved = json.decode_saved<SavedBook>(bytes) catch e { fail Damaged { reason: "{e}" } }
+  var ledger = Book.new(saved.categories)
+  for line in saved.lines {
+    ledger.add_line(line.month, Entry {
+      date: line.date,
+      description: line.description,
+      amount: line.amount,
+    })
+  }
+
+  for id, line in saved.lines {
+    restore_choice(edit ledger, id, line) catch refusal {
+      fail Damaged { reason: "lines[{id}]: {refusal.message}" }
+    }
+  }
+
+  ledger
+}
+
+fn restore_choice(edit ledger: Book, id: book.LineId, line: SavedLine) {
+  if line.parts is some(split) { ledger.file(id, split) }
+}

@@ -1,0 +1,23 @@
+import ./samples { book_of, groceries, home, part }
+
+fn sample() -> Book {
+  var ledger = book_of([("TARGET 0042", 50), ("CAFÉ \"NOIR\"", 4.50)])
+  ledger.file(0, [part(groceries, 30), part(home, 20)])
+  ledger
+}
+
+fn damage(from: Str, to: Str) -> Text {
+  saved = encode(sample())
+  expect saved.contains(from)
+  _ = decode(saved.replace(from, to)) catch e { return e.reason }
+  "it was read"
+}
+
+test "a book reads back as it was" { expect decode(encode(sample())) == sample() }
+
+test "a file that was edited into nonsense is refused" {
+  expect damage("30.00", "30.01") == "lines[0]: The parts don't add up to the line."
+  expect damage(`"category": 4`, `"category": 40`) == "lines[0]: There's no such category."
+  expect damage(`"Groceries"`, each(`" "`, `"\u001b[2J"`)).contains("categories[1]")
+  expect damage(`"parts"`, `"prats"`).contains("isn't known")
+}
