@@ -3,6 +3,7 @@ import time { Date, YearMonth }
 import ./book { Book, LineId }
 import ./money { Amount }
 import ./parts { Category, Part }
+import ./rules { Amounts, Rule }
 import ./statement { Entry }
 
 pub const november = YearMonth { year: 2026, month: 11 }
@@ -31,4 +32,8 @@ pub fn part(category: Category, amount: Amount) -> Part { Part { category, amoun
 
 pub fn file_under(edit ledger: Book, id: LineId, category: Category) {
   ledger.file(id, [part(category, ledger.lines[id].entry.amount)])
+}
+
+pub fn rule(words: Str, category: Category, amounts: Amounts = :any_purchase) -> Rule {
+  Rule { words: words.words().map(word => copy word), amounts, like: [part(category, 1)] }
 }
