@@ -54,7 +54,7 @@ fn App.undecided_row(self, start: Size) -> Size? {
   rows = @rows()
   for step in 0..rows.size {
     row = (start + step) % rows.size
-    if standing.of(@book.lines, rows[row]).is_undecided() { return row }
+    if standing.in_book(@book, rows[row]).is_undecided() { return row }
   }
 
   none

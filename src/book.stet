@@ -3,6 +3,7 @@ import time { YearMonth }
 import ./merchant { Merchant }
 import ./money { Amount }
 import ./parts { Category, Part }
+import ./rules { Rule, RuleId }
 import ./statement { Entry }
 
 // Paying the card off is on the statement, but it isn't spending.
@@ -36,7 +37,11 @@ pub type Choice = unmade | filed(List<Part>)
 pub data Line { month: YearMonth, entry: Entry, merchant: Merchant, choice: Choice = :unmade }
 
 // The lines are frozen so that copies of the book share them.
-pub type Book { pub readonly categories: Categories, pub readonly lines: List<Frozen<Line>> = [] }
+pub type Book {
+  pub readonly categories: Categories,
+  pub readonly lines: List<Frozen<Line>> = [],
+  pub readonly rules: List<Rule> = [],
+}
   // A split adds up to its line.
   claim every line in @lines {
     if line.choice is :filed(split) { adds_up(split, line.entry.amount) }
@@ -49,6 +54,7 @@ pub spec fn adds_up(split: [Part], amount: Amount) -> Bool {
 pub table Refusal  | message: Str {
   no_such_category | "There's no such category."
   wrong_total      | "The parts don't add up to the line."
+  known_rule       | "You already have that rule."
 }
 
 pub fn Book.new(take categories: Categories = first_categories) -> Book { Book { categories } }
@@ -75,6 +81,22 @@ pub fn Book.clear_choice(edit self, id: LineId) {
   require id < @lines.size
 
   @lines[id] = with_choice(@lines[id], :unmade)
+}
+
+pub fn Book.adopt(edit self, take rule: Rule) {
+  claim identical(@lines, old @lines)
+
+  if rule.like.any(part => part.category >= @categories.size) { fail Refusal.no_such_category }
+  if @rules.has(rule) { fail Refusal.known_rule }
+  @rules.push(rule)
+}
+
+pub fn Book.remove_rule(edit self, id: RuleId) {
+  require id < @rules.size
+
+  claim identical(@lines, old @lines)
+
+  _ = @rules.remove(id)
 }
 
 fn with_choice(line: Line, take choice: Choice) -> Frozen<Line> {

@@ -5,9 +5,10 @@ import time { Date, YearMonth }
 import ./book { Book, Categories, Line }
 import ./money { Amount }
 import ./parts { Part }
+import ./rules { Rule }
 import ./statement { Entry }
 
-data SavedBook { categories: Categories, lines: List<SavedLine> }
+data SavedBook { categories: Categories, rules: List<Rule>, lines: List<SavedLine> }
 SavedBook is Json { is_saved = true }
 
 // A line has `parts` only if it was filed by hand.
@@ -24,6 +25,7 @@ pub data Damaged { reason: Text }
 pub fn encode(ledger: Book) -> Text {
   saved = SavedBook {
     categories: ledger.categories,
+    rules: ledger.rules,
     lines: ledger.lines.map(line => saved_line(line)),
   }
 
@@ -44,6 +46,10 @@ fn saved_line(line: Line) -> SavedLine {
 pub fn decode(bytes: [u8]) -> Book {
   saved = json.decode_saved<SavedBook>(bytes) catch e { fail Damaged { reason: "{e}" } }
   var ledger = Book.new(saved.categories)
+  for id, rule in saved.rules {
+    ledger.adopt(rule) catch refusal { fail Damaged { reason: "rules[{id}]: {refusal.message}" } }
+  }
+
   for line in saved.lines {
     ledger.add_line(line.month, Entry {
       date: line.date,

@@ -4,6 +4,7 @@ import extra/tui { Run }
 import ./app { App }
 import ./book { Book, LineId }
 import ./money
+import ./rules
 import ./standing { Reason }
 import ./styles
 import ./wording
@@ -40,13 +41,15 @@ pub fn show(edit state: App) {
 }
 
 table decided_by(reason: Reason) -> Str {
-  :unexplained => ""
-  :by_hand     => "hand"
+  :unexplained    => ""
+  :rules_disagree => "tie"
+  :by_rule(_)     => "rule"
+  :by_hand        => "hand"
 }
 
 fn cell(ledger: Book, id: LineId, column: Size) {
   line = ledger.lines[id]
-  now = standing.of(ledger.lines, id)
+  now = standing.in_book(ledger, id)
   style = if now.is_undecided() { styles.undecided } else { styles.plain }
   text = match column {
     0 => wording.day(line.entry.date)
@@ -68,9 +71,16 @@ fn details(ledger: Book, id: LineId) {
 }
 
 fn explanation(ledger: Book, id: LineId) -> Text {
-  now = standing.of(ledger.lines, id)
+  now = standing.in_book(ledger, id)
   match now.reason {
     :unexplained => "What was this for?"
+    :rules_disagree => {
+      line = ledger.lines[id]
+      tied = rules.leaders(ledger.rules, line.merchant.words, line.entry.amount)
+      listed = tied.map(at => "\n  {wording.rule(ledger, ledger.rules[at])}").join("")
+      "Equally specific rules disagree, so it's up to you:{listed}"
+    }
+    :by_rule(at) => "Filed by the rule {wording.rule(ledger, ledger.rules[at])}."
     :by_hand => "You chose {wording.filing(ledger, now.parts)}."
   }
 }

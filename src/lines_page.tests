@@ -1,4 +1,4 @@
-import ./samples { book_of, december, entry, november }
+import ./samples { book_of, december, eating_out, entry, groceries, november, rule, transport }
 import ./screen { Screen, down, left, right, up }
 
 fn three_lines() -> Book {
@@ -36,4 +36,16 @@ test "the arrows move between months" {
   var screen = Screen.new(ledger)
   expect screen.press(left).contains("November 2026 →") and screen.press(left).contains("BAKERY")
   expect screen.press(right).contains("← December 2026")
+}
+
+test "a line that a rule explains is passed over, and a tie is presented with its rules" {
+  var ledger = three_lines()
+  ledger.adopt(rule("SAFEWAY", groceries))
+  ledger.adopt(rule("CAFE", eating_out))
+  ledger.adopt(rule("CORNER", transport))
+  var screen = Screen.new(ledger)
+  shown = screen.press("")
+  expect shown.contains("SAFEWAY 12.34 Groceries rule\n02 Dec CORNER CAFE 4.50 ? tie")
+  expect shown.contains("you:\nCAFE, any purchase → Eating out\nCORNER, any purchase → Transport")
+  expect screen.press(up).contains("Filed by the rule SAFEWAY, any purchase → Groceries.")
 }

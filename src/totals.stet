@@ -22,7 +22,7 @@ pub fn of(ledger: Book, month: YearMonth) -> Totals {
   var totals = Totals { by_category: List.filled(ledger.categories.size, Money(0)) }
   for id, line in ledger.lines {
     if line.month != month { continue }
-    now = standing.of(ledger.lines, id)
+    now = standing.in_book(ledger, id)
     totals.statement += line.entry.amount
     if now.is_undecided() {
       totals.undecided += line.entry.amount

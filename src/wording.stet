@@ -5,6 +5,7 @@ import ./dates
 import ./intake { Receipt }
 import ./money
 import ./parts { Part }
+import ./rules { Amounts, Rule }
 
 pub fn month(shown: YearMonth) -> Text { "{dates.month_name(shown.month)} {shown.year}" }
 
@@ -16,6 +17,28 @@ pub fn day(date: Date) -> Text {
 pub fn filing(ledger: Book, split: [Part]) -> Text {
   if split is [only] { return ledger.categories[only.category] }
   split.map(part => "{ledger.categories[part.category]} {money.show(part.amount)}").join(" + ")
+}
+
+// Returns a rule such as "SHELL, from 20.00 to 80.00 → Transport".
+pub fn rule(ledger: Book, shown: Rule) -> Text {
+  "{shown.words.join(" ")}, {amounts(shown.amounts)} → {proportions(ledger, shown.like)}"
+}
+
+pub fn amounts(test: Amounts) -> Text {
+  match test {
+    :any_purchase => "any purchase"
+    :any_credit => "any credit"
+    :between(low, high) => "from {money.show(low)} to {money.show(high)}"
+    :exactly(only) => "exactly {money.show(only)}"
+  }
+}
+
+pub fn proportions(ledger: Book, like: [Part]) -> Text {
+  if like is [only] { return ledger.categories[only.category] }
+  percents = parts.share_out(100, like)
+  percents
+    .map(part => "{ledger.categories[part.category]} {part.amount.to_int(:half_up)}%")
+    .join(" + ")
 }
 
 pub fn lines(count: Size) -> Text { count.with_noun("line", "lines") }
