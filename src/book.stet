@@ -1,7 +1,7 @@
 // Everything that the household has loaded and decided.
 import time { YearMonth }
 import ./merchant { Merchant }
-import ./money { Amount }
+import ./money { Amount, Money }
 import ./parts { Category, Part }
 import ./rules { Rule, RuleId }
 import ./statement { Entry }
@@ -31,7 +31,7 @@ const first_categories: Categories = [
 pub type LineId = Size
 
 // What the user said about a line.
-pub type Choice = unmade | filed(List<Part>)
+pub type Choice = unmade | filed(List<Part>) | refund_of(LineId)
 
 // `month` is the statement's, so it may not be the month of the entry's date.
 pub data Line { month: YearMonth, entry: Entry, merchant: Merchant, choice: Choice = :unmade }
@@ -47,14 +47,35 @@ pub type Book {
     if line.choice is :filed(split) { adds_up(split, line.entry.amount) }
   }
 
+  // A refund is a credit, and is set against a purchase.
+  claim every line in @lines {
+    if line.choice is :refund_of(purchase) {
+      line.entry.amount < 0 and purchase < @lines.size and @lines[purchase].entry.amount > 0
+    }
+  }
+
+  // A purchase is never refunded for more than it cost.
+  claim every id in 0..@lines.size {
+    if @lines[id].entry.amount > 0 {
+      @lines.sum(line => line.refund_on(id)) <= @lines[id].entry.amount
+    }
+  }
+
 pub spec fn adds_up(split: [Part], amount: Amount) -> Bool {
   split.size > 0 and split.sum(part => part.amount) == amount
+}
+
+// Returns how much this line gives back on that purchase.
+fn Line.refund_on(self, purchase: LineId) -> Amount {
+  if @choice == :refund_of(purchase) { -@entry.amount } else { 0 }
 }
 
 pub table Refusal  | message: Str {
   no_such_category | "There's no such category."
   wrong_total      | "The parts don't add up to the line."
   known_rule       | "You already have that rule."
+  not_a_refund     | "A refund is a credit that's set against a purchase."
+  over_refunded    | "That would refund more than the purchase cost."
 }
 
 pub fn Book.new(take categories: Categories = first_categories) -> Book { Book { categories } }
@@ -75,6 +96,19 @@ pub fn Book.file(edit self, id: LineId, take split: List<Part>) {
   if split.any(part => part.category >= @categories.size) { fail Refusal.no_such_category }
   if split.is_empty() or parts.total(split) != @lines[id].entry.amount { fail Refusal.wrong_total }
   @lines[id] = with_choice(@lines[id], :filed(split.sorted_by(part => part.category)))
+}
+
+// Records that a credit is a refund of a purchase.
+pub fn Book.link_refund(edit self, id: LineId, purchase: LineId) {
+  require id < @lines.size
+
+  credit = @lines[id].entry.amount
+  cost = @lines.get(purchase)?.entry.amount else fail Refusal.not_a_refund
+  if credit >= 0 or cost <= 0 { fail Refusal.not_a_refund }
+
+  others = @lines.sum(line => line.refund_on(purchase)) - @lines[id].refund_on(purchase)
+  if others - credit > cost { fail Refusal.over_refunded }
+  @lines[id] = with_choice(@lines[id], :refund_of(purchase))
 }
 
 pub fn Book.clear_choice(edit self, id: LineId) {

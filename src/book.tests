@@ -17,3 +17,19 @@ test "a line for nothing still needs a category" {
   expect ledger.file(0, []) fails :wrong_total
   ledger.file(0, [part(home, 0)])
 }
+
+test "refunds can add up to a purchase, and no further" {
+  var ledger = book_of([("GAP", 50), ("GAP", -30), ("GAP", -20), ("GAP", -0.01)])
+  ledger.link_refund(1, 0)
+  ledger.link_refund(2, 0)
+  ledger.link_refund(2, 0)
+  expect ledger.link_refund(3, 0) fails :over_refunded
+  ledger.clear_choice(1)
+  ledger.link_refund(3, 0)
+}
+
+test "only a credit refunds, and only a purchase is refunded" {
+  var ledger = book_of([("GAP", 50), ("GAP", 20), ("GAP", -20), ("GAP", -5)])
+  (id, purchase) = each((1, 0), (3, 2), (3, 3), (3, 4))
+  expect ledger.link_refund(id, purchase) fails :not_a_refund
+}

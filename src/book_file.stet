@@ -2,7 +2,7 @@
 // methods, which refuse whatever they'd refuse from the keyboard.
 import json { Json }
 import time { Date, YearMonth }
-import ./book { Book, Categories, Line }
+import ./book { Book, Categories, Line, LineId }
 import ./money { Amount }
 import ./parts { Part }
 import ./rules { Rule }
@@ -11,13 +11,14 @@ import ./statement { Entry }
 data SavedBook { categories: Categories, rules: List<Rule>, lines: List<SavedLine> }
 SavedBook is Json { is_saved = true }
 
-// A line has `parts` only if it was filed by hand.
+// A line has `parts` only if it was filed by hand. `refund_of` is a position in `lines`.
 data SavedLine {
   month: YearMonth,
   date: Date,
   description: Text,
   amount: Amount,
   parts: List<Part>?,
+  refund_of: LineId?,
 }
 
 pub data Damaged { reason: Text }
@@ -40,6 +41,7 @@ fn saved_line(line: Line) -> SavedLine {
     description,
     amount,
     parts: if line.choice is :filed(split) { split } else { none },
+    refund_of: if line.choice is :refund_of(purchase) { purchase } else { none },
   }
 }
 
@@ -67,6 +69,11 @@ pub fn decode(bytes: [u8]) -> Book {
   ledger
 }
 
-fn restore_choice(edit ledger: Book, id: book.LineId, line: SavedLine) {
-  if line.parts is some(split) { ledger.file(id, split) }
+fn restore_choice(edit ledger: Book, id: LineId, line: SavedLine) {
+  match (line.parts, line.refund_of) {
+    (none, none) => {}
+    (some(split), none) => ledger.file(id, split)
+    (none, some(purchase)) => ledger.link_refund(id, purchase)
+    (some(_), some(_)) => fail book.Refusal.not_a_refund
+  }
 }

@@ -1,7 +1,8 @@
 import ./samples { book_of, groceries, home, part, rule, transport }
 
 fn sample() -> Book {
-  var ledger = book_of([("TARGET 0042", 50), ("CAFÉ \"NOIR\"", 4.50)])
+  var ledger = book_of([("TARGET 0042", 50), ("CAFÉ \"NOIR\"", 4.50), ("TARGET", -5)])
+  ledger.link_refund(2, 0)
   ledger.file(0, [part(groceries, 30), part(home, 20)])
   ledger.adopt(rule("SHELL", transport, :between(20, 80)))
   ledger
@@ -20,6 +21,7 @@ test "a file that was edited into nonsense is refused" {
   expect damage("30.00", "30.01") == "lines[0]: The parts don't add up to the line."
   expect damage(`"category": 4`, `"category": 40`) == "lines[0]: There's no such category."
   expect damage(`"category": 3`, `"category": 30`) == "rules[0]: There's no such category."
+  expect damage("-5.00", "-55.00") == "lines[2]: That would refund more than the purchase cost."
   expect damage(`"Groceries"`, each(`" "`, `"\u001b[2J"`)).contains("categories[1]")
   expect damage(`"parts"`, `"prats"`).contains("isn't known")
 }

@@ -45,6 +45,7 @@ table decided_by(reason: Reason) -> Str {
   :rules_disagree => "tie"
   :by_rule(_)     => "rule"
   :by_hand        => "hand"
+  :as_refund(_)   => "refund"
 }
 
 fn cell(ledger: Book, id: LineId, column: Size) {
@@ -81,6 +82,15 @@ fn explanation(ledger: Book, id: LineId) -> Text {
       "Equally specific rules disagree, so it's up to you:{listed}"
     }
     :by_rule(at) => "Filed by the rule {wording.rule(ledger, ledger.rules[at])}."
+    :as_refund(purchase) => {
+      waiting = if now.is_undecided() {
+        " It's undecided until that purchase is filed."
+      } else {
+        ""
+      }
+
+      "A refund of {wording.line(ledger.lines[purchase])}.{waiting}"
+    }
     :by_hand => "You chose {wording.filing(ledger, now.parts)}."
   }
 }

@@ -1,10 +1,11 @@
 // Where a line's money goes, and why. What the rules decide is worked out here each time and is
 // never stored, so it can't take the place of a choice.
 import ./book { Book, Line, LineId }
+import ./money { Amount }
 import ./parts { Part }
 import ./rules { Rule, RuleId }
 
-pub type Reason = unexplained | rules_disagree | by_rule(RuleId) | by_hand
+pub type Reason = unexplained | rules_disagree | by_rule(RuleId) | by_hand | as_refund(LineId)
 
 // A line that has no parts is undecided.
 pub data Standing { reason: Reason, parts: List<Part> = [] }
@@ -33,18 +34,36 @@ pub fn of(lines: [Frozen<Line>], adopted: [Rule], id: LineId) -> Standing {
     result.is_undecided() == (rules.decide(adopted, words, amount) is not :agreed(_))
   }
 
+  claim if lines[id].choice is :refund_of(purchase) { result.reason == :as_refund(purchase) }
+
   line = lines[id]
-  match line.choice {
-    :filed(chosen) => Standing { reason: :by_hand, parts: chosen }
-    :unmade => match rules.decide(adopted, line.merchant.words, line.entry.amount) {
-      :no_rule => Standing { reason: :unexplained }
-      :disagreed => Standing { reason: :rules_disagree }
-      :agreed(at) => Standing {
-        reason: :by_rule(at),
-        parts: adopted[at].parts_for(line.entry.amount),
-      }
+  :refund_of(purchase) = line.choice else return on_its_own(line, adopted)
+  bought = on_its_own(lines[purchase], adopted)
+  Standing { reason: :as_refund(purchase), parts: refunded_parts(line.entry.amount, bought.parts) }
+}
+
+pub fn in_book(ledger: Book, id: LineId) -> Standing { of(ledger.lines, ledger.rules, id) }
+
+// Returns the standing of a line that isn't a refund.
+fn on_its_own(line: Line, adopted: [Rule]) -> Standing {
+  if line.choice is :filed(chosen) { return Standing { reason: :by_hand, parts: chosen } }
+  match rules.decide(adopted, line.merchant.words, line.entry.amount) {
+    :no_rule => Standing { reason: :unexplained }
+    :disagreed => Standing { reason: :rules_disagree }
+    :agreed(at) => Standing {
+      reason: :by_rule(at),
+      parts: adopted[at].parts_for(line.entry.amount),
     }
   }
 }
 
-pub fn in_book(ledger: Book, id: LineId) -> Standing { of(ledger.lines, ledger.rules, id) }
+// A refund goes back where the purchase went, and is undecided while the purchase is. If it's the
+// size of just one part of a split, that's probably what was returned.
+fn refunded_parts(credit: Amount, bought: [Part]) -> List<Part> {
+  if bought.is_empty() { return [] }
+  if bought.filter(part => part.amount == -credit) is [returned] {
+    return [Part { category: returned.category, amount: credit }]
+  }
+
+  parts.share_out(credit, bought)
+}

@@ -1,6 +1,6 @@
 // How the book's contents are put into words.
 import time { Date, YearMonth }
-import ./book { Book }
+import ./book { Book, Line }
 import ./dates
 import ./intake { Receipt }
 import ./money
@@ -11,6 +11,10 @@ pub fn month(shown: YearMonth) -> Text { "{dates.month_name(shown.month)} {shown
 
 pub fn day(date: Date) -> Text {
   "{date.day.zero_pad(2)} {dates.month_name(date.month).first_bytes(3)}"
+}
+
+pub fn line(shown: Line) -> Text {
+  "{shown.entry.date} {shown.merchant.text()} {money.show(shown.entry.amount)}"
 }
 
 // Returns "Groceries" for one part, or "Groceries 30.00 + Home 20.00" for a split.

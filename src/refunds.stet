@@ -1,0 +1,51 @@
+// Finds the purchases that a credit may be a refund of.
+import ./book { Book, LineId }
+import ./merchant { Merchant }
+import ./money { Money }
+
+// `shared_words` counts the words of the purchase's name that the credit has too.
+pub data Offer { purchase: LineId, shared_words: Size, is_same_amount: Bool }
+
+// Returns the likely purchases, the likeliest first. Each is no later than the credit, has enough
+// left to refund, and has the same merchant or the same amount.
+pub fn offers(ledger: Book, credit: LineId) -> List<Offer> {
+  refund = ledger.lines[credit]
+  var found = List<Offer>()
+  if refund.entry.amount >= 0 { return found }
+
+  taken = other_refunds(ledger, credit)
+  for id, line in ledger.lines {
+    left = line.entry.amount - (taken.get(id) else 0)
+    if line.entry.date > refund.entry.date or left < -refund.entry.amount { continue }
+    offer = Offer {
+      purchase: id,
+      shared_words: shared_name_words(line.merchant, refund.merchant),
+      is_same_amount: left == -refund.entry.amount,
+    }
+
+    if offer.shared_words > 0 or offer.is_same_amount { found.push(offer) }
+  }
+
+  found.sort_by(offer => {
+    date = ledger.lines[offer.purchase].entry.date
+    (offer.shared_words > 0, offer.is_same_amount, offer.shared_words, date)
+  })
+
+  found.reversed()
+}
+
+// Returns how much of each purchase the other credits have refunded.
+fn other_refunds(ledger: Book, credit: LineId) -> Map<LineId, Money> {
+  var taken = Map<LineId, Money>()
+  for id, line in ledger.lines {
+    if id != credit and line.choice is :refund_of(purchase) {
+      taken.get_or_insert(purchase, 0) -= line.entry.amount
+    }
+  }
+
+  taken
+}
+
+fn shared_name_words(seller: Merchant, other: Merchant) -> Size {
+  seller.words[..seller.name_size].count(word => word != "THE" and other.words.has(word))
+}
