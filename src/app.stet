@@ -2,7 +2,11 @@
 import time { YearMonth }
 import ./book { Book, LineId }
 import ./parts { Category, Part }
+import ./refunds
 import ./standing
+
+// A question about the selected line, which takes every key while it's open.
+pub type Dialog = closed | refund
 
 // Where the user was before a change, for undo.
 data Version { book: Frozen<Book>, month: YearMonth, selected: Size }
@@ -12,6 +16,8 @@ pub type App {
   pub readonly month: YearMonth,
   // A position in `rows()`.
   pub selected: Size = 0,
+  pub dialog: Dialog = :closed,
+  pub dialog_row: Size = 0,
   pub notice: Text = "",
   pub readonly has_unsaved_changes: Bool = false,
   pub readonly save_problem: Text? = none,
@@ -73,6 +79,25 @@ pub fn App.file_under(edit self, category: Category) {
   split: List<Part> = [Part { category, amount: @book.lines[id].entry.amount }]
   if @change(ledger => ledger.file(id, split)) { @go_to_next_undecided() }
 }
+
+pub fn App.offer_refunds(edit self) {
+  id = @selected_line() else return
+  if refunds.offers(@book, id).is_empty() {
+    @notice = "No earlier purchase looks like this credit's."
+  } else {
+    @open(:refund)
+  }
+}
+
+pub fn App.link_refund(edit self, purchase: LineId) {
+  id = @selected_line() else return
+  @close_dialog()
+  if @change(ledger => ledger.link_refund(id, purchase)) { @go_to_next_undecided() }
+}
+
+pub fn App.open(edit self, take dialog: Dialog) { (@dialog, @dialog_row) = (dialog, 0) }
+
+pub fn App.close_dialog(edit self) { @dialog = :closed }
 
 pub fn App.clear_choice(edit self) {
   id = @selected_line() else return

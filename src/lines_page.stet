@@ -4,6 +4,7 @@ import extra/tui { Run }
 import ./app { App }
 import ./book { Book, LineId }
 import ./money
+import ./refunds
 import ./rules
 import ./standing { Reason }
 import ./styles
@@ -36,6 +37,8 @@ pub fn show(edit state: App) {
   ui.separator()
   details(state.book, id)
   category_shortcuts(edit state)
+  is_credit = state.book.lines[id].entry.amount < 0
+  if is_credit and ui.is_pressed(:char('r'), help: "refund") { state.offer_refunds() }
   if ui.is_pressed(:char('n'), help: "next") { state.go_to_next_undecided() }
   if ui.is_pressed(:char('x'), help: "clear") { state.clear_choice() }
 }
@@ -56,7 +59,7 @@ fn cell(ledger: Book, id: LineId, column: Size) {
     0 => wording.day(line.entry.date)
     1 => line.merchant.text()
     2 => money.show(line.entry.amount)
-    3 => if now.is_undecided() { "?" } else { wording.filing(ledger, now.parts) }
+    3 => wording.filing(ledger, now.parts)
     else => decided_by(now.reason)
   }
 
@@ -74,7 +77,10 @@ fn details(ledger: Book, id: LineId) {
 fn explanation(ledger: Book, id: LineId) -> Text {
   now = standing.in_book(ledger, id)
   match now.reason {
-    :unexplained => "What was this for?"
+    :unexplained => match refunds.offers(ledger, id).first() {
+      some(offer) => "Is it a refund of {wording.line(ledger.lines[offer.purchase])}? Press r."
+      none => "What was this for?"
+    }
     :rules_disagree => {
       line = ledger.lines[id]
       tied = rules.leaders(ledger.rules, line.merchant.words, line.entry.amount)

@@ -4,6 +4,7 @@ import extra/tui { Run, Style }
 import ./app { App }
 import ./lines_page
 import ./money
+import ./refund_dialog
 import ./styles
 import ./totals
 import ./wording
@@ -23,7 +24,10 @@ pub fn show(edit state: App) {
   if ui.is_pressed(:char('q'), help: "quit") { ui.quit() }
   if not state.notice.is_empty() { ui.text(state.notice, style: styles.notice) }
   if state.save_problem is some(problem) { ui.text("NOT SAVED: {problem}", style: styles.warning) }
-  ui.key_help()
+  match state.dialog {
+    :closed => ui.key_help()
+    :refund => refund_dialog.show(edit state)
+  }
 }
 
 fn heading(state: App) {

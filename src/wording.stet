@@ -17,8 +17,9 @@ pub fn line(shown: Line) -> Text {
   "{shown.entry.date} {shown.merchant.text()} {money.show(shown.entry.amount)}"
 }
 
-// Returns "Groceries" for one part, or "Groceries 30.00 + Home 20.00" for a split.
+// Returns "Groceries" for one part, or "Groceries 30.00 + Home 20.00" for a split, or "?".
 pub fn filing(ledger: Book, split: [Part]) -> Text {
+  if split.is_empty() { return "?" }
   if split is [only] { return ledger.categories[only.category] }
   split.map(part => "{ledger.categories[part.category]} {money.show(part.amount)}").join(" + ")
 }
