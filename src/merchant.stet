@@ -50,6 +50,9 @@ pub fn Merchant.of(description: Str) -> Merchant {
 
 pub fn Merchant.text(self) -> Text { @words.join(" ") }
 
+// Returns the words of the name that set it apart, which THE doesn't.
+pub fn Merchant.key_words(self) -> List<Text> { @words[..@name_size].filter(word => word != "THE") }
+
 fn without_preamble(text: Str) -> Str {
   for preamble in preambles {
     if text.strip_prefix(preamble) is some(rest) and rest.get(0) is some(' ' | '*' | '.') {

@@ -2,9 +2,11 @@
 
 pub type Money = Decimal(2)
 
+pub const largest: Money = 9_999_999_999.99
+
 // What one line can be for. A purchase is positive, and a refund or a payment is negative. The
 // range leaves room to add up millions of the largest lines.
-pub type Amount = Money where -9_999_999_999.99 <= it <= 9_999_999_999.99
+pub type Amount = Money where -largest <= it <= largest
 
 const currency_signs = ["$", "€", "£", "¥", "₹"]
 

@@ -1,6 +1,5 @@
 // Finds the purchases that a credit may be a refund of.
 import ./book { Book, LineId }
-import ./merchant { Merchant }
 import ./money { Money }
 
 // `shared_words` counts the words of the purchase's name that the credit has too.
@@ -19,7 +18,7 @@ pub fn offers(ledger: Book, credit: LineId) -> List<Offer> {
     if line.entry.date > refund.entry.date or left < -refund.entry.amount { continue }
     offer = Offer {
       purchase: id,
-      shared_words: shared_name_words(line.merchant, refund.merchant),
+      shared_words: line.merchant.key_words().count(word => refund.merchant.words.has(word)),
       is_same_amount: left == -refund.entry.amount,
     }
 
@@ -44,8 +43,4 @@ fn other_refunds(ledger: Book, credit: LineId) -> Map<LineId, Money> {
   }
 
   taken
-}
-
-fn shared_name_words(seller: Merchant, other: Merchant) -> Size {
-  seller.words[..seller.name_size].count(word => word != "THE" and other.words.has(word))
 }

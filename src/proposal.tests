@@ -1,0 +1,66 @@
+import ./samples { book_of, eating_out, file_under, groceries, home, part, rule, transport }
+import ./wording
+
+// Files each line by hand, and describes the rule that's proposed from the last.
+fn proposed_after(choices: [(Str, Amount, Size)], adopted: [Rule] = []) -> Text {
+  var ledger = book_of(choices.map(((description, amount, _)) => (description, amount)))
+  for each in adopted { ledger.adopt(each) }
+  for id, (_, _, category) in choices { file_under(edit ledger, id, category) }
+  found = for_line(ledger, choices.size - 1) else return "nothing"
+  wording.rule(ledger, found.rule)
+}
+
+test "a first choice proposes the merchant's name" {
+  expect proposed_after([("SHELL OIL 5744 SALEM OR", 40, transport)])
+    == "SHELL OIL, any purchase → Transport"
+  expect proposed_after([("PAYMENT 12/03 THANK YOU", -500, book.card_payment)])
+    == "PAYMENT, any credit → Card payment"
+}
+
+test "choices that agree propose the words that they share" {
+  expect proposed_after([("STARBUCKS SALEM", 5, eating_out), ("STARBUCKS BEND", 6, eating_out)])
+    == "STARBUCKS, any purchase → Eating out"
+  expect proposed_after([("THE GAP", 5, home), ("THE MILL", 6, home)])
+    == "THE MILL, any purchase → Home"
+  expect proposed_after([("UBER TRIP", 15, transport), ("UBER EATS", 16, eating_out)])
+    == "UBER EATS, any purchase → Eating out"
+}
+
+test "choices that disagree are told apart by their amounts" {
+  expect proposed_after([("SHELL", 40, transport), ("SHELL", 4.50, eating_out)])
+    == "SHELL, from 2.25 to 9.00 → Eating out"
+  expect proposed_after([("SHELL", 10, home), ("SHELL", 70, home), ("SHELL", 50, transport)])
+    == "SHELL, from 30.00 to 60.00 → Transport"
+  expect proposed_after([("APPLE", 999, groceries), ("APPLE", 2.99, home), ("APPLE", 2.99, home)])
+    == "APPLE, exactly 2.99 → Home"
+  expect proposed_after([("BANK", -100, home), ("BANK", -4, groceries)])
+    == "BANK, from -8.00 to -2.00 → Groceries"
+}
+
+test "more words are tried if the amounts are the same" {
+  expect proposed_after([("CITY OF SALEM WATER", 30, home), ("CITY OF SALEM BUS", 30, transport)])
+    == "CITY OF SALEM BUS, any purchase → Transport"
+}
+
+test "a correction proposes a rule that beats the old one, and a confirmation proposes none" {
+  adopted = [rule("SHELL", transport)]
+  expect proposed_after([("SHELL", 4, home)], adopted) == "SHELL, from 2.00 to 8.00 → Home"
+  expect proposed_after([("SHELL", 4, transport)], adopted) == "nothing"
+  expect proposed_after([("***", 4, home)]) == "nothing"
+}
+
+test "a split proposes its proportions" {
+  var ledger = book_of([("COSTCO", 200)])
+  ledger.file(0, [part(groceries, 150), part(home, 50)])
+  expect for_line(ledger, 0).map(found => wording.rule(ledger, found.rule))
+    == "COSTCO, any purchase → Groceries 75% + Home 25%"
+}
+
+test "whatever the amounts, every option fits the line" (amount: Amount, other: Amount) {
+  var ledger = book_of([("SHOP", other), ("SHOP", amount)])
+  file_under(edit ledger, 0, each(home, groceries))
+  file_under(edit ledger, 1, home)
+  found = for_line(ledger, 1) else panic("the line has a name")
+  expect found.amount_options.all(option => option.has(amount))
+  expect files_as_chosen([found.rule], ledger.lines[1])
+}
