@@ -3,10 +3,11 @@ import time { YearMonth }
 import ./book { Book, LineId }
 import ./parts { Category, Part }
 import ./refunds
+import ./rule_draft { RuleDraft }
 import ./standing
 
 // A question about the selected line, which takes every key while it's open.
-pub type Dialog = closed | refund
+pub type Dialog = closed | refund | rule(RuleDraft)
 
 // Where the user was before a change, for undo.
 data Version { book: Frozen<Book>, month: YearMonth, selected: Size }
@@ -77,7 +78,31 @@ pub fn App.go_to_next_undecided(edit self) {
 pub fn App.file_under(edit self, category: Category) {
   id = @selected_line() else return
   split: List<Part> = [Part { category, amount: @book.lines[id].entry.amount }]
-  if @change(ledger => ledger.file(id, split)) { @go_to_next_undecided() }
+  if not @change(ledger => ledger.file(id, split)) { return }
+  if RuleDraft.for_line(@book, id) is some(draft) {
+    @open(:rule(draft))
+  } else {
+    @go_to_next_undecided()
+  }
+}
+
+pub fn App.propose_rule(edit self) {
+  id = @selected_line() else return
+  if RuleDraft.for_line(@book, id) is some(draft) {
+    @open(:rule(draft))
+  } else {
+    @notice = "There's no rule to propose: your rules already agree, or the line has no name."
+  }
+}
+
+pub fn App.adopt_rule(edit self) {
+  :rule(draft) = replace(edit @dialog, :closed) else return
+  if @change(ledger => ledger.adopt(draft.rule)) { @go_to_next_undecided() }
+}
+
+pub fn App.skip_rule(edit self) {
+  @close_dialog()
+  @go_to_next_undecided()
 }
 
 pub fn App.offer_refunds(edit self) {

@@ -39,6 +39,8 @@ pub fn show(edit state: App) {
   category_shortcuts(edit state)
   is_credit = state.book.lines[id].entry.amount < 0
   if is_credit and ui.is_pressed(:char('r'), help: "refund") { state.offer_refunds() }
+  is_filed = state.book.lines[id].choice is :filed(_)
+  if is_filed and ui.is_pressed(:char('p'), help: "propose") { state.propose_rule() }
   if ui.is_pressed(:char('n'), help: "next") { state.go_to_next_undecided() }
   if ui.is_pressed(:char('x'), help: "clear") { state.clear_choice() }
 }

@@ -8,7 +8,7 @@ fn three_lines() -> Book {
 test "a digit files the line, and the next undecided one is presented" {
   var screen = Screen.new(three_lines())
   expect screen.press("").contains("2026-12-01 12.34 SAFEWAY #1234\nWhat was this for?")
-  shown = screen.press("1")
+  shown = screen.file("1")
   expect shown.contains("01 Dec SAFEWAY 12.34 Groceries hand\n02 Dec CORNER CAFE 4.50 ?")
   expect shown.contains("Filed 12.34 + undecided 44.50 (2 lines) = statement 56.84")
   expect shown.contains("4.50 SQ *CORNER CAFE 12/02")
@@ -16,14 +16,16 @@ test "a digit files the line, and the next undecided one is presented" {
 
 test "lines that were skipped come round again" {
   var screen = Screen.new(three_lines())
-  expect screen.press("nn3").contains("12.34 SAFEWAY #1234")
-  expect screen.press("12").contains("Every line of this month is decided.")
+  expect screen.file("nn3").contains("12.34 SAFEWAY #1234")
+  _ = screen.file("1")
+  expect screen.file("2").contains("Every line of this month is decided.")
   expect not screen.press(up).contains("Every line")
 }
 
 test "a choice can be changed, cleared and undone" {
   var screen = Screen.new(three_lines())
-  expect screen.press("1{up}4").contains("SAFEWAY 12.34 Home")
+  _ = screen.file("1")
+  expect screen.file("{up}4").contains("SAFEWAY 12.34 Home")
   expect screen.press("{up}x").contains("SAFEWAY 12.34 ?")
   expect screen.press("{down}uu").contains("You chose Groceries.")
   expect screen.press("uu").contains("There's nothing to undo.")

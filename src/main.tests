@@ -44,7 +44,7 @@ fn refusal(arguments: Str) -> Text {
 test "a choice that's on the screen survives a kill" with scenarios {
   with_machine(() => {
     first = start("december.csv", "Added 2 lines.")
-    press(first, "1", "Filed 4.50")
+    press(first, "1\r", "Filed 4.50")
     first.signal(:kill)
     _ = first.wait_for_exit(1s)
 
@@ -57,7 +57,7 @@ test "a choice that's on the screen survives a kill" with scenarios {
 test "a choice that's typed just before quitting is saved" with scenarios {
   with_machine(() => {
     (keys, code) = each(("q", 0), ("\x03", 130))
-    expect quit(start("december.csv", "SHELL"), "1{keys}") == code
+    expect quit(start("december.csv", "SHELL"), "1\r{keys}") == code
     expect quit(start("", "Filed 4.50")) == 0
   })
 }
@@ -66,7 +66,7 @@ test "a second copy is kept out while the first has the book" with scenarios {
   with_machine(() => {
     first = start("december.csv", "SHELL")
     expect refusal("december.csv") == "the book is open in another window"
-    press(first, "1", "Filed 4.50")
+    press(first, "1\r", "Filed 4.50")
     expect quit(first) == 0
     expect quit(start("", "Filed 4.50")) == 0
   })
@@ -80,7 +80,7 @@ test "a save that fails is shown, and is tried again" with scenarios {
   with_machine(() => {
     program = start("december.csv", "SHELL")
     set_free_bytes(0)
-    press(program, "1", "NOT SAVED")
+    press(program, "1\r", "NOT SAVED")
     set_free_bytes(1_000_000)
     expect becomes_true(5s, () => not text_of(program).contains("NOT SAVED"))
     program.signal(:kill)
@@ -93,7 +93,7 @@ test "quitting with choices that can't be saved is a failure" with scenarios {
   with_machine(() => {
     program = start("december.csv", "SHELL")
     set_free_bytes(0)
-    press(program, "1", "NOT SAVED")
+    press(program, "1\r", "NOT SAVED")
     expect quit(program) == 1
       and program.terminal_output().contains("spending: can't save the book")
   })

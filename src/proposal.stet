@@ -33,7 +33,7 @@ pub fn for_line(ledger: Book, id: LineId) -> Proposal? {
 
   // Of candidates that do equally well, this picks the first.
   best = try candidates.min_by(rule => {
-    is_blocked = not files_as_chosen(ledger.rules + [rule], line)
+    is_blocked = not files_as_chosen((copy ledger.rules) + [rule], line)
     (is_blocked, ledger.lines.count(other => contradicts(rule, other)))
   })
 

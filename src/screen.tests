@@ -24,3 +24,9 @@ pub fn Screen.press(edit self, keys: Str) -> Text {
     @session.render((edit provider) => with ui.View = edit provider { view.show(edit @state) })
   frame.text().replace("\u{a0}", " ").lines().map(line => line.words().list().join(" ")).join("\n")
 }
+
+// Types a category's key, and skips the rule that's proposed.
+pub fn Screen.file(edit self, key: Str) -> Text {
+  _ = @press(key)
+  @press(escape)
+}

@@ -5,6 +5,7 @@ import ./app { App }
 import ./lines_page
 import ./money
 import ./refund_dialog
+import ./rule_dialog
 import ./styles
 import ./totals
 import ./wording
@@ -27,6 +28,7 @@ pub fn show(edit state: App) {
   match state.dialog {
     :closed => ui.key_help()
     :refund => refund_dialog.show(edit state)
+    :rule(_) => rule_dialog.show(edit state)
   }
 }
 

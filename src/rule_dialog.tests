@@ -1,0 +1,49 @@
+import ./samples { book_of }
+import ./screen { Screen, escape, left, right, up }
+
+fn fuel() -> Screen {
+  Screen.new(book_of([
+    ("SHELL OIL 5744 SALEM", 40),
+    ("SHELL OIL 0019 BEND", 4.50),
+    ("SHELL OIL 5744 SALEM", 38),
+    ("BAKERY", 3),
+  ]))
+}
+
+test "a choice proposes a rule, and nothing else is filed until it's adopted" {
+  var screen = fuel()
+  shown = screen.press("3")
+  expect shown.contains("SHELL OIL, any purchase → Transport")
+  expect shown.contains("Catches 2 undecided lines.")
+  expect shown.contains("2026-12-02 SHELL OIL BEND 4.50 goes to Transport")
+  expect shown.contains("Filed 40.00 +")
+
+  adopted = screen.press("\r")
+  expect adopted.contains("Filed 82.50 +") and adopted.contains("3.00 BAKERY")
+  expect screen.press("u").contains("Filed 40.00 +") and screen.state.book.rules.is_empty()
+}
+
+test "a rule that's skipped leaves the choice, and can be asked for again" {
+  var screen = fuel()
+  expect screen.press("3{escape}").contains("4.50 SHELL OIL 0019 BEND")
+  expect screen.state.book.rules.is_empty()
+  expect screen.press("{up}p").contains("Catches 2 undecided lines.")
+}
+
+test "the preview follows the words that are picked, and one word always stays" {
+  var screen = fuel()
+  shown = screen.press("3{left} ")
+  expect shown.contains("Words: [SHELL] [OIL] [SALEM]") and shown.contains("Catches 1 undecided")
+  expect screen.press(" {right} {right} ").contains("Words: SHELL [OIL] SALEM")
+}
+
+test "earlier choices that disagree are shown, and they stay" {
+  var screen = fuel()
+  _ = screen.press("3{escape}")
+  expect screen.press("2").contains("SHELL OIL, from 2.25 to 9.00 → Eating out")
+  shown = screen.press("aa")
+  expect shown.contains("Disagrees with 1 choice of yours. Catches 1 undecided line.")
+  expect shown.contains("40.00 keeps your Transport")
+  adopted = screen.press("\r")
+  expect adopted.contains("40.00 Transport hand") and adopted.contains("38.00 Eating out rule")
+}
