@@ -4,10 +4,11 @@ import ./book { Book, LineId }
 import ./parts { Category, Part }
 import ./refunds
 import ./rule_draft { RuleDraft }
+import ./split_draft { SplitDraft }
 import ./standing
 
 // A question about the selected line, which takes every key while it's open.
-pub type Dialog = closed | refund | rule(RuleDraft)
+pub type Dialog = closed | refund | split(SplitDraft) | rule(RuleDraft)
 
 // Where the user was before a change, for undo.
 data Version { book: Frozen<Book>, month: YearMonth, selected: Size }
@@ -77,8 +78,27 @@ pub fn App.go_to_next_undecided(edit self) {
 
 pub fn App.file_under(edit self, category: Category) {
   id = @selected_line() else return
-  split: List<Part> = [Part { category, amount: @book.lines[id].entry.amount }]
+  @file(id, [Part { category, amount: @book.lines[id].entry.amount }])
+}
+
+pub fn App.start_split(edit self) {
+  id = @selected_line() else return
+  @open(:split(SplitDraft.new(@book, @book.lines[id])))
+}
+
+// Gives any rest to that category. If the split still doesn't add up, its dialog stays open.
+pub fn App.finish_split(edit self, category: Category) {
+  id = @selected_line() else return
+  if edit @dialog is :split(draft) {
+    draft.fill(category)
+    split = draft.parts()
+    @file(id, split)
+  }
+}
+
+fn App.file(edit self, id: LineId, split: List<Part>) {
   if not @change(ledger => ledger.file(id, split)) { return }
+  @close_dialog()
   if RuleDraft.for_line(@book, id) is some(draft) {
     @open(:rule(draft))
   } else {

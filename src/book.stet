@@ -89,6 +89,11 @@ pub fn Book.months(self) -> List<YearMonth> {
   Set.of(@lines.map(line => line.month)).keys().sorted()
 }
 
+// Returns the categories as they're listed, with card payments last.
+pub fn Book.category_order(self) -> List<Category> {
+  List.filled_by(@categories.size, row => (card_payment + 1 + row) % @categories.size)
+}
+
 // Files a line by hand, under one category or several.
 pub fn Book.file(edit self, id: LineId, take split: List<Part>) {
   require id < @lines.size

@@ -6,6 +6,7 @@ import ./lines_page
 import ./money
 import ./refund_dialog
 import ./rule_dialog
+import ./split_dialog
 import ./styles
 import ./totals
 import ./wording
@@ -28,6 +29,7 @@ pub fn show(edit state: App) {
   match state.dialog {
     :closed => ui.key_help()
     :refund => refund_dialog.show(edit state)
+    :split(_) => split_dialog.show(edit state)
     :rule(_) => rule_dialog.show(edit state)
   }
 }
