@@ -7,6 +7,11 @@ import ./rule_draft { RuleDraft }
 import ./split_draft { SplitDraft }
 import ./standing
 
+pub table Page | title: Str {
+  lines        | "Lines"
+  spending     | "Spending"
+}
+
 // A question about the selected line, which takes every key while it's open.
 pub type Dialog = closed | refund | split(SplitDraft) | rule(RuleDraft)
 
@@ -18,6 +23,9 @@ pub type App {
   pub readonly month: YearMonth,
   // A position in `rows()`.
   pub selected: Size = 0,
+  pub readonly page: Page = :lines,
+  // The selected row of any other page.
+  pub page_row: Size = 0,
   pub dialog: Dialog = :closed,
   pub dialog_row: Size = 0,
   pub notice: Text = "",
@@ -43,6 +51,10 @@ pub fn App.rows(self) -> List<LineId> {
 }
 
 pub fn App.selected_line(self) -> LineId? { @rows().get(@selected) }
+
+pub fn App.turn_page(edit self) {
+  (@page, @page_row) = (Page.all[(Int(@page) + 1) % Page.all.size], 0)
+}
 
 pub fn App.show_earlier_month(edit self) {
   if @book.months().last_where(month => month < @month) is some(month) { @show_month(month) }

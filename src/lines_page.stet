@@ -23,7 +23,6 @@ const category_keys = "1234567890"
 
 pub fn show(edit state: App) {
   rows = state.rows()
-  ui.separator()
   state.selected = ui.table_list(
     "lines",
     columns,

@@ -15,6 +15,7 @@ import ./book { Book }
 import ./book_file
 import ./dates
 import ./intake
+import ./spending
 import ./statement
 import ./view
 import ./wording
@@ -24,6 +25,7 @@ data Options {
   statement: cli.File?,
   folder: cli.File?,           // where the book is kept, instead of ~/.local/share/spending
   month: YearMonth?,           // the statement's month, or the one to show, as in 2026-12
+  prints_table: Bool,          // print the spending table, and exit
   date_order: dates.Order?,    // how to read a date such as 03/04/2026
   purchases: statement.Sign?,  // the sign that the statement gives to purchases
 }
@@ -32,6 +34,7 @@ Options is cli.Cli {
   statement as "STATEMENT"
   folder as "--book FOLDER"
   month as "--month YYYY-MM"
+  prints_table as "--table"
   date_order as "--dates"
   purchases as "--purchases"
 }
@@ -96,7 +99,9 @@ fn open_book(folder: Path, options: Options) -> App {
   var ledger = load(folder), wanted = options.month, notice = ""
   if options.statement is some(file) {
     receipt = add_statement(edit ledger, file.path(), options)
-    if receipt.added > 0 { save(folder, ledger) }
+
+    // Even if no line is new, the run that added them may have failed to sync the file.
+    save(folder, ledger)
     wanted = if ledger.months().has(receipt.month) { receipt.month } else { none }
     notice = wording.receipt(receipt)
   }
@@ -144,10 +149,20 @@ fn run_on_screen(folder: Path, edit app: App) -> ui.Ending {
   ending
 }
 
+fn print_table(app: App, only: YearMonth?) -> u8 {
+  if not app.notice.is_empty() { io.print_error(app.notice) }
+  months: List<YearMonth> = if only is none { app.book.months() } else { [app.month] }
+  Console.print(spending.as_text(app.book, months).trim_end())
+  0
+}
+
 fn run(options: Options) -> u8 {
   folder = book_folder(options)
-  _lock = lock_book(folder)
+  only_reads = options.prints_table and options.statement is none
+  _lock = if only_reads { none } else { some(lock_book(folder)) }
   var app = open_book(folder, options)
+  if options.prints_table { return print_table(app, options.month) }
+
   ending = run_on_screen(folder, edit app)
   if app.has_unsaved_changes { save(folder, app.book) }
   match ending {

@@ -1,6 +1,9 @@
 // These tests run the real main on a simulated machine.
 import extra/tui
-import server/scenarios { CommandResult, HostProcess, becomes_true, run_command, start_command }
+import server/scenarios {
+  CommandResult, check_all_or_nothing, check_concurrent, HostProcess, becomes_true, run_command,
+  start_command,
+}
 
 const statement_file = """
   Date,Description,Amount
@@ -109,5 +112,42 @@ test "it says why it can't start, and leaves a damaged book alone" with scenario
     scenarios.write_file("book/book.json", "shopping list")
     expect refusal("december.csv").starts_with("book.json is damaged")
     expect scenarios.read_file("book/book.json") == "shopping list"
+  })
+}
+
+test "the table can be printed, for every month or for one" with scenarios {
+  with_machine(() => {
+    november = """
+      Category           2026-11
+      = Spending            0.00
+      Undecided            44.50
+      = Statement total    44.50
+
+      """
+    expect run_command("--book book december.csv --month 2026-11 --table")
+      == CommandResult { stdout: november, stderr: "Added 2 lines.\n" }
+
+    scenarios.write_file("more.csv", "Date,Description,Amount\n03/12/2026,BUS,-2\n")
+    both = run_command("--book book more.csv --dates day-first --purchases positive --table").stdout
+    expect both.contains("2026-11  2026-12") and both.contains("44.50    -2.00")
+    expect run_command("--book book --month 2026-11 --table").stdout == november
+  })
+}
+
+test "whatever fails, a statement is added whole or not at all" with scenarios {
+  with_machine(() => {
+    scenarios.write_file("november.csv", "Date,Description,Amount\n2026-11-03,BUS,2\n")
+    expect run_command("--book book november.csv --table").exit_code == 0
+    check_all_or_nothing("--book book december.csv --table", reads: ["--book book --table"])
+  })
+}
+
+test "two copies that load statements at once act as if they took turns" with scenarios {
+  with_machine(() => {
+    scenarios.write_file("november.csv", "Date,Description,Amount\n2026-11-03,BUS,2\n")
+    other = each("november.csv", "december.csv", "")
+    check_concurrent("--book book december.csv --table", "--book book {other} --table", busy: [
+      "another window",
+    ])
   })
 }

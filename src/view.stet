@@ -1,13 +1,14 @@
 // What the screen shows, and what each key does.
 import extra/term_ui as ui
-import extra/tui { Run, Style }
-import ./app { App }
+import extra/tui { Run }
+import ./app { App, Page }
 import ./lines_page
 import ./money
 import ./refund_dialog
 import ./rule_dialog
 import ./split_dialog
 import ./styles
+import ./table_page
 import ./totals
 import ./wording
 
@@ -19,7 +20,13 @@ pub fn show(edit state: App) {
   })
 
   heading(state)
-  lines_page.show(edit state)
+  ui.separator()
+  match state.page {
+    :lines => lines_page.show(edit state)
+    :spending => table_page.show(edit state)
+  }
+
+  if ui.is_pressed(:tab, help: "page") { state.turn_page() }
   if ui.is_pressed(:left) { state.show_earlier_month() }
   if ui.is_pressed(:right) { state.show_later_month() }
   if ui.is_pressed(:char('u'), help: "undo") { state.undo() }
@@ -38,7 +45,15 @@ fn heading(state: App) {
   months = state.book.months()
   earlier = if months.any(month => month < state.month) { "← " } else { "" }
   later = if months.any(month => month > state.month) { " →" } else { "" }
-  ui.label("{earlier}{wording.month(state.month)}{later}", style: styles.strong)
+  ui.row(() => {
+    ui.label("{earlier}{wording.month(state.month)}{later}", style: styles.strong, width: :fill)
+    for page in Page.all {
+      ui.label(
+        " {page.title} ",
+        style: if page == state.page { styles.current } else { styles.quiet },
+      )
+    }
+  })
 
   sums = totals.of(state.book, state.month)
   undecided = "undecided {money.show(sums.undecided)} ({wording.lines(sums.undecided_lines)})"

@@ -1,0 +1,20 @@
+import ./samples { book_of, december, entry, file_under, groceries, home, november, part }
+
+test "the table has a column for each month, which adds up to its statement" {
+  var ledger = book_of([("TARGET", 1500), ("PAYMENT", -80), ("WHO KNOWS", 7.25), ("SAFEWAY", -5)])
+  ledger.add_line(november, entry("2026-11-05", "SAFEWAY", 80))
+  ledger.file(0, [part(groceries, 300), part(home, 1200)])
+  file_under(edit ledger, 1, book.card_payment)
+  file_under(edit ledger, 4, groceries)
+  ledger.link_refund(3, 4)
+  expect as_text(ledger, [november, december]) == """
+    Category           2026-11   2026-12
+    Groceries            80.00    295.00
+    Home                  0.00  1,200.00
+    = Spending           80.00  1,495.00
+    Card payment          0.00    -80.00
+    Undecided             0.00      7.25
+    = Statement total    80.00  1,422.25
+
+    """
+}
