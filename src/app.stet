@@ -12,8 +12,14 @@ pub table Page | title: Str {
   spending     | "Spending"
 }
 
-// A question about the selected line, which takes every key while it's open.
-pub type Dialog = closed | refund | split(SplitDraft) | rule(RuleDraft)
+// A question, which takes every key while it's open.
+pub type Dialog =
+  | closed
+  | pick_category
+  | rename(Category)
+  | refund
+  | split(SplitDraft)
+  | rule(RuleDraft)
 
 // Where the user was before a change, for undo.
 data Version { book: Frozen<Book>, month: YearMonth, selected: Size }
@@ -28,6 +34,7 @@ pub type App {
   pub page_row: Size = 0,
   pub dialog: Dialog = :closed,
   pub dialog_row: Size = 0,
+  pub typed: Text = "",
   pub notice: Text = "",
   pub readonly has_unsaved_changes: Bool = false,
   pub readonly save_problem: Text? = none,
@@ -93,6 +100,21 @@ pub fn App.file_under(edit self, category: Category) {
   @file(id, [Part { category, amount: @book.lines[id].entry.amount }])
 }
 
+pub fn App.file_under_new(edit self, name: Str) {
+  id = @selected_line() else return
+  is_filed = @change(ledger => {
+    category = ledger.add_category(name)
+    ledger.file(id, [Part { category, amount: ledger.lines[id].entry.amount }])
+  })
+
+  if is_filed { @follow_choice(id) }
+}
+
+pub fn App.rename_category(edit self, category: Category) {
+  name = copy @typed
+  if @change(ledger => ledger.rename_category(category, name)) { @close_dialog() }
+}
+
 pub fn App.start_split(edit self) {
   id = @selected_line() else return
   @open(:split(SplitDraft.new(@book, @book.lines[id])))
@@ -109,7 +131,11 @@ pub fn App.finish_split(edit self, category: Category) {
 }
 
 fn App.file(edit self, id: LineId, split: List<Part>) {
-  if not @change(ledger => ledger.file(id, split)) { return }
+  if @change(ledger => ledger.file(id, split)) { @follow_choice(id) }
+}
+
+// After a choice, this proposes a rule if there's one to propose, and otherwise moves on.
+fn App.follow_choice(edit self, id: LineId) {
   @close_dialog()
   if RuleDraft.for_line(@book, id) is some(draft) {
     @open(:rule(draft))
@@ -152,7 +178,7 @@ pub fn App.link_refund(edit self, purchase: LineId) {
   if @change(ledger => ledger.link_refund(id, purchase)) { @go_to_next_undecided() }
 }
 
-pub fn App.open(edit self, take dialog: Dialog) { (@dialog, @dialog_row) = (dialog, 0) }
+pub fn App.open(edit self, take dialog: Dialog) { (@dialog, @dialog_row, @typed) = (dialog, 0, "") }
 
 pub fn App.close_dialog(edit self) { @dialog = :closed }
 

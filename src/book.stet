@@ -1,5 +1,6 @@
 // Everything that the household has loaded and decided.
 import time { YearMonth }
+import unicode
 import ./merchant { Merchant }
 import ./money { Amount, Money }
 import ./parts { Category, Part }
@@ -72,6 +73,8 @@ fn Line.refund_on(self, purchase: LineId) -> Amount {
 
 pub table Refusal  | message: Str {
   no_such_category | "There's no such category."
+  bad_name         | "A name needs some ordinary characters."
+  name_taken       | "Another category has that name."
   wrong_total      | "The parts don't add up to the line."
   known_rule       | "You already have that rule."
   not_a_refund     | "A refund is a credit that's set against a purchase."
@@ -87,6 +90,27 @@ pub fn Book.add_line(edit self, month: YearMonth, take entry: Entry) {
 // Returns the months that have lines, earliest first.
 pub fn Book.months(self) -> List<YearMonth> {
   Set.of(@lines.map(line => line.month)).keys().sorted()
+}
+
+pub fn Book.category_named(self, name: Str) -> Category? {
+  @categories.find_where(known => unicode.name_key(known) == unicode.name_key(name))
+}
+
+pub fn Book.add_category(edit self, name: Str) -> Category {
+  if @category_named(name) is not none { fail Refusal.name_taken }
+  @categories.push(category_name(name))
+  @categories.size - 1
+}
+
+pub fn Book.rename_category(edit self, category: Category, name: Str) {
+  require category < @categories.size
+
+  if @category_named(name) is some(holder) and holder != category { fail Refusal.name_taken }
+  @categories[category] = category_name(name)
+}
+
+fn category_name(typed: Str) -> CategoryName {
+  CategoryName.of(copy unicode.trim(typed)) else fail Refusal.bad_name
 }
 
 // Returns the categories as they're listed, with card payments last.

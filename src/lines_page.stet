@@ -36,6 +36,7 @@ pub fn show(edit state: App) {
   ui.separator()
   details(state.book, id)
   category_shortcuts(edit state)
+  if ui.is_pressed(:char('c'), help: "category") { state.open(:pick_category) }
   if ui.is_pressed(:char('s'), help: "split") { state.start_split() }
   is_credit = state.book.lines[id].entry.amount < 0
   if is_credit and ui.is_pressed(:char('r'), help: "refund") { state.offer_refunds() }

@@ -41,6 +41,11 @@ pub fn show(edit state: App) {
         )
       },
     )
+
+    if rows[state.page_row].heading is :category(category)
+        and ui.is_pressed(:char('r'), help: "rename") {
+      state.open(:rename(category))
+    }
   })
 }
 

@@ -2,6 +2,7 @@
 import extra/term_ui as ui
 import extra/tui { Run }
 import ./app { App, Page }
+import ./category_dialog
 import ./lines_page
 import ./money
 import ./refund_dialog
@@ -35,6 +36,8 @@ pub fn show(edit state: App) {
   if state.save_problem is some(problem) { ui.text("NOT SAVED: {problem}", style: styles.warning) }
   match state.dialog {
     :closed => ui.key_help()
+    :pick_category => category_dialog.show_picker(edit state)
+    :rename(category) => category_dialog.show_rename(edit state, category)
     :refund => refund_dialog.show(edit state)
     :split(_) => split_dialog.show(edit state)
     :rule(_) => rule_dialog.show(edit state)
