@@ -4,12 +4,14 @@ import ./book { Book, LineId }
 import ./parts { Category, Part }
 import ./refunds
 import ./rule_draft { RuleDraft }
+import ./rules { RuleId }
 import ./split_draft { SplitDraft }
 import ./standing
 
 pub table Page | title: Str {
   lines        | "Lines"
   spending     | "Spending"
+  rules        | "Rules"
 }
 
 // A question, which takes every key while it's open.
@@ -161,6 +163,10 @@ pub fn App.adopt_rule(edit self) {
 pub fn App.skip_rule(edit self) {
   @close_dialog()
   @go_to_next_undecided()
+}
+
+pub fn App.remove_rule(edit self, id: RuleId) {
+  if @change(ledger => ledger.remove_rule(id)) { @notice = "The rule is removed. Press u to undo." }
 }
 
 pub fn App.offer_refunds(edit self) {

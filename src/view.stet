@@ -7,6 +7,7 @@ import ./lines_page
 import ./money
 import ./refund_dialog
 import ./rule_dialog
+import ./rules_page
 import ./split_dialog
 import ./styles
 import ./table_page
@@ -25,6 +26,7 @@ pub fn show(edit state: App) {
   match state.page {
     :lines => lines_page.show(edit state)
     :spending => table_page.show(edit state)
+    :rules => rules_page.show(edit state)
   }
 
   if ui.is_pressed(:tab, help: "page") { state.turn_page() }
