@@ -19,6 +19,7 @@ pub type Dialog =
   | closed
   | pick_category
   | rename(Category)
+  | remove_month
   | refund
   | split(SplitDraft)
   | rule(RuleDraft)
@@ -167,6 +168,14 @@ pub fn App.skip_rule(edit self) {
 
 pub fn App.remove_rule(edit self, id: RuleId) {
   if @change(ledger => ledger.remove_rule(id)) { @notice = "The rule is removed. Press u to undo." }
+}
+
+pub fn App.remove_month(edit self) {
+  month = @month
+  @close_dialog()
+  if not @change(ledger => ledger.remove_month(month)) { return }
+  @show_month(@book.months().last() else month)
+  @notice = "The lines of {month} are removed. Press u to undo."
 }
 
 pub fn App.offer_refunds(edit self) {

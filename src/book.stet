@@ -162,6 +162,26 @@ pub fn Book.remove_rule(edit self, id: RuleId) {
   _ = @rules.remove(id)
 }
 
+// Takes out a month that was loaded by mistake. A refund of one of its purchases loses its link.
+pub fn Book.remove_month(edit self, month: YearMonth) {
+  var rest = Book { categories: @categories, rules: @rules }, new_ids = Map<LineId, LineId>()
+  for id, line in @lines {
+    if line.month == month { continue }
+    new_ids[id] = rest.lines.size
+    rest.add_line(line.month, line.entry)
+  }
+
+  for id, new_id in new_ids {
+    match @lines[id].choice {
+      :unmade => {}
+      :filed(split) => rest.file(new_id, split)
+      :refund_of(purchase) => rest.link_refund(new_id, new_ids.get(purchase) else continue)
+    }
+  }
+
+  self = rest
+}
+
 fn with_choice(line: Line, take choice: Choice) -> Frozen<Line> {
   Frozen.of(Line { ..line, choice })
 }

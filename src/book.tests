@@ -1,4 +1,4 @@
-import ./samples { book_of, groceries, home, part }
+import ./samples { book_of, december, entry, groceries, home, november, part }
 
 test "a split has to add up to its line, to the cent" {
   var ledger = book_of([("TARGET", 50)])
@@ -32,4 +32,17 @@ test "only a credit refunds, and only a purchase is refunded" {
   var ledger = book_of([("GAP", 50), ("GAP", 20), ("GAP", -20), ("GAP", -5)])
   (id, purchase) = each((1, 0), (3, 2), (3, 3), (3, 4))
   expect ledger.link_refund(id, purchase) fails :not_a_refund
+}
+
+test "removing a month keeps the other months' choices and refunds" {
+  var ledger = book_of([("GAP", 50), ("GAP", -5)])
+  for amount in [Amount(70), -7, -8] {
+    ledger.add_line(november, entry("2026-11-05", "GAP", amount))
+  }
+
+  ledger.file(2, [part(home, 70)])
+  ledger.link_refund(3, 2)
+  ledger.link_refund(4, 0)
+  ledger.remove_month(december)
+  expect ledger.lines.map(line => line.choice) == [:filed([part(home, 70)]), :refund_of(0), :unmade]
 }

@@ -46,6 +46,8 @@ pub fn show(edit state: App) {
         and ui.is_pressed(:char('r'), help: "rename") {
       state.open(:rename(category))
     }
+
+    if ui.is_pressed(:char('X'), help: "remove month") { state.open(:remove_month) }
   })
 }
 

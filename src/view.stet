@@ -40,6 +40,7 @@ pub fn show(edit state: App) {
     :closed => ui.key_help()
     :pick_category => category_dialog.show_picker(edit state)
     :rename(category) => category_dialog.show_rename(edit state, category)
+    :remove_month => ask_to_remove_month(edit state)
     :refund => refund_dialog.show(edit state)
     :split(_) => split_dialog.show(edit state)
     :rule(_) => rule_dialog.show(edit state)
@@ -70,4 +71,13 @@ fn heading(state: App) {
     },
     Run { text: " = statement {money.show(sums.statement)}" },
   ])
+}
+
+fn ask_to_remove_month(edit state: App) {
+  ui.dialog("remove", "Remove {wording.month(state.month)}?", gap: 1, () => {
+    ui.text("That's {wording.lines(state.rows().size)}, and your choices for them. The rules stay.")
+    if ui.is_pressed(:char('y'), help: "remove") { state.remove_month() }
+    if ui.is_pressed(:escape, help: "keep") { state.close_dialog() }
+    ui.key_help()
+  })
 }
