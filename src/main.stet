@@ -58,7 +58,7 @@ fn book_folder(options: Options) -> Path {
 // Two copies of the program would overwrite each other's choices, so only one may have the book.
 fn lock_book(folder: Path) -> io.Lock {
   {
-    io.make_private_folders(folder)
+    io.make_folders(folder)
     io.lock("{folder}/", 0s)
   } catch e {
     if e.reason is :busy {

@@ -11,6 +11,9 @@ const statement_file = """
   2026-12-05,SHELL 5744,40.00
   """
 
+const enter_full_screen = "\x1b[?1049h"
+const leave_full_screen = "\x1b[?1049l"
+
 fn with_machine(scene: fn()) {
   scenarios.run(main, autostart: false, files: [("december.csv", statement_file)], scene)
 }
@@ -62,6 +65,21 @@ test "a choice that's typed just before quitting is saved" with scenarios {
     (keys, code) = each(("q", 0), ("\x03", 130))
     expect quit(start("december.csv", "SHELL"), "1\r{keys}") == code
     expect quit(start("", "Filed 4.50")) == 0
+  })
+}
+
+test "the terminal is put back, however the program is ended" with scenarios {
+  with_machine(() => {
+    program = start("december.csv", "SHELL")
+    expect program.terminal_output().contains(enter_full_screen)
+    if each(true, false) {
+      program.signal(:term)
+      expect program.wait_for_exit(10s) == 143
+    } else {
+      expect quit(program) == 0
+    }
+
+    expect program.terminal_output().contains(leave_full_screen)
   })
 }
 

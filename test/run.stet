@@ -32,9 +32,16 @@ fn main() {
   terminal = Exec.stream(child, :input) else panic("it has no terminal")
   var screen = tui.Pane.new(80, 24, 0)
   wait_for(terminal, edit screen, "BAKERY")
+  terminal.add("1".bytes)
+  wait_for(terminal, edit screen, "Make it a rule?")
+  terminal.add("\r".bytes)
+  wait_for(terminal, edit screen, "Every line of this month is decided.")
   terminal.add("q".bytes)
 
   // Read to the end, since it can't end while the terminal's buffer is full.
   while tasks.limit_waits(10s, () => terminal.next()) is not none {}
   if not exec.wait_for_end(child) is :exited(0) { panic("it didn't end cleanly") }
+  if not io.read_text("data/spending/book.json").contains("any_purchase") {
+    panic("the rule wasn't saved")
+  }
 }

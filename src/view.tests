@@ -1,0 +1,46 @@
+// These tests explore the whole interface, by pressing whatever keys it listens for.
+import ./book { Book }
+import ./book_file
+import ./samples { book_of, entry, home, november, rule, transport }
+import ./screen { Screen }
+
+fn awkward_book() -> Book {
+  var ledger = book_of([
+    ("UBER EATS 12/01", 20),
+    ("UBER TRIP", -20),
+    ("", 0),
+    ("\x1b[2J日本\n酒", 9_999_999_999.99),
+    ("UBER", -9_999_999_999.99),
+  ])
+  ledger.add_line(november, entry("2026-11-05", "UBER TRIP", 20.01))
+  ledger.adopt(rule("UBER", transport))
+  ledger.adopt(rule("EATS", home))
+  ledger
+}
+
+test "whatever is pressed, the totals hold, the book can be saved, and undo takes it all back" (
+  choices: List<u16>,
+) {
+  var screen = Screen.new(awkward_book())
+  _ = screen.press("")
+  for choice in choices {
+    events = screen.session.active_events().filter(event => event != :key(:char('q'), :plain))
+    screen.session.send_event(events[choice % events.size])
+    expect not screen.press("").contains("\x1b")
+    for month in screen.state.book.months() {
+      sums = totals.of(screen.state.book, month)
+      expect sums.by_category.sum() + sums.undecided == if month == november { 20.01 } else { 0 }
+    }
+  }
+
+  expect book_file.decode(book_file.encode(screen.state.book)) == screen.state.book.value
+  for _ in choices { screen.state.undo() }
+  expect screen.state.book.value == awkward_book()
+}
+
+test "every page and dialog can be drawn at any size" {
+  (columns, rows) = (each(0, 1, 20, 80, 300), each(0, 1, 8, 24, 100))
+  var screen = Screen.new(awkward_book(), (columns, rows))
+  shown = screen.press(each("", "1", "c", "s", "nr", "\t", "\tr", "\tX", "\t\t"))
+  expect columns < 80 or rows < 24 or shown.contains("= statement 0.00")
+}

@@ -1,0 +1,49 @@
+#!/usr/bin/env python3
+"""Loads ten busy years into the built program, with a thousand rules, and checks its table."""
+import json
+import os
+import random
+import string
+import subprocess
+from collections import Counter
+from decimal import Decimal
+
+random.seed(1)
+shops = sorted({"".join(random.choices(string.ascii_uppercase, k=12)) for _ in range(1200)})
+category_of = {shop: 1 + index % 9 for index, shop in enumerate(shops[:1000])}
+names = ["Card payment"] + [f"Kind{number}" for number in range(1, 10)]
+months = [f"{year}-{month:02}" for year in range(2017, 2027) for month in range(1, 13)]
+
+rules = [
+    {"words": [shop], "amounts": "any_purchase", "like": [{"category": category, "amount": 1}]}
+    for shop, category in category_of.items()
+]
+os.mkdir("book")
+with open("book/book.json", "w") as book:
+    json.dump({"categories": names, "rules": rules, "lines": []}, book)
+
+expected = Counter()
+with open("history.csv", "w") as history:
+    history.write("Date,Description,Amount\n")
+    for month in months:
+        for _ in range(250):
+            shop = random.choice(shops)
+            amount = Decimal(random.randint(-2000, 30000)) / 100
+            day, reference = random.randint(1, 28), random.randint(1000, 999999)
+            history.write(f"{month}-{day:02},{shop} #{reference} SALEM OR,{amount}\n")
+            is_caught = shop in category_of and amount >= 0
+            expected[names[category_of[shop]] if is_caught else "Undecided", month] += amount
+            expected["= Statement total", month] += amount
+
+# The second time, every line is already in the book.
+for _ in range(2):
+    command = [os.environ["PROGRAM"], "history.csv", "--book", "book", "--table"]
+    table = subprocess.run(command, stdout=subprocess.PIPE, text=True, check=True).stdout
+    printed = {}
+    for row in table.splitlines()[1:]:
+        title, *cells = row.rsplit(maxsplit=len(months))
+        for month, cell in zip(months, cells):
+            printed[title, month] = Decimal(cell.replace(",", ""))
+
+    for key, amount in expected.items():
+        assert printed[key] == amount, (key, printed[key], amount)
