@@ -58,12 +58,25 @@ pub type Book {
   // A purchase is never refunded for more than it cost.
   claim every id in 0..@lines.size {
     if @lines[id].entry.amount > 0 {
-      @lines.sum(line => line.refund_on(id)) <= @lines[id].entry.amount
+      @lines.sum(line => if line.choice is :refund_of(purchase) and purchase == id {
+        -line.entry.amount
+      } else {
+        0
+      }) <= @lines[id].entry.amount
     }
   }
 
 pub spec fn adds_up(split: [Part], amount: Amount) -> Bool {
   split.size > 0 and split.sum(part => part.amount) == amount
+}
+
+// The lines are the same, apart from the choice for one of them.
+spec fn differ_only_in_choice(before: [Frozen<Line>], after: [Frozen<Line>], id: Int) -> Bool {
+  before.size == after.size and every at in 0..before.size {
+    after[at].entry == before[at].entry
+      and after[at].month == before[at].month
+      and (at == id or after[at].choice == before[at].choice)
+  }
 }
 
 // Returns how much this line gives back on that purchase.
@@ -122,6 +135,15 @@ pub fn Book.category_order(self) -> List<Category> {
 pub fn Book.file(edit self, id: LineId, take split: List<Part>) {
   require id < @lines.size
 
+  claim succeeds
+    == (adds_up(split, (old @lines)[id].entry.amount)
+      and every part in split { part.category < @categories.size })
+  claim if succeeds {
+    @lines[id].choice is :filed(kept) and is_permutation(kept, split)
+  }
+
+  claim differ_only_in_choice(old @lines, @lines, id)
+
   if split.any(part => part.category >= @categories.size) { fail Refusal.no_such_category }
   if split.is_empty() or parts.total(split) != @lines[id].entry.amount { fail Refusal.wrong_total }
   @lines[id] = with_choice(@lines[id], :filed(split.sorted_by(part => part.category)))
@@ -130,6 +152,9 @@ pub fn Book.file(edit self, id: LineId, take split: List<Part>) {
 // Records that a credit is a refund of a purchase.
 pub fn Book.link_refund(edit self, id: LineId, purchase: LineId) {
   require id < @lines.size
+
+  claim if succeeds { @lines[id].choice == :refund_of(purchase) }
+  claim differ_only_in_choice(old @lines, @lines, id)
 
   credit = @lines[id].entry.amount
   cost = @lines.get(purchase)?.entry.amount else fail Refusal.not_a_refund
@@ -142,6 +167,8 @@ pub fn Book.link_refund(edit self, id: LineId, purchase: LineId) {
 
 pub fn Book.clear_choice(edit self, id: LineId) {
   require id < @lines.size
+
+  claim differ_only_in_choice(old @lines, @lines, id)
 
   @lines[id] = with_choice(@lines[id], :unmade)
 }
