@@ -2,8 +2,10 @@
 
 ## Open questions
 - **Is a month a statement or a calendar month?** The totals have to equal the statement's, so a statement stays whole, under the month of its last line.
-- **What makes a rule more specific?** Here it's more words, and then a narrower test of the amount: an exact amount, then a range, then any amount.
+- **What is the statement total?** A CSV export doesn't give one, so it's the sum of the lines, including payments and refunds.
+- **What makes a rule more specific?** Here it's more words, and then a narrower test of the amount: an exact amount, then a range, then any amount. Two ranges are equally specific.
 - **Does a new rule reach back into earlier months?** Here it does, and its preview shows those lines too.
+- **Is there more than one card?** A book is for one. A second card's line would be taken for a repeat if its date, description and amount were the same, so give each card its own `--book`.
 
 ## What must always hold
 1. My category totals plus the undecided lines equal the statement total, to the cent.
@@ -13,3 +15,32 @@
 5. A purchase is never refunded for more than it cost.
 6. Every line of my statement is counted once, even if I load the file twice.
 7. A choice that I've seen on the screen is saved, or else I'm told that it isn't.
+
+## Other rules
+**Statements**
+- One row that can't be read, such as a footer with a total, refuses the whole file, with its line number.
+- A file is UTF-8, or else Latin-1. Its titles and the names of its months are in English, and a year of two digits is in this century.
+- An amount has at most two places, and is less than ten billion. `1,234` is a whole number, and `1.234` is refused.
+- Purchases are shown as positive. Unless the file marks debits and credits, the sign that most of its lines have is taken to mean a purchase.
+- A file that covers more than 45 days is a history. Without `--month`, its lines go under their calendar months, and any that the book has are skipped.
+- A statement's line is skipped if its month already has one with the same date, description and amount, or if the whole file is in the book. A match in another month is added, with a warning.
+
+**Rules**
+- A proposed rule is for purchases or for credits, and never both, so a refund isn't filed by its purchase's rule.
+- It's the broadest rule that would file the line as you did and contradicts the fewest of your choices. It starts from the words of the name that similar choices share, then narrows the amounts, and then adds words.
+- Its range goes from half the least of the similar amounts to twice the greatest, but only halfway to one that you filed elsewhere.
+- A rule from a split divides other amounts in the same proportions. Two rules disagree about a line if they'd put any cent of it in different categories.
+- No rule is proposed if your rules already agree with the choice, if the line has no name, or from a refund.
+
+**Refunds**
+- A purchase is offered if it's no later than the credit, has enough left to refund, and shares a word of its name or has just that amount left. Both come first, then the name alone, and the latest first among equals.
+- A refund counts in its own month, under its purchase's categories. It follows if the purchase is filed again, by hand or by a rule, and is undecided while the purchase is.
+- A refund of a split is shared out in proportion, unless it's the size of just one part, which then takes it all.
+- Removing a month unlinks any refunds of its purchases.
+
+**The book**
+- Card payments count toward the statement total, but not toward spending.
+- Categories can be added and renamed, but not removed. Only the first ten have keys, and two can't have names that differ only in case.
+- Undo goes back to the start of the session, after its statement was loaded.
+- Only one copy of the program can have a book open, though `--table` can read it meanwhile. A damaged book is refused and left as it is.
+- If a save fails, the screen says NOT SAVED and the save is tried again every two seconds. If it still fails on quitting, those changes are lost, and the program says so and exits with 1.
