@@ -1,4 +1,4 @@
-import ./samples { december, entry, november }
+import ./samples { clothing, december, entry, groceries, home, november, part }
 import ./totals
 
 const fare = entry("2026-11-14", "BUS", 2.50)
@@ -32,6 +32,36 @@ test "identical lines on two statements both count, and are pointed out" {
   expect add(edit ledger, [fare, bread]).lookalikes == 1
   expect totals.of(ledger, november).statement == 2.50
   expect totals.of(ledger, december).statement == 6.50
+}
+
+test "an early download's lines move to the full statement, with their choices" {
+  early = [entry("2026-11-16", "SAFEWAY", 10), entry("2026-11-28", "TARGET", 20)]
+  full = [early[0], early[1], entry("2026-12-10", "NETFLIX", 5)]
+  var ledger = Book.new()
+  _ = add(edit ledger, early)
+  ledger.file(1, [part(groceries, 12), part(home, 8)])
+  _ = add(edit ledger, full)
+
+  sums = totals.of(ledger, december)
+  expect ledger.months() == [december]
+  expect sums.by_category[groceries] == 12 and sums.by_category[home] == 8
+  expect sums.undecided == 15 and sums.statement == 35
+
+  before = copy ledger
+  _ = if each(true, false) { add(edit ledger, early) } else { add(edit ledger, full) }
+  expect ledger == before
+}
+
+test "a refund that moves stays matched to its purchase" {
+  (purchase, credit) = (14, 16)  // the two REI lines
+  var ledger = Book.new()
+  _ = add(edit ledger, statement.read(samples.november_file))
+  samples.file_under(edit ledger, purchase, clothing)
+  _ = add(edit ledger, statement.read(samples.early_december_file))
+  ledger.link_refund(credit, purchase)
+  _ = add(edit ledger, statement.read(samples.december_file))
+  expect totals.of(ledger, november).by_category[clothing] == 149
+  expect totals.of(ledger, december).by_category[clothing] == -149
 }
 
 test "a history goes under calendar months, and skips what any statement has" {

@@ -4,6 +4,7 @@ import server/scenarios {
   CommandResult, check_all_or_nothing, check_concurrent, HostProcess, becomes_true, run_command,
   start_command,
 }
+import ./samples
 
 const statement_file = """
   Date,Description,Amount
@@ -149,6 +150,42 @@ test "the table can be printed, for every month or for one" with scenarios {
     both = run_command("--book book more.csv --dates day-first --purchases positive --table").stdout
     expect both.contains("2026-11  2026-12") and both.contains("44.50    -2.00")
     expect run_command("--book book --month 2026-11 --table").stdout == november
+  })
+}
+
+// Loads a statement, and returns the notice.
+fn notice_for(file: Str) -> Text {
+  scenarios.write_file("statement.csv", file)
+  result = run_command("--book book statement.csv --table")
+  expect result.exit_code == 0
+  result.stderr.trim()
+}
+
+// Returns the number of lines and the total of each month that's saved.
+fn saved_months() -> List<Text> {
+  ledger = book_file.decode(scenarios.read_file("book/book.json") else panic("it wasn't saved"))
+  ledger.months().map(month => {
+    lines = ledger.lines.filter(line => line.month == month)
+    "{month}: {lines.size} for {lines.sum(line => line.entry.amount)}"
+  })
+}
+
+test "an early download isn't counted again with the full statement" with scenarios {
+  with_machine(() => {
+    expect notice_for(samples.november_file) == "Added 15 lines."
+    expect notice_for(samples.early_december_file) == "Added 6 lines."
+    notice = notice_for(samples.december_file)
+    expect saved_months() == ["2026-11: 15 for 156.99", "2026-12: 12 for 335.95"]
+    expect notice == "Added 6 lines. 6 lines moved from November 2026."
+  })
+}
+
+test "a fare on closing day counts on both statements, with a warning" with scenarios {
+  with_machine(() => {
+    _ = notice_for("Date,Description,Amount\n2026-11-02,SHELL,40\n2026-11-14,BUS,2.50\n")
+    expect notice_for("Date,Description,Amount\n2026-11-14,BUS,2.50\n2026-12-10,BAKERY,4\n")
+      == "Added 2 lines. Check for an overlap: another month has 1 line just the same."
+    expect saved_months() == ["2026-11: 2 for 42.50", "2026-12: 2 for 6.50"]
   })
 }
 

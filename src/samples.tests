@@ -13,6 +13,13 @@ pub const groceries: Category = 1
 pub const eating_out: Category = 2
 pub const transport: Category = 3
 pub const home: Category = 4
+pub const clothing: Category = 7
+
+pub const november_file: Str = embed "../samples/november.csv"
+pub const december_file: Str = embed "../samples/december.csv"
+
+// December's titles and first six lines, as the bank would give them in mid-cycle.
+pub const early_december_file: Text = december_file.lines()[..7].join("\n")
 
 pub fn entry(date: Str, description: Str, amount: Amount) -> Entry {
   Entry { date: Date.parse(date) else panic("a test's dates are valid"), description, amount }
