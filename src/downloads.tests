@@ -1,0 +1,134 @@
+// Loads random files that overlap, with choices made in between. The model is written from
+// README.md and NOTES.md, and calls none of the code that it checks.
+import time { Date, YearMonth }
+import ./book { Book, Line }
+import ./intake
+import ./merchant { Merchant }
+import ./money { Amount }
+import ./samples { december, november }
+import ./statement { Entry }
+
+// There are few of everything, so that files often share lines.
+table Item | description: Str | amount: Amount {
+  fare     | "BUS"            | 2.50
+  coat     | "GAP"            | 80
+  socks    | "GAP"            | 2.50
+  credit   | "GAP"            | -2.50
+}
+
+// One of five evenly spaced days.
+type Day = Int where 0 <= it <= 4
+data Charge { day: Day, item: Item }
+
+fn entry_on(start: Str, days_later: Int, item: Item) -> Entry {
+  date = Date.parse(start)?.plus_days(days_later) else panic("a test's dates are valid")
+  Entry { date, description: item.description, amount: item.amount }
+}
+
+// Gives every line a choice. Neighbors get different ones, so that a mix-up shows.
+fn decide_all(edit ledger: Book) {
+  for id in 0..ledger.lines.size {
+    if ledger.lines[id].choice is not :unmade { continue }
+    samples.file_under(edit ledger, id, id % ledger.categories.size)
+    ledger.link_refund(id, id / 2) catch :not_a_refund | :over_refunded {}
+  }
+}
+
+// Loads a file, checks that no choice or refund link has changed, and decides the new lines.
+fn load_and_decide(edit ledger: Book, file: [Entry]) {
+  before = ledger.lines.map(line => (line.entry, line.choice))
+  _ = intake.add(edit ledger, file)
+  expect ledger.lines[..before.size].map(line => (line.entry, line.choice)) == before
+  decide_all(edit ledger)
+}
+
+// The card's lines so far are downloaded on each of the days in `downloads`.
+data Cycle { charges: List<Charge>, downloads: List<Day> }
+
+test "each month ends up as its statement, however often it was downloaded" (cycles: [Cycle; 2]) {
+  var ledger = Book.new(), statements = List<List<Entry>>()
+  for at, start in ["2026-10-16", "2026-11-16"] {
+    // Every download has two dates, and lacks the last line. README.md gives both limits.
+    var full = [0, 1, 30].map(day => entry_on(start, day, :fare))
+    full += cycles[at].charges.map(charge => entry_on(start, charge.day * 7, charge.item))
+    for day in cycles[at].downloads {
+      so_far = full.filter(entry => time.days_between(full[1].date, entry.date) <= day * 7)
+      load_and_decide(edit ledger, so_far)
+    }
+
+    load_and_decide(edit ledger, full)
+    statements.push(full)
+  }
+
+  expect ledger.months() == [november, december]
+  for at, month in ledger.months() {
+    held = ledger.lines.filter(line => line.month == month).map(line => "{line.entry}")
+    expect held.sorted() == statements[at].map(entry => "{entry}").sorted()
+  }
+}
+
+// Pairs each entry with the last line that's free, and returns those lines and the other entries.
+fn model_pairs(
+  lines: [Line],
+  entries: [Entry],
+  may_match: fn(Line) -> Bool,
+) -> (List<Size>, List<Entry>) {
+  var paired = List<Size>(), others = List<Entry>()
+  for entry in entries {
+    free = List
+      .filled_by(lines.size, id => id)
+      .filter(id => lines[id].entry == entry and may_match(lines[id]) and not paired.has(id))
+    if free.last() is some(id) { paired.push(id) } else { others.push(entry) }
+  }
+
+  (paired, others)
+}
+
+fn model_load(edit lines: List<Line>, file: [Entry], given: YearMonth?) {
+  entries = file.sorted_by(entry => entry.date)
+  last = entries[entries.size - 1].date
+  month = given else last.year_month()
+  (_, unknown) = model_pairs(lines, entries, _ => true)
+  if unknown.is_empty() { return }
+  if given is none and time.days_between(entries[0].date, last) > 45 {
+    lines += unknown.map(entry => new_line(entry.date.year_month(), entry))
+    return
+  }
+
+  (_, rest) = model_pairs(lines, entries, line => line.month == month)
+  (matches, unmatched) = model_pairs(lines, rest, line => line.month != month)
+  if matches.any(id => lines[id].entry.date != lines[matches[0]].entry.date) {
+    for id in matches { lines[id].month = month }
+    lines += unmatched.map(entry => new_line(month, entry))
+  } else {
+    lines += rest.map(entry => new_line(month, entry))
+  }
+}
+
+fn new_line(month: YearMonth, entry: Entry) -> Line {
+  Line { month, entry, merchant: Merchant.of(entry.description) }
+}
+
+type Month = Int where 10 <= it <= 12
+type Overlap = Int where 0 <= it <= 2
+type Charges = List<Charge> where 1 <= it.size <= 12
+
+// A file has charges of its own, and those of the last `overlap` files.
+data File { charges: Charges, overlap: Overlap, month: Month? }
+type Files = List<File> where it.size <= 8
+
+test "any files load as a plain model says" (files: Files) {
+  var ledger = Book.new()
+  for at, file in files {
+    // Steps of 12 days cross three months, and make some of the files histories.
+    entries = files[..=at].last_items(file.overlap + 1)
+      .flat_map(each => each.charges)
+      .map(charge => entry_on("2026-10-28", charge.day * 12, charge.item))
+    given = file.month.map(month => YearMonth { year: 2026, month })
+    var expected = ledger.lines.map(line => line.value)
+    model_load(edit expected, entries, given)
+    _ = intake.add(edit ledger, entries, given)
+    expect ledger.lines.map(line => line.value) == expected
+    decide_all(edit ledger)
+  }
+}
