@@ -15,6 +15,7 @@
 5. A purchase is never refunded for more than it cost.
 6. Every line of my statement is counted once, even if I load the file twice.
 7. A choice that I've seen on the screen is saved, or else I'm told that it isn't.
+8. A line that moves to another month is counted once, and keeps what I decided about it.
 
 ## Other rules
 **Statements**
@@ -23,7 +24,9 @@
 - An amount has at most two places, and is less than ten billion. `1,234` is a whole number, and `1.234` is refused.
 - Purchases are shown as positive. Unless the file marks debits and credits, the sign that most of its lines have is taken to mean a purchase.
 - A file that covers more than 45 days is a history. Without `--month`, its lines go under their calendar months, and any that the book has are skipped.
-- A statement's line is skipped if its month already has one with the same date, description and amount, or if the whole file is in the book. A match in another month is added, with a warning.
+- A file that's wholly in the book changes nothing. Otherwise a statement's line is skipped if its month already has one with the same date, description and amount.
+- The rest are matched, one for one, with such lines in other months. Where several could match, the one loaded last is taken. A line that has moved counts as loaded when it first came.
+- The notice says how many lines moved, and from which months. A month that's left with no lines disappears.
 
 **Rules**
 - A proposed rule is for purchases or for credits, and never both, so a refund isn't filed by its purchase's rule.

@@ -14,6 +14,8 @@ Your lines, choices and rules are the *book*, which is saved after every change.
 
 The file needs a row of titles, with a date, a description, and either an amount or a debit and a credit. If its dates or signs could be read two ways, the program asks you to add `--dates` or `--purchases`. A statement goes under the month of its last line, unless you add `--month 2026-12`.
 
+You can load a download from mid-cycle, and the full statement later. Lines that went under another month move to the statement's, with your choices and refund links. There are two limits. If the lines that match all fall on one date, they may be separate fares on closing day, so they're added again, with a warning. And a file that's wholly in the book changes nothing, so its lines stay where they are.
+
 | Where | Keys |
 |-|-|
 | Any page | Tab turns the page, ↑ ↓ select, ← → change the month, `u` undoes and `q` quits |
@@ -29,9 +31,11 @@ A rule matches a line that has all of its words and one of its amounts. The rule
 - A line that you filed by hand goes where you put it, whatever the rules are. Adopting or removing a rule changes no choice, and making a choice changes no other.
 - A line with no choice is filed if, and only if, some rule matches it and all of the most specific ones agree. It then goes where they say. Whether an amount is in a rule's range, and a split's proportions, are only tested.
 - A split adds up to its line, and a purchase's refunds never come to more than it cost. A choice or a saved file that would break either is refused when it's entered.
+- Loading a statement removes no line, and changes no line's date, description, amount, choice or refund link.
 
 ## What's only tested
 - Reading a statement, cleaning up names, and counting each line once when a file is loaded again.
+- Which lines move to another month, and that they're then counted once. This is tried on random downloads, beside a plain model.
 - Which rule is proposed, which purchases are offered for a refund, and which categories a refund goes back to.
 - That adopting a rule does just what its preview showed. This is tried on random steps, beside a plain model of the rules.
 - The screen, the printed table and undo.

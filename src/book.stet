@@ -28,7 +28,7 @@ const first_categories: Categories = [
   "Gifts",
 ]
 
-// A position in the book's list of lines.
+// A position in the book's list of lines, which is in the order that they were first loaded.
 pub type LineId = Size
 
 // What the user said about a line.
@@ -98,6 +98,12 @@ pub fn Book.new(take categories: Categories = first_categories) -> Book { Book {
 
 pub fn Book.add_line(edit self, month: YearMonth, take entry: Entry) {
   @lines.push(Frozen.of(Line { month, merchant: Merchant.of(entry.description), entry }))
+}
+
+pub fn Book.move_line(edit self, id: LineId, month: YearMonth) {
+  require id < @lines.size
+
+  @lines[id].edit_value(line => line.month = month)
 }
 
 // Returns the months that have lines, earliest first.

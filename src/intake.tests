@@ -1,5 +1,6 @@
 import ./samples { clothing, december, entry, groceries, home, november, part }
 import ./totals
+import ./wording
 
 const fare = entry("2026-11-14", "BUS", 2.50)
 const shoes = entry("2026-11-20", "SHOES", 80)
@@ -62,6 +63,31 @@ test "a refund that moves stays matched to its purchase" {
   _ = add(edit ledger, statement.read(samples.december_file))
   expect totals.of(ledger, november).by_category[clothing] == 149
   expect totals.of(ledger, december).by_category[clothing] == -149
+}
+
+test "of the lines that could match, the one loaded last moves" {
+  var ledger = Book.new()
+  _ = add(edit ledger, [fare, fare, shoes])
+  _ = add(edit ledger, [fare, shoes, bread])
+  expect ledger.lines.map(line => line.month) == [november, december, december, december]
+}
+
+test "matches on one date don't move, even beside a line that the month already has" {
+  var ledger = Book.new()
+  _ = add(edit ledger, [fare, fare, shoes])
+  _ = add(edit ledger, [shoes, bread])
+  expect add(edit ledger, [fare, fare, shoes, bread, bread])
+    == Receipt { month: december, added: 3, known: 2, lookalikes: 2 }
+}
+
+test "the notice names each month that lines moved from" {
+  var ledger = Book.new()
+  _ = add(edit ledger, [fare], YearMonth { year: 2026, month: 10 })
+  _ = add(edit ledger, [shoes, shoes])
+  _ = add(edit ledger, [bread])
+  expect wording.receipt(add(edit ledger, [fare, shoes, shoes, bread, bread]))
+    == "Added 1 line. 3 lines moved from October 2026 and November 2026."
+      + " 1 line was already in the book."
 }
 
 test "a history goes under calendar months, and skips what any statement has" {

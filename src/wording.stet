@@ -50,6 +50,11 @@ pub fn lines(count: Size) -> Text { count.with_noun("line", "lines") }
 
 pub fn receipt(loaded: Receipt) -> Text {
   var text = "Added {lines(loaded.added)}."
+  if loaded.moved > 0 {
+    months = loaded.moved_from.map(each => month(each)).join(" and ")
+    text += " {lines(loaded.moved)} moved from {months}."
+  }
+
   if loaded.known > 0 {
     text += " {loaded.known.with_noun("line was", "lines were")} already in the book."
   }
