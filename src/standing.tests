@@ -1,4 +1,10 @@
-import ./samples { book_of, eating_out, file_under, groceries, home, part, rule, transport }
+import ./book_file
+import ./money { Money }
+import ./samples {
+  book_of, clothing, december, eating_out, entry, file_under, groceries, home, november, part, rule,
+  transport,
+}
+import ./totals
 
 test "a rule files a line, until the user says otherwise" {
   var ledger = book_of([("UBER TRIP 8842", 12)])
@@ -38,4 +44,72 @@ test "a refund of a split is shared out, unless it's the size of one part" {
   ledger.link_refund(2, 0)
   expect in_book(ledger, 1).parts == [part(groceries, -6), part(home, -4)]
   expect in_book(ledger, 2).parts == [part(home, -20)]
+}
+
+const order: List<Part> = [part(groceries, 30), part(clothing, 70)]
+
+// Returns November with a split purchase as line 0, and then its refunds, each given as a day and a
+// size. They're matched last first.
+fn with_refunds(split: [Part], refunds: [(Int, Amount)]) -> Book {
+  var ledger = Book.new()
+  ledger.add_line(november, entry("2026-11-01", "TARGET", parts.total(split)))
+  ledger.file(0, split)
+  for (day, size) in refunds {
+    ledger.add_line(november, entry("2026-11-{day.zero_pad(2)}", "TARGET", -size))
+  }
+
+  for id in reverse 1..ledger.lines.size { ledger.link_refund(id, 0) }
+  ledger
+}
+
+fn groceries_and_clothing(ledger: Book) -> (Money, Money) {
+  sums = totals.of(ledger, november).by_category
+  (sums[groceries], sums[clothing])
+}
+
+test "an order that's returned item by item leaves nothing" {
+  ledger = with_refunds(order, [(2, 30), (3, 35), (4, 35)])
+  expect groceries_and_clothing(ledger) == (0, 0)
+  expect in_book(ledger, 1).parts == [part(groceries, -30)]
+  expect in_book(ledger, each(2, 3)).parts == [part(clothing, -35)]
+}
+
+test "a part isn't returned twice" {
+  expect groceries_and_clothing(with_refunds(order, [(2, 30), (each(2, 3), 30)])) == (0, 40)
+}
+
+test "refunds count by date and then as they were loaded, however they were matched" {
+  (ledger, first, second) = each(
+    (with_refunds(order, [(2, 10), (3, 27)]), 1, 2),
+    (with_refunds(order, [(3, 27), (2, 10)]), 2, 1),
+    (with_refunds(order, [(2, 10), (2, 27)]), 1, 2),
+  )
+  expect groceries_and_clothing(ledger) == (0, 63)
+  expect in_book(ledger, first).parts == [part(groceries, -3), part(clothing, -7)]
+  expect in_book(ledger, second).parts == [part(groceries, -27)]
+}
+
+test "a full return leaves no odd cent" {
+  halves = [part(groceries, 5), part(clothing, 5)]
+  expect groceries_and_clothing(with_refunds(halves, [(2, 3.33), (3, 3.33), (4, 3.34)])) == (0, 0)
+}
+
+test "saved refunds follow a rule's split, each in its own month" {
+  var saved = with_refunds([part(home, 100)], [(2, 30)])
+  saved.add_line(december, entry("2026-12-01", "TARGET", -35))
+  saved.link_refund(2, 0)
+
+  var ledger = book_file.decode(book_file.encode(saved))
+  ledger.adopt(Rule { words: ["TARGET"], amounts: :any_purchase, like: order })
+  expect in_book(ledger, 2).parts == [part(home, -35)]
+  ledger.clear_choice(0)
+  expect groceries_and_clothing(ledger) == (0, 70)
+  expect totals.of(ledger, december).by_category[clothing] == -35
+}
+
+// Such a split can't be typed, but a book that was edited to have one is read.
+test "a full return also undoes a part that's negative" {
+  split = [part(groceries, -20), part(clothing, 120)]
+  expect groceries_and_clothing(with_refunds(split, [(2, 40)])) == (-20, 80)
+  expect groceries_and_clothing(with_refunds(split, [(2, 40), (3, 60)])) == (0, 0)
 }
