@@ -16,6 +16,7 @@
 6. Every line of my statement is counted once, even if I load the file twice.
 7. A choice that I've seen on the screen is saved, or else I'm told that it isn't.
 8. A line that moves to another month is counted once, and keeps what I decided about it.
+9. A purchase's refunds never take more from a category than the purchase put there, so a full return leaves nothing in any category.
 
 ## Other rules
 **Statements**
@@ -38,7 +39,10 @@
 **Refunds**
 - A purchase is offered if it's no later than the credit, has enough left to refund, and shares a word of its name or has just that amount left. Both come first, then the name alone, and the latest first among equals.
 - A refund counts in its own month, under its purchase's categories. It follows if the purchase is filed again, by hand or by a rule, and is undecided while the purchase is.
-- A refund of a split is shared out in proportion, unless it's the size of just one part, which then takes it all.
+- A purchase's refunds count in date order, and in the order loaded within a date, whatever order they were matched in.
+- Each is set against what the earlier ones have left of each part. If just one part has exactly that amount left, it takes the whole refund. Otherwise the refund is shared in proportion to what's left. A refund lists only the categories that it takes something from.
+- Odd cents go to the shares that lost most by rounding, and then to the earlier category.
+- If a book was edited to give a purchase a negative part, only the refund that completes its return takes that part back.
 - Removing a month unlinks any refunds of its purchases.
 
 **The book**

@@ -19,3 +19,33 @@ pub fn share_out(amount: Amount, like: [Part]) -> List<Part> {
     else return [Part { category: like[0].category, amount }]
   List.filled_by(like.size, at => Part { category: like[at].category, amount: shares[at] })
 }
+
+// Sets each of a purchase's refunds against what the earlier ones have left of its parts. Each
+// refund gets a share for every part, which may be zero.
+pub fn share_refunds(credits: [Amount], bought: [Part]) -> List<List<Part>> {
+  var left = copy bought, refunds = List<List<Part>>()
+  for credit in credits {
+    shares = share_refund(credit, left)
+    for at, share in shares { left[at].amount += share.amount }
+    refunds.push(shares)
+  }
+
+  refunds
+}
+
+// If a refund is the size of what's left of just one part, that's probably what was returned. A
+// book that was edited by hand can have a negative part, which only a full return takes back.
+fn share_refund(credit: Amount, left: [Part]) -> List<Part> {
+  if -credit == total(left) {
+    return left.map(part => Part { ..part, amount: -part.amount })
+  }
+
+  if left.count(part => part.amount == -credit) == 1 {
+    return left.map(part => Part {
+      ..part,
+      amount: if part.amount == -credit { credit } else { 0 },
+    })
+  }
+
+  share_out(credit, left.map(part => Part { ..part, amount: max(part.amount, 0) }))
+}

@@ -1,7 +1,6 @@
 // Where a line's money goes, and why. What the rules decide is worked out here each time and is
 // never stored, so it can't take the place of a choice.
 import ./book { Book, Line, LineId }
-import ./money { Amount }
 import ./parts { Part }
 import ./rules { Rule, RuleId }
 
@@ -39,7 +38,10 @@ pub fn of(lines: [Frozen<Line>], adopted: [Rule], id: LineId) -> Standing {
   line = lines[id]
   :refund_of(purchase) = line.choice else return on_its_own(line, adopted)
   bought = on_its_own(lines[purchase], adopted)
-  Standing { reason: :as_refund(purchase), parts: refunded_parts(line.entry.amount, bought.parts) }
+  Standing {
+    reason: :as_refund(purchase),
+    parts: refunded_parts(lines, id, purchase, bought.parts),
+  }
 }
 
 pub fn in_book(ledger: Book, id: LineId) -> Standing { of(ledger.lines, ledger.rules, id) }
@@ -57,13 +59,30 @@ fn on_its_own(line: Line, adopted: [Rule]) -> Standing {
   }
 }
 
-// A refund goes back where the purchase went, and is undecided while the purchase is. If it's the
-// size of just one part of a split, that's probably what was returned.
-fn refunded_parts(credit: Amount, bought: [Part]) -> List<Part> {
+// A refund goes back where the purchase went, and is undecided while the purchase is.
+fn refunded_parts(
+  lines: [Frozen<Line>],
+  id: LineId,
+  purchase: LineId,
+  bought: [Part],
+) -> List<Part> {
   if bought.is_empty() { return [] }
-  if bought.filter(part => part.amount == -credit) is [returned] {
-    return [Part { category: returned.category, amount: credit }]
+
+  // Only a split needs the search for its other refunds.
+  if bought is [only] { return [Part { ..only, amount: lines[id].entry.amount }] }
+
+  refunds = refunds_of(lines, purchase)
+  turn = refunds.find(id) else panic("a refund is one of its purchase's")
+  shares = parts.share_refunds(refunds.map(each => lines[each].entry.amount), bought)
+  shares[turn].filter(share => share.amount != 0)
+}
+
+// Returns a purchase's refunds in date order, and in the order loaded within a date.
+fn refunds_of(lines: [Frozen<Line>], purchase: LineId) -> List<LineId> {
+  var ids = List<LineId>()
+  for id, line in lines {
+    if line.choice is :refund_of(refunded) and refunded == purchase { ids.push(id) }
   }
 
-  parts.share_out(credit, bought)
+  ids.sorted_by(id => lines[id].entry.date)
 }

@@ -1,5 +1,5 @@
 import ./book_file
-import ./money { Money }
+import ./money { Amount, Money }
 import ./samples {
   book_of, clothing, december, eating_out, entry, file_under, groceries, home, november, part, rule,
   transport,
@@ -37,12 +37,14 @@ test "a refund follows its purchase, whatever the rules say about credits" {
   expect in_book(ledger, 1).parts == [part(home, -10)]
 }
 
-test "a refund of a split is shared out, unless it's the size of one part" {
+test "a refund of a split is shared out, unless it's what's left of one part" {
   var ledger = book_of([("TARGET", 50), ("TARGET", -10), ("TARGET", -20)])
   ledger.file(0, [part(groceries, 30), part(home, 20)])
   ledger.link_refund(1, 0)
   ledger.link_refund(2, 0)
   expect in_book(ledger, 1).parts == [part(groceries, -6), part(home, -4)]
+  expect in_book(ledger, 2).parts == [part(groceries, -12), part(home, -8)]
+  ledger.clear_choice(1)
   expect in_book(ledger, 2).parts == [part(home, -20)]
 }
 
