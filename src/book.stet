@@ -35,7 +35,14 @@ pub type LineId = Size
 pub type Choice = unmade | filed(List<Part>) | refund_of(LineId)
 
 // `month` is the statement's, so it may not be the month of the entry's date.
-pub data Line { month: YearMonth, entry: Entry, merchant: Merchant, choice: Choice = :unmade }
+pub data Line {
+  month: YearMonth,
+  entry: Entry,
+  merchant: Merchant,
+  choice: Choice = :unmade,
+  // The credits that are set against this line, so that a frame needn't search the book for them.
+  refunds: List<LineId> = [],
+}
 
 // The lines are frozen so that copies of the book share them.
 pub type Book {
@@ -65,6 +72,28 @@ pub type Book {
       }) <= @lines[id].entry.amount
     }
   }
+
+  // Each line lists just its own refunds, in date order, and in the order loaded within a date.
+  claim every id, line in @lines {
+    if line.choice is :refund_of(purchase) { @lines[purchase].refunds.has(id) }
+  }
+
+  claim every purchase, line in @lines {
+    every id in line.refunds {
+      id < @lines.size and @lines[id].choice == :refund_of(purchase)
+    }
+  }
+
+  claim every line in @lines {
+    every turn, id in line.refunds {
+      every earlier in 0..turn { counts_before(@lines, line.refunds[earlier], id) }
+    }
+  }
+
+spec fn counts_before(lines: [Frozen<Line>], one: Int, other: Int) -> Bool {
+  lines[one].entry.date < lines[other].entry.date
+    or (lines[one].entry.date == lines[other].entry.date and one < other)
+}
 
 pub spec fn adds_up(split: [Part], amount: Amount) -> Bool {
   split.size > 0 and split.sum(part => part.amount) == amount
@@ -152,7 +181,7 @@ pub fn Book.file(edit self, id: LineId, take split: List<Part>) {
 
   if split.any(part => part.category >= @categories.size) { fail Refusal.no_such_category }
   if split.is_empty() or parts.total(split) != @lines[id].entry.amount { fail Refusal.wrong_total }
-  @lines[id] = with_choice(@lines[id], :filed(split.sorted_by(part => part.category)))
+  set_choice(edit @lines, id, :filed(split.sorted_by(part => part.category)))
 }
 
 // Records that a credit is a refund of a purchase.
@@ -168,7 +197,7 @@ pub fn Book.link_refund(edit self, id: LineId, purchase: LineId) {
 
   others = @lines.sum(line => line.refund_on(purchase)) - @lines[id].refund_on(purchase)
   if others - credit > cost { fail Refusal.over_refunded }
-  @lines[id] = with_choice(@lines[id], :refund_of(purchase))
+  set_choice(edit @lines, id, :refund_of(purchase))
 }
 
 pub fn Book.clear_choice(edit self, id: LineId) {
@@ -176,7 +205,7 @@ pub fn Book.clear_choice(edit self, id: LineId) {
 
   claim differ_only_in_choice(old @lines, @lines, id)
 
-  @lines[id] = with_choice(@lines[id], :unmade)
+  set_choice(edit @lines, id, :unmade)
 }
 
 pub fn Book.adopt(edit self, take rule: Rule) {
@@ -215,6 +244,19 @@ pub fn Book.remove_month(edit self, month: YearMonth) {
   self = rest
 }
 
-fn with_choice(line: Line, take choice: Choice) -> Frozen<Line> {
-  Frozen.of(Line { ..line, choice })
+// Every choice is stored through here, which keeps each purchase's `refunds` up to date.
+fn set_choice(edit lines: List<Frozen<Line>>, id: LineId, take choice: Choice) {
+  if lines[id].choice is :refund_of(purchase) {
+    lines[purchase].edit_value(line => line.refunds.retain(refund => refund != id))
+  }
+
+  if choice is :refund_of(purchase) {
+    others = lines[purchase].refunds
+    later =
+      others.find_where(other => (lines[other].entry.date, other) > (lines[id].entry.date, id))
+    turn = later else others.size
+    lines[purchase].edit_value(line => line.refunds.insert(turn, id))
+  }
+
+  lines[id].edit_value(line => line.choice = choice)
 }

@@ -28,6 +28,16 @@ test "refunds can add up to a purchase, and no further" {
   ledger.link_refund(3, 0)
 }
 
+test "a refund that's matched again, or filed, leaves its purchase's list" {
+  var ledger = book_of([("GAP", 50), ("GAP", 40), ("GAP", -5), ("GAP", -6)])
+  for id in [3, 2, 2] { ledger.link_refund(id, 0) }
+  expect ledger.lines[0].refunds == [2, 3]
+
+  ledger.link_refund(2, 1)
+  ledger.file(3, [part(home, -6)])
+  expect ledger.lines[0].refunds == [] and ledger.lines[1].refunds == [2]
+}
+
 test "only a credit refunds, and only a purchase is refunded" {
   var ledger = book_of([("GAP", 50), ("GAP", 20), ("GAP", -20), ("GAP", -5)])
   (id, purchase) = each((1, 0), (3, 2), (3, 3), (3, 4))

@@ -23,6 +23,9 @@ pub fn share_out(amount: Amount, like: [Part]) -> List<Part> {
 // Sets each of a purchase's refunds against what the earlier ones have left of its parts. Each
 // refund gets a share for every part, which may be zero.
 pub fn share_refunds(credits: [Amount], bought: [Part]) -> List<List<Part>> {
+  claim result.size == credits.size
+  claim every turn, shares in result { shares.sum(share => share.amount) == credits[turn] }
+
   var left = copy bought, refunds = List<List<Part>>()
   for credit in credits {
     shares = share_refund(credit, left)
@@ -36,15 +39,17 @@ pub fn share_refunds(credits: [Amount], bought: [Part]) -> List<List<Part>> {
 // If a refund is the size of what's left of just one part, that's probably what was returned. A
 // book that was edited by hand can have a negative part, which only a full return takes back.
 fn share_refund(credit: Amount, left: [Part]) -> List<Part> {
+  claim result.sum(share => share.amount) == credit
+
   if -credit == total(left) {
     return left.map(part => Part { ..part, amount: -part.amount })
   }
 
-  if left.count(part => part.amount == -credit) == 1 {
-    return left.map(part => Part {
-      ..part,
-      amount: if part.amount == -credit { credit } else { 0 },
-    })
+  if left.count(part => part.amount == -credit) == 1
+      and left.find_where(part => part.amount == -credit) is some(returned) {
+    var shares = left.map(part => Part { ..part, amount: 0 })
+    shares[returned].amount = credit
+    return shares
   }
 
   share_out(credit, left.map(part => Part { ..part, amount: max(part.amount, 0) }))

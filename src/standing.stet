@@ -67,22 +67,8 @@ fn refunded_parts(
   bought: [Part],
 ) -> List<Part> {
   if bought.is_empty() { return [] }
-
-  // Only a split needs the search for its other refunds.
-  if bought is [only] { return [Part { ..only, amount: lines[id].entry.amount }] }
-
-  refunds = refunds_of(lines, purchase)
+  refunds = lines[purchase].refunds
   turn = refunds.find(id) else panic("a refund is one of its purchase's")
   shares = parts.share_refunds(refunds.map(each => lines[each].entry.amount), bought)
   shares[turn].filter(share => share.amount != 0)
-}
-
-// Returns a purchase's refunds in date order, and in the order loaded within a date.
-fn refunds_of(lines: [Frozen<Line>], purchase: LineId) -> List<LineId> {
-  var ids = List<LineId>()
-  for id, line in lines {
-    if line.choice is :refund_of(refunded) and refunded == purchase { ids.push(id) }
-  }
-
-  ids.sorted_by(id => lines[id].entry.date)
 }

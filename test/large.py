@@ -18,9 +18,18 @@ rules = [
     {"words": [shop], "amounts": "any_purchase", "like": [{"category": category, "amount": 1}]}
     for shop, category in category_of.items()
 ]
+
+# The saved book has split orders that were returned item by item, so they add nothing to the table.
+lines = []
+split = [{"category": 1, "amount": 3000}, {"category": 7, "amount": 7000}]
+for month in months * 10:
+    order = {"month": month, "date": f"{month}-01", "description": "ORDER"}
+    refunds = [{**order, "amount": -cents, "refund_of": len(lines)} for cents in (3000, 3500, 3500)]
+    lines += [{**order, "amount": 10000, "parts": split}] + refunds
+
 os.mkdir("book")
 with open("book/book.json", "w") as book:
-    json.dump({"categories": names, "rules": rules, "lines": []}, book)
+    json.dump({"categories": names, "rules": rules, "lines": lines}, book)
 
 expected = Counter()
 with open("history.csv", "w") as history:
