@@ -31,12 +31,14 @@ A rule matches a line that has all of its words and one of its amounts. The rule
 - A line that you filed by hand goes where you put it, whatever the rules are. Adopting or removing a rule changes no choice, and making a choice changes no other.
 - A line with no choice is filed if, and only if, some rule matches it and all of the most specific ones agree. It then goes where they say. Whether an amount is in a rule's range, and a split's proportions, are only tested.
 - A split adds up to its line, and a purchase's refunds never come to more than it cost. A choice or a saved file that would break either is refused when it's entered.
+- When a purchase's refunds are shared out, together they take no more from any part than the purchase put there, and a full return takes all of every part. Each purchase lists just its own refunds, by date and then as they were loaded. That each refund's line then gets its own shares is only tested.
 - Loading a statement removes no line, and changes no line's date, description, amount, choice or refund link.
 
 ## What's only tested
 - Reading a statement, cleaning up names, and counting each line once when a file is loaded again.
 - Which lines move to another month, and that they're then counted once. This is tried on random downloads, beside a plain model.
-- Which rule is proposed, which purchases are offered for a refund, and which categories a refund goes back to.
+- Which rule is proposed, and which purchases are offered for a refund.
+- Which parts of a split each refund goes back to. This is tried on random returns, beside a plain model.
 - That adopting a rule does just what its preview showed. This is tried on random steps, beside a plain model of the rules.
 - The screen, the printed table and undo.
 - Saving, including a kill, a power loss, a full disk and two copies at once.

@@ -13,33 +13,108 @@ pub fn share_out(amount: Amount, like: [Part]) -> List<Part> {
   require not like.is_empty()
 
   claim result.size > 0 and result.sum(part => part.amount) == amount
+  claim if 0 < -amount <= like.sum(part => part.amount)
+      and every part in like { part.amount >= 0 } {
+    has_categories_of(result, like)
+      and every at, part in like { 0 <= -result[at].amount <= part.amount }
+  }
 
   // There are no proportions if the line that `like` came from was for nothing.
-  shares = Money(amount).split_by_weights(like.map(part => part.amount.units.abs()))
+  weights = like.map(part => part.amount.units.abs())
+  shares = Money(amount).split_by_weights(weights)
     else return [Part { category: like[0].category, amount }]
+  prove if every part in like { part.amount >= 0 } {
+    weights.sum() == like.sum(part => part.amount).units
+  }
+
+  prove if 0 < -amount.units <= weights.sum() {
+    every at in 0..like.size {
+      -shares[at].units * weights.sum() < -amount.units * weights[at] + weights.sum()
+    }
+  }
+
+  prove every at in 0..like.size {
+    if 0 < -amount.units <= weights.sum() { -shares[at].units <= weights[at] }
+  } by {
+    share_fits(-shares[at].units, -amount.units, weights[at], weights.sum())
+  }
+
   List.filled_by(like.size, at => Part { category: like[at].category, amount: shares[at] })
+}
+
+// Rounding up can't take a share past its weight, if no more than the whole is shared out.
+proof fn share_fits(share: Int, amount: Int, weight: Int, whole: Int) {
+  claim if 0 < amount <= whole and weight >= 0 and share * whole < amount * weight + whole {
+    share <= weight
+  }
 }
 
 // Sets each of a purchase's refunds against what the earlier ones have left of its parts. Each
 // refund gets a share for every part, which may be zero.
 pub fn share_refunds(credits: [Amount], bought: [Part]) -> List<List<Part>> {
+  // The book refuses any other refunds.
+  require credits.all(credit => credit < 0) and -credits.sum() <= total(bought)
+
   claim result.size == credits.size
-  claim every turn, shares in result { shares.sum(share => share.amount) == credits[turn] }
+  claim every turn, shares in result {
+    has_categories_of(shares, bought) and shares.sum(share => share.amount) == credits[turn]
+  }
+
+  // They never take more from a part than the purchase put there, and a full return takes it all.
+  claim every at, part in bought { is_within(taken_from(result, at), part.amount) }
+  claim if not credits.is_empty() and -credits.sum() == bought.sum(part => part.amount) {
+    every at, part in bought { taken_from(result, at) == part.amount }
+  }
 
   var left = copy bought, refunds = List<List<Part>>()
-  for credit in credits {
+  for turn, credit in credits {
+    invariant refunds.size == turn
+    invariant has_categories_of(left, bought)
+    invariant every shares in refunds { has_categories_of(shares, bought) }
+    invariant left.sum(part => part.amount)
+      == bought.sum(part => part.amount) + credits[..turn].sum()
+    invariant every at, part in bought { left[at].amount == part.amount - taken_from(refunds, at) }
+    invariant every at, part in bought { is_within(left[at].amount, part.amount) }
+    invariant if turn > 0 and left.sum(part => part.amount) == 0 {
+      every part in left { part.amount == 0 }
+    }
+
+    prove credits[turn + 1..].sum() <= 0
+    prove -credit <= left.sum(part => part.amount)
     shares = share_refund(credit, left)
-    for at, share in shares { left[at].amount += share.amount }
+    left = List.filled_by(left.size, at => Part {
+      ..left[at],
+      amount: left[at].amount + shares[at].amount,
+    })
+
     refunds.push(shares)
   }
 
   refunds
 }
 
+spec fn has_categories_of(shares: [Part], like: [Part]) -> Bool {
+  shares.size == like.size and every at, part in like { shares[at].category == part.category }
+}
+
+spec fn is_within(amount: Money, whole: Money) -> Bool {
+  0 <= amount <= whole or whole <= amount <= 0
+}
+
+spec fn taken_from(refunds: [List<Part>], at: Int) -> Money {
+  -refunds.sum(shares => shares.get(at)?.amount else 0)
+}
+
 // If a refund is the size of what's left of just one part, that's probably what was returned. A
 // book that was edited by hand can have a negative part, which only a full return takes back.
 fn share_refund(credit: Amount, left: [Part]) -> List<Part> {
-  claim result.sum(share => share.amount) == credit
+  proved require 0 < -credit <= left.sum(part => part.amount)
+
+  claim has_categories_of(result, left) and result.sum(share => share.amount) == credit
+  claim every at, part in left { is_within(-result[at].amount, part.amount) }
+  claim if -credit == left.sum(part => part.amount) {
+    every at, part in left { result[at].amount == -part.amount }
+  }
 
   if -credit == total(left) {
     return left.map(part => Part { ..part, amount: -part.amount })
@@ -52,5 +127,8 @@ fn share_refund(credit: Amount, left: [Part]) -> List<Part> {
     return shares
   }
 
-  share_out(credit, left.map(part => Part { ..part, amount: max(part.amount, 0) }))
+  refundable = left.map(part => Part { ..part, amount: max(part.amount, 0) })
+  proof sum_le(left, part => part.amount.units, part => max(part.amount, 0).units)
+  prove refundable.sum(part => part.amount) >= left.sum(part => part.amount)
+  share_out(credit, refundable)
 }
