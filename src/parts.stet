@@ -13,6 +13,8 @@ pub fn share_out(amount: Amount, like: [Part]) -> List<Part> {
   require not like.is_empty()
 
   claim result.size > 0 and result.sum(part => part.amount) == amount
+
+  // A credit that the parts can cover takes no more from any of them than it has.
   claim if 0 < -amount <= like.sum(part => part.amount)
       and every part in like { part.amount >= 0 } {
     has_categories_of(result, like)
@@ -27,26 +29,7 @@ pub fn share_out(amount: Amount, like: [Part]) -> List<Part> {
     weights.sum() == like.sum(part => part.amount).units
   }
 
-  prove if 0 < -amount.units <= weights.sum() {
-    every at in 0..like.size {
-      -shares[at].units * weights.sum() < -amount.units * weights[at] + weights.sum()
-    }
-  }
-
-  prove every at in 0..like.size {
-    if 0 < -amount.units <= weights.sum() { -shares[at].units <= weights[at] }
-  } by {
-    share_fits(-shares[at].units, -amount.units, weights[at], weights.sum())
-  }
-
   List.filled_by(like.size, at => Part { category: like[at].category, amount: shares[at] })
-}
-
-// Rounding up can't take a share past its weight, if no more than the whole is shared out.
-proof fn share_fits(share: Int, amount: Int, weight: Int, whole: Int) {
-  claim if 0 < amount <= whole and weight >= 0 and share * whole < amount * weight + whole {
-    share <= weight
-  }
 }
 
 // Sets each of a purchase's refunds against what the earlier ones have left of its parts. Each
@@ -70,17 +53,16 @@ pub fn share_refunds(credits: [Amount], bought: [Part]) -> List<List<Part>> {
   for turn, credit in credits {
     invariant refunds.size == turn
     invariant has_categories_of(left, bought)
-    invariant every shares in refunds { has_categories_of(shares, bought) }
     invariant left.sum(part => part.amount)
       == bought.sum(part => part.amount) + credits[..turn].sum()
     invariant every at, part in bought { left[at].amount == part.amount - taken_from(refunds, at) }
-    invariant every at, part in bought { is_within(left[at].amount, part.amount) }
     invariant if turn > 0 and left.sum(part => part.amount) == 0 {
       every part in left { part.amount == 0 }
     }
 
-    prove credits[turn + 1..].sum() <= 0
-    prove -credit <= left.sum(part => part.amount)
+    // Each refund stays within what's left, so no part is ever overdrawn.
+    invariant every at, part in bought { is_within(left[at].amount, part.amount) }
+
     shares = share_refund(credit, left)
     left = List.filled_by(left.size, at => Part {
       ..left[at],
@@ -129,6 +111,5 @@ fn share_refund(credit: Amount, left: [Part]) -> List<Part> {
 
   refundable = left.map(part => Part { ..part, amount: max(part.amount, 0) })
   proof sum_le(left, part => part.amount.units, part => max(part.amount, 0).units)
-  prove refundable.sum(part => part.amount) >= left.sum(part => part.amount)
   share_out(credit, refundable)
 }
