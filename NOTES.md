@@ -1,11 +1,8 @@
 # Notes
 
 ## Open questions
-- **Is a month a statement or a calendar month?** The totals have to equal the statement's, so a statement stays whole, under the month of its last line.
-- **What is the statement total?** A CSV export doesn't give one, so it's the sum of the lines, including payments and refunds.
-- **What makes a rule more specific?** Here it's more words, and then a narrower test of the amount: an exact amount, then a range, then any amount. Two ranges are equally specific.
-- **Does a new rule reach back into earlier months?** Here it does, and its preview shows those lines too.
-- **Is there more than one card?** A book is for one. A second card's line would be taken for a repeat if its date, description and amount were the same, so give each card its own `--book`.
+- **Should a book that already has lines twice be mended?** Here it isn't, since loading the statement again changes nothing. The extra lines only go if their month is removed and loaded again, which loses that month's choices.
+- **Should a closing-day fare stay put when other lines move?** Here it moves with them. So if two statements each have the same fare on closing day, and the second was also downloaded early, the two fares become one. That can't be told from a download that starts a day too soon.
 
 ## What must always hold
 1. My category totals plus the undecided lines equal the statement total, to the cent.
@@ -20,6 +17,8 @@
 
 ## Other rules
 **Statements**
+- A month is a statement, and not a calendar month. A statement stays whole, under the month of its last line.
+- A statement's total is the sum of its lines, including payments and refunds.
 - One row that can't be read, such as a footer with a total, refuses the whole file, with its line number.
 - A file is UTF-8, or else Latin-1. Its titles and the names of its months are in English, and a year of two digits is in this century.
 - An amount has at most two places, and is less than ten billion. `1,234` is a whole number, and `1.234` is refused.
@@ -30,6 +29,8 @@
 - The notice says how many lines moved, and from which months. A month that's left with no lines disappears.
 
 **Rules**
+- More words make a rule more specific, and then a narrower test of the amount. Two ranges are equally specific.
+- A new rule reaches back into earlier months, and its preview shows those lines too.
 - A proposed rule is for purchases or for credits, and never both, so a refund isn't filed by its purchase's rule.
 - It's the broadest rule that would file the line as you did and contradicts the fewest of your choices. It starts from the words of the name that similar choices share, then narrows the amounts, and then adds words.
 - Its range goes from half the least of the similar amounts to twice the greatest, but only halfway to one that you filed elsewhere.
@@ -46,6 +47,7 @@
 - Removing a month unlinks any refunds of its purchases.
 
 **The book**
+- A book is for one card. A second card's line would be taken for a repeat if its date, description and amount were the same, so give each card its own `--book`.
 - Card payments count toward the statement total, but not toward spending.
 - Categories can be added and renamed, but not removed. Only the first ten have keys, and two can't have names that differ only in case.
 - Undo goes back to the start of the session, after its statement was loaded.
