@@ -13,6 +13,10 @@ pub fn share_out(amount: Amount, like: [Part]) -> List<Part> {
   require not like.is_empty()
 
   claim result.size > 0 and result.sum(part => part.amount) == amount
+  claim is_in_proportion(result, amount, like)
+
+  // A purchase gets no negative part, and a credit no positive one.
+  claim every share in result { is_within(share.amount, amount) }
 
   // A credit that the parts can cover takes no more from any of them than it has.
   claim if 0 < -amount <= like.sum(part => part.amount)
@@ -30,6 +34,19 @@ pub fn share_out(amount: Amount, like: [Part]) -> List<Part> {
   }
 
   List.filled_by(like.size, at => Part { category: like[at].category, amount: shares[at] })
+}
+
+// Each share is less than a cent from its exact fraction of the amount. If `like` is for nothing,
+// its first category has it all.
+pub spec fn is_in_proportion(shares: [Part], amount: Amount, like: [Part]) -> Bool {
+  whole = like.sum(part => part.amount.units.abs())
+  if whole == 0 {
+    return like.size > 0 and shares == [Part { category: like[0].category, amount }]
+  }
+
+  has_categories_of(shares, like) and every at, part in like {
+    -whole < shares[at].amount.units * whole - amount.units * part.amount.units.abs() < whole
+  }
 }
 
 // Sets each of a purchase's refunds against what the earlier ones have left of its parts. Each

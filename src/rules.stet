@@ -17,6 +17,11 @@ pub type RuleId = Size
 pub type Verdict = no_rule | agreed(RuleId) | disagreed
 
 pub fn Amounts.has(self, amount: Amount) -> Bool {
+  // A range includes both of its ends, and a line for nothing counts as a purchase.
+  claim if self is :between(low, high) { result == not (amount < low or amount > high) }
+  claim if self is :exactly(only) { result == (amount - only == 0) }
+  claim if self is :any_purchase | :any_credit { result == ((amount < 0) == (self is :any_credit)) }
+
   match self {
     :any_purchase => amount >= 0
     :any_credit => amount < 0
@@ -37,7 +42,13 @@ pub fn Rule.matches(self, words: [Text], amount: Amount) -> Bool {
   @amounts.has(amount) and @words.all(word => words.has(word))
 }
 
-pub fn Rule.parts_for(self, amount: Amount) -> List<Part> { parts.share_out(amount, @like) }
+pub fn Rule.parts_for(self, amount: Amount) -> List<Part> {
+  // A rule divides all of a line among its own categories, in its own proportions.
+  claim result.size > 0 and result.sum(part => part.amount) == amount
+  claim parts.is_in_proportion(result, amount, @like)
+
+  parts.share_out(amount, @like)
+}
 
 // Each word counts for more than any test of the amount.
 fn Rule.specificity(self) -> Int { @words.size * 3 + narrowness(@amounts) }
