@@ -55,6 +55,13 @@ pub type Book {
     if line.choice is :filed(split) { adds_up(split, line.entry.amount) }
   }
 
+  // Choices and rules only name categories that exist, so no money can fall outside the table.
+  claim every line in @lines {
+    if line.choice is :filed(split) { parts.are_under(split, @categories.size) }
+  }
+
+  claim every rule in @rules { parts.are_under(rule.like, @categories.size) }
+
   // A refund is a credit, and is set against a purchase.
   claim every line in @lines {
     if line.choice is :refund_of(purchase) {
@@ -64,13 +71,7 @@ pub type Book {
 
   // A purchase is never refunded for more than it cost.
   claim every id in 0..@lines.size {
-    if @lines[id].entry.amount > 0 {
-      @lines.sum(line => if line.choice is :refund_of(purchase) and purchase == id {
-        -line.entry.amount
-      } else {
-        0
-      }) <= @lines[id].entry.amount
-    }
+    if @lines[id].entry.amount > 0 { refunded(@lines, id) <= @lines[id].entry.amount }
   }
 
   // Each line lists just its own refunds, in date order, and in the order loaded within a date.
@@ -99,13 +100,34 @@ pub spec fn adds_up(split: [Part], amount: Amount) -> Bool {
   split.size > 0 and split.sum(part => part.amount) == amount
 }
 
+// Returns how much of the purchase has been given back.
+pub spec fn refunded(lines: [Frozen<Line>], purchase: Int) -> Money {
+  lines.sum(line => if line.choice is :refund_of(id) and id == purchase {
+    -line.entry.amount
+  } else {
+    0
+  })
+}
+
+spec fn can_refund(lines: [Frozen<Line>], id: LineId, purchase: LineId) -> Bool {
+  (some(credit), some(bought)) = (lines.get(id), lines.get(purchase)) else return false
+  more = if credit.choice == :refund_of(purchase) { Money(0) } else { -credit.entry.amount }
+  credit.entry.amount < 0 < bought.entry.amount
+    and refunded(lines, purchase) + more <= bought.entry.amount
+}
+
 // The lines are the same, apart from the choice for one of them.
 spec fn differ_only_in_choice(before: [Frozen<Line>], after: [Frozen<Line>], id: Int) -> Bool {
   before.size == after.size and every at in 0..before.size {
     after[at].entry == before[at].entry
       and after[at].month == before[at].month
+      and after[at].merchant == before[at].merchant
       and (at == id or after[at].choice == before[at].choice)
   }
+}
+
+pub spec fn has_same_setup(one: Book, other: Book) -> Bool {
+  identical(one.categories, other.categories) and identical(one.rules, other.rules)
 }
 
 // Returns how much this line gives back on that purchase.
@@ -126,11 +148,24 @@ pub table Refusal  | message: Str {
 pub fn Book.new(take categories: Categories = first_categories) -> Book { Book { categories } }
 
 pub fn Book.add_line(edit self, month: YearMonth, take entry: Entry) {
+  claim @lines.size == (old @lines).size + 1 and identical(@lines[..@lines.size - 1], old @lines)
+  claim @lines.last() is some(line)
+    and line.month == month
+    and line.entry == entry
+    and line.choice is :unmade
+  claim has_same_setup(self, old self)
+
   @lines.push(Frozen.of(Line { month, merchant: Merchant.of(entry.description), entry }))
 }
 
 pub fn Book.move_line(edit self, id: LineId, month: YearMonth) {
   require id < @lines.size
+
+  claim @lines.size == (old @lines).size and every at, line in old @lines {
+    @lines[at].value == Line { ..line.value, month: if at == id { month } else { line.month } }
+  }
+
+  claim has_same_setup(self, old self)
 
   @lines[id].edit_value(line => line.month = month)
 }
@@ -145,6 +180,8 @@ pub fn Book.category_named(self, name: Str) -> Category? {
 }
 
 pub fn Book.add_category(edit self, name: Str) -> Category {
+  claim identical(@lines, old @lines) and identical(@rules, old @rules)
+
   if @category_named(name) is not none { fail Refusal.name_taken }
   @categories.push(category_name(name))
   @categories.size - 1
@@ -152,6 +189,8 @@ pub fn Book.add_category(edit self, name: Str) -> Category {
 
 pub fn Book.rename_category(edit self, category: Category, name: Str) {
   require category < @categories.size
+
+  claim identical(@lines, old @lines) and identical(@rules, old @rules)
 
   if @category_named(name) is some(holder) and holder != category { fail Refusal.name_taken }
   @categories[category] = category_name(name)
@@ -177,7 +216,8 @@ pub fn Book.file(edit self, id: LineId, take split: List<Part>) {
     @lines[id].choice is :filed(kept) and is_permutation(kept, split)
   }
 
-  claim differ_only_in_choice(old @lines, @lines, id)
+  claim differ_only_in_choice(old @lines, @lines, id) and has_same_setup(self, old self)
+  claim if fails { identical(self, old self) }
 
   if split.any(part => part.category >= @categories.size) { fail Refusal.no_such_category }
   if split.is_empty() or parts.total(split) != @lines[id].entry.amount { fail Refusal.wrong_total }
@@ -188,8 +228,11 @@ pub fn Book.file(edit self, id: LineId, take split: List<Part>) {
 pub fn Book.link_refund(edit self, id: LineId, purchase: LineId) {
   require id < @lines.size
 
+  // A credit is only refused if the purchase hasn't that much left to refund.
+  claim succeeds == can_refund(old @lines, id, purchase)
   claim if succeeds { @lines[id].choice == :refund_of(purchase) }
-  claim differ_only_in_choice(old @lines, @lines, id)
+  claim differ_only_in_choice(old @lines, @lines, id) and has_same_setup(self, old self)
+  claim if fails { identical(self, old self) }
 
   credit = @lines[id].entry.amount
   cost = @lines.get(purchase)?.entry.amount else fail Refusal.not_a_refund
@@ -203,13 +246,16 @@ pub fn Book.link_refund(edit self, id: LineId, purchase: LineId) {
 pub fn Book.clear_choice(edit self, id: LineId) {
   require id < @lines.size
 
-  claim differ_only_in_choice(old @lines, @lines, id)
+  claim @lines[id].choice is :unmade
+  claim differ_only_in_choice(old @lines, @lines, id) and has_same_setup(self, old self)
 
   set_choice(edit @lines, id, :unmade)
 }
 
 pub fn Book.adopt(edit self, take rule: Rule) {
   claim identical(@lines, old @lines)
+  claim succeeds == (parts.are_under(rule.like, @categories.size) and not (old @rules).has(rule))
+  claim identical(@rules, if succeeds { old @rules + [rule] } else { old @rules })
 
   if rule.like.any(part => part.category >= @categories.size) { fail Refusal.no_such_category }
   if @rules.has(rule) { fail Refusal.known_rule }
@@ -220,6 +266,7 @@ pub fn Book.remove_rule(edit self, id: RuleId) {
   require id < @rules.size
 
   claim identical(@lines, old @lines)
+  claim identical(@rules, (old @rules).without(id))
 
   _ = @rules.remove(id)
 }

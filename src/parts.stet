@@ -8,6 +8,10 @@ pub data Part { category: Category, amount: Amount }
 
 pub fn total(parts: [Part]) -> Money { parts.sum(part => part.amount) }
 
+pub spec fn are_under(split: [Part], category_count: Int) -> Bool {
+  every part in split { part.category < category_count }
+}
+
 // Divides an amount among the same categories as `like`, in the same proportions.
 pub fn share_out(amount: Amount, like: [Part]) -> List<Part> {
   require not like.is_empty()
