@@ -8,6 +8,10 @@ pub data Part { category: Category, amount: Amount }
 
 pub fn total(parts: [Part]) -> Money { parts.sum(part => part.amount) }
 
+pub spec fn amount_under(split: [Part], category: Int) -> Money {
+  split.sum(part => if part.category == category { part.amount } else { 0 })
+}
+
 pub spec fn are_under(split: [Part], category_count: Int) -> Bool {
   every part in split { part.category < category_count }
 }
