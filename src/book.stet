@@ -202,6 +202,9 @@ fn category_name(typed: Str) -> CategoryName {
 
 // Returns the categories as they're listed, with card payments last.
 pub fn Book.category_order(self) -> List<Category> {
+  claim result.size == @categories.size and result.last() == card_payment
+  claim every row in 0..result.size - 1 { result[row] == row + 1 }
+
   List.filled_by(@categories.size, row => (card_payment + 1 + row) % @categories.size)
 }
 
