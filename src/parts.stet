@@ -74,6 +74,19 @@ pub fn share_refunds(credits: [Amount], bought: [Part]) -> List<List<Part>> {
     every at, part in bought { taken_from(result, at) == part.amount }
   }
 
+  // The same goes for each category, even if a book was edited to name one in two parts.
+  claim if every part in bought { part.amount >= 0 } {
+    every category: Category {
+      0 <= taken_under(result, category) <= amount_under(bought, category)
+    }
+  }
+
+  claim if not credits.is_empty() and -credits.sum() == bought.sum(part => part.amount) {
+    every category: Category {
+      taken_under(result, category) == amount_under(bought, category)
+    }
+  }
+
   var left = copy bought, refunds = List<List<Part>>()
   for turn, credit in credits {
     invariant refunds.size == turn
@@ -81,6 +94,11 @@ pub fn share_refunds(credits: [Amount], bought: [Part]) -> List<List<Part>> {
     invariant left.sum(part => part.amount)
       == bought.sum(part => part.amount) + credits[..turn].sum()
     invariant every at, part in bought { left[at].amount == part.amount - taken_from(refunds, at) }
+    invariant every category: Category {
+      amount_under(left, category)
+        == amount_under(bought, category) - taken_under(refunds, category)
+    }
+
     invariant if turn > 0 and left.sum(part => part.amount) == 0 {
       every part in left { part.amount == 0 }
     }
@@ -110,6 +128,10 @@ spec fn is_within(amount: Money, whole: Money) -> Bool {
 
 spec fn taken_from(refunds: [List<Part>], at: Int) -> Money {
   -refunds.sum(shares => shares.get(at)?.amount else 0)
+}
+
+pub spec fn taken_under(refunds: [List<Part>], category: Int) -> Money {
+  -refunds.sum(shares => amount_under(shares, category))
 }
 
 // If a refund is the size of what's left of just one part, that's probably what was returned. A

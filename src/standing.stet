@@ -1,7 +1,10 @@
 // Where a line's money goes, and why. What the rules decide is worked out here each time and is
 // never stored, so it can't take the place of a choice.
+part proofs/standing
+
 import ./book { Book, Line, LineId }
-import ./parts { Part }
+import ./money { Money }
+import ./parts { Category, Part }
 import ./rules { Rule, RuleId }
 
 pub type Reason = unexplained | rules_disagree | by_rule(RuleId) | by_hand | as_refund(LineId)
@@ -35,6 +38,21 @@ pub fn of(lines: [Frozen<Line>], adopted: [Rule], id: LineId) -> Standing {
 
   claim if lines[id].choice is :refund_of(purchase) { result.reason == :as_refund(purchase) }
 
+  // A refund is undecided while its purchase is, and otherwise has the shares of its own turn.
+  claim if lines[id].choice is :refund_of(purchase) {
+    result.is_undecided() == on_its_own(lines[purchase], adopted).is_undecided()
+  }
+
+  claim if lines[id].choice is :refund_of(purchase) and not result.is_undecided() {
+    bought = on_its_own(lines[purchase], adopted).parts
+    lines[purchase].refunds.find(id) is some(turn)
+      and result.parts
+        == refund_shares(lines, purchase, bought)[turn].filter(share => share.amount != 0)
+  }
+
+  // A line that isn't a refund doesn't depend on any other.
+  claim if lines[id].choice is not :refund_of(_) { result == on_its_own(lines[id], adopted) }
+
   line = lines[id]
   :refund_of(purchase) = line.choice else return on_its_own(line, adopted)
   bought = on_its_own(lines[purchase], adopted)
@@ -45,6 +63,11 @@ pub fn of(lines: [Frozen<Line>], adopted: [Rule], id: LineId) -> Standing {
 }
 
 pub fn in_book(ledger: Book, id: LineId) -> Standing { of(ledger.lines, ledger.rules, id) }
+
+// Returns what each of a purchase's refunds takes from each of its parts.
+fn refund_shares(lines: [Frozen<Line>], purchase: LineId, bought: [Part]) -> List<List<Part>> {
+  parts.share_refunds(lines[purchase].refunds.map(each => lines[each].entry.amount), bought)
+}
 
 // Returns the standing of a line that isn't a refund.
 fn on_its_own(line: Line, adopted: [Rule]) -> Standing {
@@ -67,8 +90,54 @@ fn refunded_parts(
   bought: [Part],
 ) -> List<Part> {
   if bought.is_empty() { return [] }
-  refunds = lines[purchase].refunds
-  turn = refunds.find(id) else panic("a refund is one of its purchase's")
-  shares = parts.share_refunds(refunds.map(each => lines[each].entry.amount), bought)
-  shares[turn].filter(share => share.amount != 0)
+  turn = lines[purchase].refunds.find(id) else panic("a refund is one of its purchase's")
+  refund_shares(lines, purchase, bought)[turn].filter(share => share.amount != 0)
+}
+
+// A purchase's refunds never take more from a category than the purchase put there, and a full
+// return takes it all. Only a book that was edited by hand can give a purchase a negative part.
+pub proof fn refunds_overdraw_no_category(ledger: Book, purchase: LineId, category: Category) {
+  require purchase < ledger.lines.size and ledger.lines[purchase].entry.amount > 0
+  require every id in 0..ledger.lines.size { in_book(ledger, id) returns _ }
+
+  spec bought = in_book(ledger, purchase).parts
+  spec taken =
+    -range_list(0, ledger.lines.size).sum(id => given_back(ledger, id, purchase, category))
+
+  claim if every part in bought { part.amount >= 0 } {
+    0 <= taken <= parts.amount_under(bought, category)
+  }
+
+  claim if book.refunded(ledger.lines, purchase) == ledger.lines[purchase].entry.amount {
+    taken == parts.amount_under(bought, category)
+  }
+
+  spec refunds = ledger.lines[purchase].refunds
+  spec credits = refunds.map(id => ledger.lines[id].entry.amount)
+  sum_of_refunds(ledger, purchase, id => given_back(ledger, id, purchase, category).units)
+  prove taken == -refunds.sum(id => given_back(ledger, id, purchase, category))
+  refunded_is_listed(ledger, purchase)
+  prove book.refunded(ledger.lines, purchase) == -credits.sum()
+  prove bought == on_its_own(ledger.lines[purchase], ledger.rules).parts
+  if refunds.is_empty() or bought.is_empty() {
+    prove every id in refunds { given_back(ledger, id, purchase, category) == 0 }
+  } else {
+    prove in_book(ledger, refunds[0]).parts.size > 0
+    spec shares = refund_shares(ledger.lines, purchase, bought)
+    prove every turn, id in refunds {
+      given_back(ledger, id, purchase, category) == parts.amount_under(shares[turn], category)
+    } by {
+      prove refunds.find(id) == turn
+      prove in_book(ledger, id).parts == shares[turn].filter(share => share.amount != 0)
+    }
+
+    prove refunds.map(id => given_back(ledger, id, purchase, category))
+      == shares.map(each => parts.amount_under(each, category))
+    prove taken == parts.taken_under(shares, category)
+  }
+}
+
+spec fn given_back(ledger: Book, id: Int, purchase: LineId, category: Category) -> Money {
+  if ledger.lines.get(id)?.choice != :refund_of(purchase) { return 0 }
+  parts.amount_under(in_book(ledger, id).parts, category)
 }
