@@ -23,12 +23,48 @@ pub data Outcome { line: LineId, effect: Effect, before: List<Part>, after: List
 
 // Lists every line that the rule matches, and every refund that would follow one of them.
 pub fn of(ledger: Book, rule: Rule) -> List<Outcome> {
+  spec lines = ledger.lines
+
+  // A line that's listed goes from and to just where it says, and the rest stay where they are.
+  claim every outcome in result { is_accurate(outcome, ledger, rule) }
+  claim every id in 0..lines.size { is_listed(result, id) or stays(ledger, rule, id) }
+  claim every outcome in result { is_well_named(outcome, ledger, rule) }
+
+  // Each line that the rule matches is listed, and no line is listed twice.
+  claim every id, line in lines {
+    if applies(rule, line) { is_listed(result, id) }
+  }
+
+  claim every at, outcome in result {
+    every earlier in 0..at { result[earlier].line != outcome.line }
+  }
+
   with_rule = ledger.rules + [rule]
   var outcomes = List<Outcome>()
   for id, line in reverse ledger.lines {
+    invariant every outcome in outcomes {
+      id <= outcome.line and is_accurate(outcome, ledger, rule)
+    }
+
+    invariant every outcome in outcomes { is_well_named(outcome, ledger, rule) }
+    invariant every seen in id..lines.size {
+      is_listed(outcomes, seen) or stays(ledger, rule, seen)
+    }
+
+    invariant every seen in id..lines.size {
+      if applies(rule, lines[seen]) { is_listed(outcomes, seen) }
+    }
+
+    invariant every at, outcome in outcomes {
+      every earlier in 0..at { outcomes[earlier].line != outcome.line }
+    }
+
     is_match = applies(rule, line)
     follows = line.choice is :refund_of(purchase) and applies(rule, ledger.lines[purchase])
-    if not is_match and not follows { continue }
+    if not is_match and not follows {
+      proof standing.unmatched_rule_changes_nothing(lines, ledger.rules, with_rule, rule, id)
+      continue
+    }
 
     before = standing.in_book(ledger, id).parts
     after = standing.of(ledger.lines, with_rule, id).parts
@@ -43,6 +79,39 @@ pub fn of(ledger: Book, rule: Rule) -> List<Outcome> {
   }
 
   outcomes.sorted_by(outcome => Int(outcome.effect))
+}
+
+pub spec fn is_listed(outcomes: [Outcome], id: Int) -> Bool {
+  any outcome in outcomes { outcome.line == id }
+}
+
+spec fn is_accurate(outcome: Outcome, ledger: Book, rule: Rule) -> Bool {
+  outcome.line < ledger.lines.size
+    and outcome.before == standing.in_book(ledger, outcome.line).parts
+    and outcome.after == standing.of(ledger.lines, ledger.rules + [rule], outcome.line).parts
+}
+
+// The effect is the one that its case describes, so no choice that disagrees goes unmentioned.
+spec fn is_well_named(outcome: Outcome, ledger: Book, rule: Rule) -> Bool {
+  line = ledger.lines.get(outcome.line) else return false
+  (before, after) = (outcome.before, outcome.after)
+  is_as_rule_says = after == rule.parts_for(line.entry.amount)
+  match outcome.effect {
+    :disagrees => after == before and not is_as_rule_says and line.choice is not :unmade
+    :ties => after.is_empty() and line.choice is not :filed(_)
+    :moves => after != before and not before.is_empty() and not after.is_empty()
+    :catches => before.is_empty() and not after.is_empty()
+    :outranked =>
+      after == before and not after.is_empty() and not is_as_rule_says and line.choice is :unmade
+    :agrees => after == before and is_as_rule_says
+  }
+}
+
+spec fn stays(ledger: Book, rule: Rule, id: LineId) -> Bool {
+  if standing.in_book(ledger, id) returns before
+      and standing.of(ledger.lines, ledger.rules + [rule], id) returns after {
+    after.parts == before.parts
+  }
 }
 
 pub fn applies(rule: Rule, line: Line) -> Bool {

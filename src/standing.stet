@@ -141,3 +141,33 @@ spec fn given_back(ledger: Book, id: Int, purchase: LineId, category: Category) 
   if ledger.lines.get(id)?.choice != :refund_of(purchase) { return 0 }
   parts.amount_under(in_book(ledger, id).parts, category)
 }
+
+// A new rule leaves a line alone, unless it matches that line or the purchase that it refunds.
+pub proof fn unmatched_rule_changes_nothing(
+  lines: [Frozen<Line>],
+  adopted: [Rule],
+  with_rule: [Rule],
+  rule: Rule,
+  id: LineId,
+) {
+  require id < lines.size and identical(with_rule, adopted + [rule])
+
+  spec own = if lines[id].choice is :refund_of(purchase) { purchase } else { id }
+
+  require own < lines.size and not rule.matches(lines[own].merchant.words, lines[own].entry.amount)
+
+  claim if of(lines, adopted, id) returns before and of(lines, with_rule, id) returns after {
+    after.parts == before.parts
+  }
+
+  spec words = lines[own].merchant.words
+  spec amount = lines[own].entry.amount
+  prove every at in 0..with_rule.size {
+    rules.leads(with_rule, at, words, amount) == rules.leads(adopted, at, words, amount)
+  }
+
+  prove if on_its_own(lines[own], adopted) returns before
+      and on_its_own(lines[own], with_rule) returns after {
+    after.parts == before.parts
+  }
+}
