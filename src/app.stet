@@ -2,8 +2,9 @@
 import time { YearMonth }
 import ./book { Book, LineId }
 import ./parts { Category, Part }
+import ./preview
 import ./refunds
-import ./rule_draft { RuleDraft }
+import ./rule_draft { Adjustment, RuleDraft }
 import ./rules { RuleId }
 import ./split_draft { SplitDraft }
 import ./standing
@@ -35,13 +36,19 @@ pub type App {
   pub readonly page: Page = :lines,
   // The selected row of any other page.
   pub page_row: Size = 0,
-  pub dialog: Dialog = :closed,
+  pub readonly dialog: Dialog = :closed,
   pub dialog_row: Size = 0,
   pub typed: Text = "",
   pub notice: Text = "",
   pub readonly has_unsaved_changes: Bool = false,
   pub readonly save_problem: Text? = none,
   past: List<Version> = [],
+}
+  // A preview is never shown of any book but this one.
+  claim @dialog.is_current(@book)
+
+spec fn Dialog.is_current(self, ledger: Book) -> Bool {
+  if self is :rule(draft) { identical(draft.previewed_book, ledger) }
 }
 
 pub fn App.new(take ledger: Book, month: YearMonth) -> App {
@@ -91,6 +98,8 @@ fn App.undecided_row(self, start: Size) -> Size? {
 }
 
 pub fn App.go_to_next_undecided(edit self) {
+  claim identical(self, App { ..old self, selected: @selected, notice: @notice })
+
   if @undecided_row(@selected + 1) is some(row) {
     @selected = row
   } else {
@@ -121,6 +130,10 @@ pub fn App.rename_category(edit self, category: Category) {
 pub fn App.start_split(edit self) {
   id = @selected_line() else return
   @open(:split(SplitDraft.new(@book, @book.lines[id])))
+}
+
+pub fn App.edit_split(edit self, apply: fn(edit SplitDraft)) {
+  if edit @dialog is :split(draft) { apply(edit draft) }
 }
 
 // Gives any rest to that category. If the split still doesn't add up, its dialog stays open.
@@ -156,7 +169,24 @@ pub fn App.propose_rule(edit self) {
   }
 }
 
+pub fn App.adjust_rule(edit self, adjustment: Adjustment) {
+  if edit @dialog is :rule(draft) { draft.adjust(@book, adjustment) }
+}
+
 pub fn App.adopt_rule(edit self) {
+  // The rule that was shown is added, unless the book refuses it.
+  claim identical(@book.lines, old @book.lines)
+  claim if old @dialog is :rule(draft) and (old @book).would_adopt(draft.rule) {
+    identical(@book.rules, old @book.rules + [draft.rule])
+  } else {
+    identical(@book.rules, old @book.rules)
+  }
+
+  // It then does just what its preview showed.
+  claim if old @dialog is :rule(draft) and (old @book).would_adopt(draft.rule) {
+    preview.came_true(draft.outcomes, old @book, @book)
+  }
+
   :rule(draft) = replace(edit @dialog, :closed) else return
   if @change(ledger => ledger.adopt(draft.rule)) { @go_to_next_undecided() }
 }
@@ -193,7 +223,11 @@ pub fn App.link_refund(edit self, purchase: LineId) {
   if @change(ledger => ledger.link_refund(id, purchase)) { @go_to_next_undecided() }
 }
 
-pub fn App.open(edit self, take dialog: Dialog) { (@dialog, @dialog_row, @typed) = (dialog, 0, "") }
+pub fn App.open(edit self, take dialog: Dialog) {
+  proved require dialog.is_current(@book)
+
+  (@dialog, @dialog_row, @typed) = (dialog, 0, "")
+}
 
 pub fn App.close_dialog(edit self) { @dialog = :closed }
 
@@ -208,8 +242,8 @@ pub fn App.clear_choice(edit self) {
 
 pub fn App.undo(edit self) {
   if @past.pop() is some(version) {
-    (@book, @month, @selected) = (version.book, version.month, version.selected)
-    @has_unsaved_changes = true
+    @set_book(version.book)
+    (@month, @selected) = (version.month, version.selected)
     @notice = "Undone."
   } else {
     @notice = "There's nothing to undo."
@@ -229,7 +263,12 @@ fn App.change(edit self, apply: fn(edit Book) fails book.Refusal) -> Bool {
   }
 
   @past.push(Version { book: @book, month: @month, selected: @selected })
-  @book = Frozen.of(changed)
-  @has_unsaved_changes = true
+  @set_book(Frozen.of(changed))
   true
+}
+
+// A preview that's open would be out of date, so it closes.
+fn App.set_book(edit self, take ledger: Frozen<Book>) {
+  if @dialog is :rule(_) { @dialog = :closed }
+  (@book, @has_unsaved_changes) = (ledger, true)
 }

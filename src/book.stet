@@ -255,9 +255,13 @@ pub fn Book.clear_choice(edit self, id: LineId) {
   set_choice(edit @lines, id, :unmade)
 }
 
+pub spec fn Book.would_adopt(self, rule: Rule) -> Bool {
+  parts.are_under(rule.like, @categories.size) and not @rules.has(rule)
+}
+
 pub fn Book.adopt(edit self, take rule: Rule) {
   claim identical(@lines, old @lines)
-  claim succeeds == (parts.are_under(rule.like, @categories.size) and not (old @rules).has(rule))
+  claim succeeds == (old self).would_adopt(rule)
   claim identical(@rules, if succeeds { old @rules + [rule] } else { old @rules })
 
   if rule.like.any(part => part.category >= @categories.size) { fail Refusal.no_such_category }

@@ -25,6 +25,8 @@ pub data Outcome { line: LineId, effect: Effect, before: List<Part>, after: List
 pub fn of(ledger: Book, rule: Rule) -> List<Outcome> {
   spec lines = ledger.lines
 
+  claim foretells(result, ledger, rule)
+
   // A line that's listed goes from and to just where it says, and the rest stay where they are.
   claim every outcome in result { is_accurate(outcome, ledger, rule) }
   claim every id in 0..lines.size { is_listed(result, id) or stays(ledger, rule, id) }
@@ -81,7 +83,27 @@ pub fn of(ledger: Book, rule: Rule) -> List<Outcome> {
   outcomes.sorted_by(outcome => Int(outcome.effect))
 }
 
-pub spec fn is_listed(outcomes: [Outcome], id: Int) -> Bool {
+// Once the rule is adopted, the lines that are listed have gone from and to just where it says, and
+// no other line has moved.
+pub spec fn foretells(outcomes: [Outcome], ledger: Book, rule: Rule) -> Bool {
+  every adopted: Book {
+    if identical(adopted.lines, ledger.lines) and identical(adopted.rules, ledger.rules + [rule]) {
+      came_true(outcomes, ledger, adopted)
+    }
+  }
+}
+
+pub spec fn came_true(outcomes: [Outcome], before: Book, after: Book) -> Bool {
+  after.lines.size == before.lines.size and every id in 0..before.lines.size {
+    if standing.in_book(before, id) returns was and standing.in_book(after, id) returns now {
+      (is_listed(outcomes, id) or now.parts == was.parts) and every outcome in outcomes {
+        if outcome.line == id { outcome.before == was.parts and outcome.after == now.parts }
+      }
+    }
+  }
+}
+
+spec fn is_listed(outcomes: [Outcome], id: Int) -> Bool {
   any outcome in outcomes { outcome.line == id }
 }
 

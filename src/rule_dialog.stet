@@ -41,16 +41,16 @@ pub fn show(edit state: App) {
     ui.separator()
     if ui.is_pressed(:enter, help: "adopt") { state.adopt_rule() }
     if ui.is_pressed(:escape, help: "skip") { state.skip_rule() }
-    if edit state.dialog is :rule(edited) { adjust(edit edited, state.book) }
+    adjust(edit state)
     ui.key_help()
   })
 }
 
-fn adjust(edit draft: RuleDraft, ledger: Book) {
-  if ui.is_pressed(:left) { draft.move_cursor(-1) }
-  if ui.is_pressed(:right, help: "next word") { draft.move_cursor(1) }
-  if ui.is_pressed(:char(' '), help: "word in/out") { draft.toggle_word(ledger) }
-  if ui.is_pressed(:char('a'), help: "amounts") { draft.cycle_amounts(ledger) }
+fn adjust(edit state: App) {
+  if ui.is_pressed(:left) { state.adjust_rule(:move_cursor(-1)) }
+  if ui.is_pressed(:right, help: "next word") { state.adjust_rule(:move_cursor(1)) }
+  if ui.is_pressed(:char(' '), help: "word in/out") { state.adjust_rule(:toggle_word) }
+  if ui.is_pressed(:char('a'), help: "amounts") { state.adjust_rule(:cycle_amounts) }
 }
 
 fn word_choices(draft: RuleDraft) {

@@ -47,3 +47,14 @@ test "earlier choices that disagree are shown, and they stay" {
   adopted = screen.press("\r")
   expect adopted.contains("40.00 Transport hand") and adopted.contains("38.00 Eating out rule")
 }
+
+test "the book can't change under a preview" {
+  var screen = fuel()
+  shown = screen.press("3")
+  expect screen.press(each("u", "x", "1", "s")) == shown
+
+  // No key does this, but if the book does change, there's no preview left to adopt.
+  screen.state.undo()
+  screen.state.adopt_rule()
+  expect screen.state.book.value == fuel().state.book.value
+}

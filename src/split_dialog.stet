@@ -23,7 +23,7 @@ pub fn show(edit state: App) {
     ui.separator()
     rest_of(draft)
     category = order[state.dialog_row]
-    if edit state.dialog is :split(edited) { type_amount(edit edited, category) }
+    state.edit_split((edit edited) => type_amount(edit edited, category))
     if ui.is_pressed(:enter, help: "rest here, and finish") { state.finish_split(category) }
     if ui.is_pressed(:escape, help: "cancel") { state.close_dialog() }
     ui.key_help()
