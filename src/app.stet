@@ -47,6 +47,19 @@ pub type App {
   // A preview is never shown of any book but this one.
   claim @dialog.is_current(@book)
 
+  // Every change to the book is marked as unsaved, until the app is told that it has been saved.
+  claim every method except [mark_saved] {
+    @has_unsaved_changes or (not old @has_unsaved_changes and identical(@book, old @book))
+  }
+
+  // Each change is one step for undo, which keeps the book as it was.
+  claim every method except [undo] {
+    (identical(@book, old @book) and identical(@past, old @past))
+      or (@past.last() is some(version)
+        and identical(version.book, old @book)
+        and identical(@past, old @past + [version]))
+  }
+
 spec fn Dialog.is_current(self, ledger: Book) -> Bool {
   if self is :rule(draft) { identical(draft.previewed_book, ledger) }
 }
@@ -241,9 +254,16 @@ pub fn App.clear_choice(edit self) {
 }
 
 pub fn App.undo(edit self) {
+  claim if (old @past).last() is some(version) {
+    identical(@book, version.book) and identical(@past + [version], old @past)
+  } else {
+    identical(@book, old @book) and @past.is_empty()
+  }
+
   if @past.pop() is some(version) {
-    @set_book(version.book)
-    (@month, @selected) = (version.month, version.selected)
+    @close_preview()
+    (@book, @month, @selected) = (version.book, version.month, version.selected)
+    @has_unsaved_changes = true
     @notice = "Undone."
   } else {
     @notice = "There's nothing to undo."
@@ -262,13 +282,14 @@ fn App.change(edit self, apply: fn(edit Book) fails book.Refusal) -> Bool {
     return false
   }
 
+  @close_preview()
   @past.push(Version { book: @book, month: @month, selected: @selected })
-  @set_book(Frozen.of(changed))
+  @book = Frozen.of(changed)
+  @has_unsaved_changes = true
   true
 }
 
-// A preview that's open would be out of date, so it closes.
-fn App.set_book(edit self, take ledger: Frozen<Book>) {
-  if @dialog is :rule(_) { @dialog = :closed }
-  (@book, @has_unsaved_changes) = (ledger, true)
+// A preview is out of date once the book changes.
+fn App.close_preview(edit self) {
+  if @dialog is :rule(_) { @close_dialog() }
 }

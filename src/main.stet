@@ -43,6 +43,10 @@ Options is cli.Cli {
 const time_to_stop = 5s
 const time_between_retries = 2s
 
+// Nothing else writes the book, or tells the app that it's saved.
+claim never uses files except [files.read, lock_book, save]
+claim never uses App.mark_saved except [try_to_save]
+
 type Failure { message: Text }
 
 fn book_folder(options: Options) -> Path {
@@ -79,6 +83,10 @@ fn load(folder: Path) -> Book {
 }
 
 fn save(folder: Path, ledger: Book) {
+  claim if succeeds {
+    any io.save_private(_, bytes) returned _ { bytes == book_file.encode(ledger).bytes }
+  }
+
   io.save_private("{folder}/book.json", book_file.encode(ledger)) catch e {
     fail Failure { message: "can't save the book: {e}" }
   }
@@ -122,6 +130,9 @@ fn open_book(folder: Path, options: Options) -> App {
 // A change is saved before the frame that shows it is painted. After a failure, the user can keep
 // working, and the save is tried again every so often.
 fn autosave(folder: Path, edit app: App) {
+  // Afterward the book is saved, or else there's a problem for the screen to show.
+  claim not app.has_unsaved_changes or app.save_problem is not none
+
   if app.has_unsaved_changes and app.save_problem is none { try_to_save(folder, edit app) }
   if app.save_problem is not none and ui.every("retry", time_between_retries) {
     try_to_save(folder, edit app)
@@ -129,6 +140,11 @@ fn autosave(folder: Path, edit app: App) {
 }
 
 fn try_to_save(folder: Path, edit app: App) {
+  // A change only counts as saved once the book that has it has been written.
+  claim before App.mark_saved(marked) {
+    last save(into, ledger) returned _ and into == folder and identical(ledger, marked.book.value)
+  }
+
   save(folder, app.book) catch failure { return app.mark_save_failed(failure.message) }
   app.mark_saved()
 }
