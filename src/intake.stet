@@ -28,30 +28,66 @@ pub fn add(edit ledger: Book, entries: [Entry], given_month: YearMonth? = none) 
     ledger.lines[id].entry == line.entry and ledger.lines[id].choice == line.choice
   }
 
+  claim book.has_same_setup(ledger, old ledger)
+
+  // Afterward the book has every line of the file, so loading it again changes nothing.
+  claim has_all(ledger.lines, entries)
+  claim if has_all(old ledger.lines, entries) { identical(ledger, old ledger) }
+
+  // No line is added that the book already had, unless there's a warning. Such lines share a date.
+  claim if result.lookalikes == 0 {
+    every entry: Entry {
+      extra_copies(old ledger.lines, entries, ledger.lines, entry) == 0
+    }
+  }
+
+  claim every one: Entry {
+    every other: Entry {
+      if extra_copies(old ledger.lines, entries, ledger.lines, one) > 0
+          and extra_copies(old ledger.lines, entries, ledger.lines, other) > 0 {
+        one.date == other.date
+      }
+    }
+  }
+
+  // A statement's month has each of its lines once, whether that line was there, moved or is new.
+  claim result.month == (given_month else entries.map(entry => entry.date).max()?.year_month())
+  claim if is_statement(entries, given_month) and not has_all(old ledger.lines, entries) {
+    every entry: Entry {
+      copies_in(ledger.lines, result.month, entry)
+        == max(copies_in(old ledger.lines, result.month, entry), entries.count_of(entry))
+    }
+  }
+
+  // A line only ever moves to a statement's month. A new one has no choice yet.
+  claim every id, line in old ledger.lines {
+    ledger.lines[id].month == line.month
+      or (ledger.lines[id].month == result.month and is_statement(entries, given_month))
+  }
+
+  claim every line in ledger.lines[(old ledger.lines).size..] {
+    line.choice is :unmade
+      and line.month
+        == if is_statement(entries, given_month) {
+          result.month
+        } else {
+          line.entry.date.year_month()
+        }
+  }
+
   by_date = entries.sorted_by(entry => entry.date)
   (first, last) = (by_date[0].date, by_date[by_date.size - 1].date)
   month = given_month else last.year_month()
   is_history = given_month is none and time.days_between(first, last) > longest_statement_days
 
-  var fresh = missing_from(ledger.lines, by_date), moving = List<LineId>(), lookalikes = 0
-  if not is_history and not fresh.is_empty() {
-    rest = missing_from(ledger.lines.filter(line => line.month == month), by_date)
-    matches = matches_outside(month, ledger.lines, rest)
+  prove is_history == not is_statement(entries, given_month)
+  prove every entry: Entry { by_date.count_of(entry) == entries.count_of(entry) }
+  prove has_all(ledger.lines, by_date) == has_all(ledger.lines, entries)
 
-    // Two bus fares on the day that a statement closes can fall on different statements. So matches
-    // in other months are only taken for the same lines if they have more than one date.
-    if Set.of(matches.map(id => ledger.lines[id].entry.date)).size > 1 {
-      moving = matches
-    } else {
-      (fresh, lookalikes) = (rest, matches.size)
-    }
-  }
-
+  Plan { fresh, moving, lookalikes } = plan(ledger.lines, by_date, month, is_history)
   moved_from = Set.of(moving.map(id => ledger.lines[id].month)).keys().sorted()
-  for id in moving { ledger.move_line(id, month) }
-  for entry in fresh {
-    ledger.add_line(if is_history { entry.date.year_month() } else { month }, entry)
-  }
+  move_lines(edit ledger, moving, month)
+  add_lines(edit ledger, fresh, if is_history { none } else { month })
 
   Receipt {
     month,
@@ -63,11 +99,184 @@ pub fn add(edit ledger: Book, entries: [Entry], given_month: YearMonth? = none) 
   }
 }
 
+// The entries to add, and the lines to move to the statement's month.
+data Plan { fresh: List<Entry>, moving: List<LineId> = [], lookalikes: Size = 0 }
+
+fn plan(lines: [Frozen<Line>], entries: [Entry], month: YearMonth, is_history: Bool) -> Plan {
+  claim can_move(lines, result.moving, month)
+  claim if has_all(lines, entries) { result.fresh.is_empty() }
+  claim if has_all(lines, entries) or is_history {
+    result.moving.is_empty() and result.lookalikes == 0
+  }
+
+  claim every entry: Entry { surplus(lines, entries, result, entry) >= 0 }
+  claim if result.lookalikes == 0 {
+    every entry: Entry { surplus(lines, entries, result, entry) == 0 }
+  }
+
+  claim every one: Entry {
+    every other: Entry {
+      if surplus(lines, entries, result, one) > 0 and surplus(lines, entries, result, other) > 0 {
+        one.date == other.date
+      }
+    }
+  }
+
+  claim if not is_history and not has_all(lines, entries) {
+    every entry: Entry {
+      copies_among(lines, result.moving, entry) + result.fresh.count_of(entry)
+        == max(entries.count_of(entry) - copies_in(lines, month, entry), 0)
+    }
+  }
+
+  fresh = missing_from(lines, entries)
+  prove if not fresh.is_empty() { fresh.count_of(fresh[0]) > 0 and entries.has(fresh[0]) }
+  prove fresh.is_empty() == has_all(lines, entries)
+  if is_history or fresh.is_empty() { return Plan { fresh } }
+
+  in_month = lines.filter(line => line.month == month)
+  prove every entry: Entry { copies(in_month, entry) == copies_in(lines, month, entry) }
+  prove every entry: Entry { copies_in(lines, month, entry) <= copies(lines, entry) }
+  rest = missing_from(in_month, entries)
+  matches = matches_outside(month, lines, rest)
+
+  // Two bus fares on the day that a statement closes can fall on different statements. So matches
+  // in other months are only taken for the same lines if they have more than one date.
+  dates = matches.map(id => lines[id].entry.date)
+  if dates.any(date => date != dates[0]) { return Plan { fresh, moving: matches } }
+  prove every entry: Entry {
+    if copies_among(lines, matches, entry) > 0 { dates.first() == entry.date }
+  }
+
+  Plan { fresh: rest, lookalikes: matches.size }
+}
+
+spec fn surplus(lines: [Frozen<Line>], entries: [Entry], planned: Plan, entry: Entry) -> Int {
+  planned.fresh.count_of(entry) - max(entries.count_of(entry) - copies(lines, entry), 0)
+}
+
+spec fn is_statement(entries: [Entry], given_month: YearMonth?) -> Bool {
+  given_month is not none or every first in entries {
+    every last in entries {
+      time.days_between(first.date, last.date) <= longest_statement_days
+    }
+  }
+}
+
+spec fn copies(lines: [Frozen<Line>], entry: Entry) -> Int {
+  lines.count(line => line.entry == entry)
+}
+
+spec fn copies_in(lines: [Frozen<Line>], month: YearMonth, entry: Entry) -> Int {
+  lines.count(line => line.month == month and line.entry == entry)
+}
+
+spec fn copies_among(lines: [Frozen<Line>], ids: [LineId], entry: Entry) -> Int {
+  ids.count(id => lines.get(id)?.entry == entry)
+}
+
+spec fn has_all(lines: [Frozen<Line>], entries: [Entry]) -> Bool {
+  every entry in entries { copies(lines, entry) >= entries.count_of(entry) }
+}
+
+// Returns how many more of a line the book has than either the old book or the file had.
+spec fn extra_copies(
+  before: [Frozen<Line>],
+  file: [Entry],
+  after: [Frozen<Line>],
+  entry: Entry,
+) -> Int {
+  copies(after, entry) - max(copies(before, entry), file.count_of(entry))
+}
+
+// The ids are of lines in other months, and none is repeated.
+spec fn can_move(lines: [Frozen<Line>], ids: [LineId], month: YearMonth) -> Bool {
+  every at, id in ids {
+    id < lines.size and lines[id].month != month and every earlier in 0..at { ids[earlier] > id }
+  }
+}
+
+fn move_lines(edit ledger: Book, ids: [LineId], month: YearMonth) {
+  proved require can_move(ledger.lines, ids, month)
+
+  spec before = (old ledger).lines
+  claim book.has_same_setup(ledger, old ledger)
+    and (not ids.is_empty() or identical(ledger, old ledger))
+  claim ledger.lines.size == before.size and every id, line in before {
+    ledger.lines[id].value
+      == Line { ..line.value, month: if ids.has(id) { month } else { line.month } }
+  }
+
+  claim every entry: Entry { copies(ledger.lines, entry) == copies(before, entry) }
+  claim every entry: Entry {
+    copies_in(ledger.lines, month, entry)
+      == copies_in(before, month, entry) + copies_among(before, ids, entry)
+  }
+
+  for at, id in ids {
+    invariant book.has_same_setup(ledger, old ledger) and (at > 0 or identical(ledger, old ledger))
+    invariant ledger.lines.size == before.size and every each, line in before {
+      ledger.lines[each].value
+        == Line { ..line.value, month: if ids[..at].has(each) { month } else { line.month } }
+    }
+
+    invariant every entry: Entry { copies(ledger.lines, entry) == copies(before, entry) }
+    invariant every entry: Entry {
+      copies_in(ledger.lines, month, entry)
+        == copies_in(before, month, entry) + copies_among(before, ids[..at], entry)
+    }
+
+    ledger.move_line(id, month)
+  }
+}
+
+// With no month, each line goes under the month of its date.
+fn add_lines(edit ledger: Book, entries: [Entry], month: YearMonth?) {
+  spec before = (old ledger).lines
+  claim book.has_same_setup(ledger, old ledger)
+    and (not entries.is_empty() or identical(ledger, old ledger))
+  claim ledger.lines.size == before.size + entries.size
+    and identical(ledger.lines[..before.size], before)
+  claim every entry: Entry {
+    copies(ledger.lines, entry) == copies(before, entry) + entries.count_of(entry)
+  }
+
+  claim every line in ledger.lines[before.size..] {
+    line.choice is :unmade and line.month == (month else line.entry.date.year_month())
+  }
+
+  claim if month is some(given) {
+    every entry: Entry {
+      copies_in(ledger.lines, given, entry)
+        == copies_in(before, given, entry) + entries.count_of(entry)
+    }
+  }
+
+  for entry in entries { ledger.add_line(month else entry.date.year_month(), entry) }
+}
+
 // Each line accounts for one entry, so two identical coffees are both kept.
 fn missing_from(lines: [Frozen<Line>], entries: [Entry]) -> List<Entry> {
+  claim every entry: Entry {
+    result.count_of(entry) == max(entries.count_of(entry) - copies(lines, entry), 0)
+  }
+
   var unmatched = Map<Entry, Int>(), missing = List<Entry>()
-  for line in lines { unmatched.increment(line.entry) }
-  for entry in entries {
+  for at, line in lines {
+    invariant every each: Entry { (unmatched.get(each) else 0) == copies(lines[..at], each) }
+
+    unmatched.increment(line.entry)
+  }
+
+  for at, entry in entries {
+    invariant every each: Entry {
+      (unmatched.get(each) else 0) == max(copies(lines, each) - entries[..at].count_of(each), 0)
+    }
+
+    invariant every each: Entry {
+      missing.count_of(each) == max(entries[..at].count_of(each) - copies(lines, each), 0)
+    }
+
     edit count = unmatched.get_or_insert(entry, 0)
     if count > 0 { count -= 1 } else { missing.push(entry) }
   }
@@ -77,9 +286,32 @@ fn missing_from(lines: [Frozen<Line>], entries: [Entry]) -> List<Entry> {
 
 // Matches entries, one for one, with lines of other months, taking those that were loaded last.
 fn matches_outside(month: YearMonth, lines: [Frozen<Line>], entries: [Entry]) -> List<LineId> {
+  claim can_move(lines, result, month)
+  claim every entry: Entry {
+    copies_among(lines, result, entry)
+      == min(entries.count_of(entry), copies(lines, entry) - copies_in(lines, month, entry))
+  }
+
   var unmatched = Map<Entry, Int>(), matches = List<LineId>()
-  for entry in entries { unmatched.increment(entry) }
+  for at, entry in entries {
+    invariant every each: Entry { (unmatched.get(each) else 0) == entries[..at].count_of(each) }
+
+    unmatched.increment(entry)
+  }
+
   for id, line in reverse lines {
+    invariant can_move(lines, matches, month) and every each in matches { each >= id }
+    invariant every each: Entry {
+      (unmatched.get(each) else 0) == entries.count_of(each) - copies_among(lines, matches, each)
+    }
+
+    invariant every each: Entry {
+      copies_among(lines, matches, each) == min(
+        entries.count_of(each),
+        copies(lines[id..], each) - copies_in(lines[id..], month, each),
+      )
+    }
+
     edit count = unmatched.get(line.entry) else continue
     if count > 0 and line.month != month {
       count -= 1
