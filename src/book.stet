@@ -50,9 +50,9 @@ pub type Book {
   pub readonly lines: List<Frozen<Line>> = [],
   pub readonly rules: List<Rule> = [],
 }
-  // A split adds up to its line.
+  // A split adds up to its line, and is in the order of its categories.
   claim every line in @lines {
-    if line.choice is :filed(split) { adds_up(split, line.entry.amount) }
+    if line.choice is :filed(split) { adds_up(split, line.entry.amount) and is_in_order(split) }
   }
 
   // Choices and rules only name categories that exist, so no money can fall outside the table.
@@ -98,6 +98,12 @@ spec fn counts_before(lines: [Frozen<Line>], one: Int, other: Int) -> Bool {
 
 pub spec fn adds_up(split: [Part], amount: Amount) -> Bool {
   split.size > 0 and split.sum(part => part.amount) == amount
+}
+
+spec fn is_in_order(split: [Part]) -> Bool {
+  every at, part in split {
+    every earlier in 0..at { split[earlier].category <= part.category }
+  }
 }
 
 // Returns how much of the purchase has been given back.
@@ -219,6 +225,8 @@ pub fn Book.file(edit self, id: LineId, take split: List<Part>) {
     @lines[id].choice is :filed(kept) and is_permutation(kept, split)
   }
 
+  claim if succeeds and is_in_order(split) { @lines[id].choice == :filed(split) }
+
   claim differ_only_in_choice(old @lines, @lines, id) and has_same_setup(self, old self)
   claim if fails { identical(self, old self) }
 
@@ -280,22 +288,101 @@ pub fn Book.remove_rule(edit self, id: RuleId) {
 
 // Takes out a month that was loaded by mistake. A refund of one of its purchases loses its link.
 pub fn Book.remove_month(edit self, month: YearMonth) {
-  var rest = Book { categories: @categories, rules: @rules }, new_ids = Map<LineId, LineId>()
-  for id, line in @lines {
-    if line.month == month { continue }
-    new_ids[id] = rest.lines.size
-    rest.add_line(line.month, line.entry)
+  spec before = (old self).lines
+
+  claim succeeds and has_same_setup(self, old self)
+
+  // The other months keep all of their lines, in order, with their choices and links.
+  claim @lines.size == kept_before(before, month, before.size)
+  claim every id, line in before {
+    if line.month != month {
+      @lines.get(kept_before(before, month, id)) is some(kept)
+        and kept.month == line.month
+        and kept.entry == line.entry
+        and is_kept(before, month, line.choice, kept.choice)
+    }
   }
 
-  for id, new_id in new_ids {
-    match @lines[id].choice {
+  claim every line in @lines { line.month != month }
+
+  var rest = Book { categories: @categories, rules: @rules }, new_ids = List<LineId?>()
+  for id, line in @lines {
+    invariant has_same_setup(rest, self)
+      and new_ids.size == id
+      and rest.lines.size == kept_before(before, month, id)
+    invariant are_renumbered(before[..id], month, new_ids, rest.lines)
+    invariant every at, new_id in new_ids {
+      if new_id is some(number) { number == kept_before(before, month, at) }
+    }
+
+    invariant every each in rest.lines { each.choice is :unmade and each.month != month }
+
+    new_ids.push(if line.month == month { none } else { rest.lines.size })
+    if line.month != month { rest.add_line(line.month, line.entry) }
+  }
+
+  for id, line in @lines {
+    invariant has_same_setup(rest, self)
+      and rest.lines.size == kept_before(before, month, before.size)
+    invariant are_renumbered(before, month, new_ids, rest.lines)
+    invariant every each in rest.lines { each.month != month }
+    invariant every at, each in new_ids {
+      if each is some(number) {
+        if at < id {
+          is_kept(before, month, before[at].choice, rest.lines[number].choice)
+        } else {
+          rest.lines[number].choice is :unmade
+        }
+      }
+    }
+
+    invariant every at, each in new_ids {
+      if each is some(number) { refunded(rest.lines, number) <= refunded(before[..id], at) }
+    }
+
+    new_id = new_ids[id] else continue
+    match line.choice {
       :unmade => {}
       :filed(split) => rest.file(new_id, split)
-      :refund_of(purchase) => rest.link_refund(new_id, new_ids.get(purchase) else continue)
+      :refund_of(purchase) => {
+        prove refunded(before[..id], purchase) - line.entry.amount <= refunded(before, purchase)
+        rest.link_refund(new_id, new_ids[purchase] else continue)
+      }
     }
   }
 
   self = rest
+}
+
+// Counts the earlier lines that stay when a month is removed. That's a line's new id.
+spec fn kept_before(lines: [Frozen<Line>], removed: YearMonth, id: Int) -> Int {
+  if 0 <= id <= lines.size { lines[..id].count(line => line.month != removed) } else { 0 }
+}
+
+spec fn is_kept(lines: [Frozen<Line>], removed: YearMonth, was: Choice, now: Choice) -> Bool {
+  :refund_of(purchase) = was else return now == was
+  if lines.get(purchase)?.month == removed { return now is :unmade }
+  now is :refund_of(id) and id == kept_before(lines, removed, purchase)
+}
+
+spec fn are_renumbered(
+  before: [Frozen<Line>],
+  removed: YearMonth,
+  new_ids: [LineId?],
+  after: [Frozen<Line>],
+) -> Bool {
+  new_ids.size == before.size and every id, line in before {
+    match new_ids[id] {
+      none => line.month == removed
+      some(number) => line.month != removed
+        and number < after.size
+        and after[number].month == line.month
+        and after[number].entry == line.entry
+        and every earlier in 0..id {
+          if new_ids[earlier] is some(other) { other < number }
+        }
+    }
+  }
 }
 
 // Every choice is stored through here, which keeps each purchase's `refunds` up to date.
