@@ -178,7 +178,7 @@ pub fn App.propose_rule(edit self) {
   if RuleDraft.for_line(@book, id) is some(draft) {
     @open(:rule(draft))
   } else {
-    @notice = "There's no rule to propose: your rules already agree, or the line has no name."
+    @notice = "There's no rule to propose: your rules already agree, or none could file this line."
   }
 }
 

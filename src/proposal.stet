@@ -18,6 +18,9 @@ pub fn for_line(ledger: Book, id: LineId) -> Proposal? {
   key_word = try key_words.first()
   if files_as_chosen(ledger.rules, line) { return none }
 
+  // No rule can make some splits of an edited book, such as one with a negative part.
+  if not is_filed_like(line, like) { return none }
+
   // These are the choices about what may be the same merchant, including this one.
   relatives = ledger.lines.filter(other => {
     other.choice is :filed(_)

@@ -64,3 +64,11 @@ test "whatever the amounts, every option fits the line" (amount: Amount, other: 
   expect found.amount_options.all(option => option.has(amount))
   expect files_as_chosen([found.rule], ledger.lines[1])
 }
+
+// Such a split can't be typed, but a book that was edited to have one is read.
+test "no rule is proposed from a split that no rule could make" {
+  (amount, first) = each((Amount(100), Amount(-20)), (0, 0), (0, 5))
+  var ledger = book_of([("SHOP", amount)])
+  ledger.file(0, [part(groceries, first), part(home, amount - first)])
+  expect for_line(ledger, 0) is none
+}

@@ -58,3 +58,8 @@ test "the book can't change under a preview" {
   screen.state.adopt_rule()
   expect screen.state.book.value == fuel().state.book.value
 }
+
+test "it says so if there's no rule to propose" {
+  var screen = Screen.new(book_of([("***", 4)]))
+  expect screen.press("1p").contains("There's no rule to propose")
+}
