@@ -34,7 +34,7 @@
 - A proposed rule is for purchases or for credits, and never both, so a refund isn't filed by its purchase's rule.
 - It's the broadest rule that would file the line as you did and contradicts the fewest of your choices. It starts from the words of the name that similar choices share, then narrows the amounts, and then adds words.
 - Its range goes from half the least of the similar amounts to twice the greatest, but only halfway to one that you filed elsewhere.
-- A rule from a split divides other amounts in the same proportions. Two rules disagree about a line if they'd put any cent of it in different categories.
+- A rule from a split divides other amounts in the same proportions, and leaves out a category whose share rounds to nothing. Two rules disagree about a line if they'd put any cent of it in different categories, or for a line of 0.00, if they name different ones.
 - No rule is proposed if your rules already agree with the choice, if the line has no name, from a refund, or from a split that no rule could make, which only an edited book has.
 
 **Refunds**

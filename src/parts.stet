@@ -44,9 +44,18 @@ pub fn share_out(amount: Amount, like: [Part]) -> List<Part> {
   List.filled_by(like.size, at => Part { category: like[at].category, amount: shares[at] })
 }
 
+// Shares an amount out, and leaves out the categories that get none of it.
+pub fn divide(amount: Amount, like: [Part]) -> List<Part> {
+  require not like.is_empty()
+
+  var shares = share_out(amount, like)
+  shares.retain(share => share.amount != 0 or amount == 0)
+  shares
+}
+
 // Each share is less than a cent from its exact fraction of the amount. If `like` is for nothing,
 // its first category has it all.
-pub spec fn is_in_proportion(shares: [Part], amount: Amount, like: [Part]) -> Bool {
+spec fn is_in_proportion(shares: [Part], amount: Amount, like: [Part]) -> Bool {
   whole = like.sum(part => part.amount.units.abs())
   if whole == 0 {
     return like.size > 0 and shares == [Part { category: like[0].category, amount }]

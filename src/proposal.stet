@@ -50,7 +50,7 @@ fn files_as_chosen(adopted: [Rule], line: Line) -> Bool {
 }
 
 fn is_filed_like(line: Line, like: [Part]) -> Bool {
-  line.choice is :filed(chosen) and chosen == parts.share_out(line.entry.amount, like)
+  line.choice is :filed(chosen) and chosen == parts.divide(line.entry.amount, like)
 }
 
 fn contradicts(rule: Rule, line: Line) -> Bool {

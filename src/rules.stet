@@ -45,9 +45,9 @@ pub fn Rule.matches(self, words: [Text], amount: Amount) -> Bool {
 pub fn Rule.parts_for(self, amount: Amount) -> List<Part> {
   // A rule divides all of a line among its own categories, in its own proportions.
   claim result.size > 0 and result.sum(part => part.amount) == amount
-  claim parts.is_in_proportion(result, amount, @like)
+  claim result == parts.share_out(amount, @like).filter(share => share.amount != 0 or amount == 0)
 
-  parts.share_out(amount, @like)
+  parts.divide(amount, @like)
 }
 
 // Each word counts for more than any test of the amount.

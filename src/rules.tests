@@ -41,3 +41,14 @@ test "splits agree if they come to the same cents" {
   expect decide([halves, same], uber_eats, 5) == :agreed(0)
   expect decide([halves, other], uber_eats, 5) == :disagreed
 }
+
+test "a share that rounds to nothing is no disagreement" {
+  mostly = Rule { ..rule("UBER", home), like: [part(groceries, 99), part(home, 1)] }
+  wholly = rule("EATS", groceries)
+  expect mostly.parts_for(0.40) == [part(groceries, 0.40)]
+  expect decide([mostly, wholly], uber_eats, 0.40) == :agreed(0)
+  expect decide([mostly, wholly], uber_eats, 1) == :disagreed
+
+  // A line for nothing has no cents to compare, so it goes by the categories.
+  expect decide([rule("UBER", home), wholly], uber_eats, 0) == :disagreed
+}
