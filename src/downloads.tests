@@ -84,7 +84,7 @@ fn model_pairs(
   (paired, others)
 }
 
-fn model_load(edit lines: List<Line>, file: [Entry], given: YearMonth?) {
+pub fn model_load(edit lines: List<Line>, file: [Entry], given: YearMonth?) {
   entries = file.sorted_by(entry => entry.date)
   last = entries[entries.size - 1].date
   month = given else last.year_month()

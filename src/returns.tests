@@ -49,14 +49,19 @@ test "refunds overdraw no category, and a full return leaves nothing" (order: Or
 }
 
 // Returns the cents that a refund takes from each part.
-fn model_shares(cents: Int, left: [Int]) -> List<Int> {
+pub fn model_shares(cents: Int, left: [Int]) -> List<Int> {
   if left.count(each => each == cents) == 1 {
     return left.map(each => if each == cents { cents } else { 0 })
   }
 
-  // Odd cents go to the shares that rounding cost most, and then to the earlier ones.
-  var shares = left.map(each => cents * each / left.sum())
-  by_loss = List.filled_by(left.size, at => at).sorted_by(at => -(cents * left[at] % left.sum()))
+  model_proportions(cents, left)
+}
+
+// Odd cents go to the shares that rounding cost most, and then to the earlier ones.
+pub fn model_proportions(cents: Int, weights: [Int]) -> List<Int> {
+  whole = weights.sum()
+  var shares = weights.map(each => cents * each / whole)
+  by_loss = List.filled_by(weights.size, at => at).sorted_by(at => -(cents * weights[at] % whole))
   for at in by_loss[..cents - shares.sum()] { shares[at] += 1 }
   shares
 }
