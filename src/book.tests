@@ -56,3 +56,9 @@ test "removing a month keeps the other months' choices and refunds" {
   ledger.remove_month(december)
   expect ledger.lines.map(line => line.choice) == [:filed([part(home, 70)]), :refund_of(0), :unmade]
 }
+
+test "a new category can't have an old one's name, in any case" {
+  var ledger = Book.new()
+  expect ledger.add_category(each("Home", "HOME", " home ")) fails :name_taken
+  expect ledger == Book.new()
+}

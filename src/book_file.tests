@@ -25,3 +25,27 @@ test "a file that was edited into nonsense is refused" {
   expect damage(`"Groceries"`, each(`" "`, `"\u001b[2J"`)).contains("categories[1]")
   expect damage(`"parts"`, `"prats"`).contains("isn't known")
 }
+
+test "whatever a book holds, it reads back as it was" (
+  lines: List<(YearMonth, Entry)>,
+  name: Text,
+  adopted: List<Rule>,
+) {
+  var ledger = sample()
+  category = ledger.add_category(name) catch :bad_name | :name_taken { home }
+  for each in adopted {
+    ledger.adopt(each) catch :no_such_category | :known_rule {}
+  }
+
+  for (month, entry) in lines {
+    ledger.add_line(month, entry)
+    samples.file_under(edit ledger, ledger.lines.size - 1, category)
+  }
+
+  expect decode(encode(ledger)) == ledger
+}
+
+test "a line can't be both filed and a refund" {
+  both = `"parts": [{"category": 1, "amount": -5}], "refund_of": 0`
+  expect damage(`"refund_of": 0`, both).starts_with("lines[2]: ")
+}

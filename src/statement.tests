@@ -81,3 +81,34 @@ test "a damaged statement is read or refused, without a panic" (position: u8, by
   if byte is some(new) { file[index] = new } else { file.truncate(index) }
   _ = read(file) catch Unreadable(_) { return }
 }
+
+type Layout = signed | negated | marked | two_columns
+
+// Few dates and names make lines that are just the same, which all have to be read.
+type Day = Int where 1 <= it <= 3
+data Charge { day: Day, name: Text, amount: Amount, is_repeated: Bool }
+
+fn amount_cells(amount: Amount, layout: Layout) -> Text {
+  size = money.show(amount.abs())
+  match layout {
+    :signed => "{amount}"
+    :negated => "{-amount}"
+    :marked => "\"{size} {if amount < 0 { "CR" } else { "DR" }}\""
+    :two_columns => if amount < 0 { ",\"{size}\"" } else { "\"{size}\"," }
+  }
+}
+
+test "every line of a statement is read, once" (first: Charge, rest: List<Charge>, layout: Layout) {
+  var file = "Date,Description,{if layout is :two_columns { "Debit,Credit" } else { "Amount" }}\n"
+  var expected = List<Entry>()
+  for charge in [first] + rest {
+    date = Date { year: 2026, month: 12, day: charge.day }
+    for _ in 0..if charge.is_repeated { 2 } else { 1 } {
+      file += "{date},\"{charge.name.replace("\"", "\"\"")}\",{amount_cells(charge.amount, layout)}\n"
+      expected.push(Entry { date, description: charge.name.trim(), amount: charge.amount })
+    }
+  }
+
+  expect read(file, Hints { purchases: if layout is :negated { :negative } else { :positive } })
+    == expected
+}
