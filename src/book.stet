@@ -85,11 +85,15 @@ pub type Book {
     }
   }
 
-  claim every line in @lines {
-    every turn, id in line.refunds {
-      every earlier in 0..turn { counts_before(@lines, line.refunds[earlier], id) }
+  claim every line in @lines { are_in_turn(@lines, line.refunds) }
+
+spec fn are_in_turn(lines: [Frozen<Line>], refunds: [LineId]) -> Bool {
+  every turn, id in refunds {
+    id < lines.size and every earlier in 0..turn {
+      refunds[earlier] < lines.size and counts_before(lines, refunds[earlier], id)
     }
   }
+}
 
 spec fn counts_before(lines: [Frozen<Line>], one: Int, other: Int) -> Bool {
   lines[one].entry.date < lines[other].entry.date
@@ -392,12 +396,21 @@ fn set_choice(edit lines: List<Frozen<Line>>, id: LineId, take choice: Choice) {
   }
 
   if choice is :refund_of(purchase) {
-    others = lines[purchase].refunds
-    later =
-      others.find_where(other => (lines[other].entry.date, other) > (lines[id].entry.date, id))
-    turn = later else others.size
-    lines[purchase].edit_value(line => line.refunds.insert(turn, id))
+    refunds = with_refund(lines, lines[purchase].refunds, id)
+    lines[purchase].edit_value(line => line.refunds = refunds)
   }
 
   lines[id].edit_value(line => line.choice = choice)
+}
+
+fn with_refund(lines: [Frozen<Line>], others: [LineId], id: LineId) -> List<LineId> {
+  claim every each: LineId { result.has(each) == (each == id or others.has(each)) }
+  claim if id < lines.size and are_in_turn(lines, others) and not others.has(id) {
+    are_in_turn(lines, result)
+  }
+
+  later = others.find_where(other => (lines[other].entry.date, other) > (lines[id].entry.date, id))
+  var refunds = copy others
+  refunds.insert(later else others.size, id)
+  refunds
 }
