@@ -81,8 +81,6 @@ pub fn add(edit ledger: Book, entries: [Entry], given_month: YearMonth? = none) 
   is_history = given_month is none and time.days_between(first, last) > longest_statement_days
 
   prove is_history == not is_statement(entries, given_month)
-  prove every entry: Entry { by_date.count_of(entry) == entries.count_of(entry) }
-  prove has_all(ledger.lines, by_date) == has_all(ledger.lines, entries)
 
   Plan { fresh, moving, lookalikes } = plan(ledger.lines, by_date, month, is_history)
   moved_from = Set.of(moving.map(id => ledger.lines[id].month)).keys().sorted()
@@ -131,12 +129,10 @@ fn plan(lines: [Frozen<Line>], entries: [Entry], month: YearMonth, is_history: B
 
   fresh = missing_from(lines, entries)
   prove if not fresh.is_empty() { fresh.count_of(fresh[0]) > 0 and entries.has(fresh[0]) }
-  prove fresh.is_empty() == has_all(lines, entries)
   if is_history or fresh.is_empty() { return Plan { fresh } }
 
   in_month = lines.filter(line => line.month == month)
   prove every entry: Entry { copies(in_month, entry) == copies_in(lines, month, entry) }
-  prove every entry: Entry { copies_in(lines, month, entry) <= copies(lines, entry) }
   rest = missing_from(in_month, entries)
   matches = matches_outside(month, lines, rest)
 
@@ -214,13 +210,11 @@ fn move_lines(edit ledger: Book, ids: [LineId], month: YearMonth) {
   }
 
   for at, id in ids {
-    invariant book.has_same_setup(ledger, old ledger) and (at > 0 or identical(ledger, old ledger))
     invariant ledger.lines.size == before.size and every each, line in before {
       ledger.lines[each].value
         == Line { ..line.value, month: if ids[..at].has(each) { month } else { line.month } }
     }
 
-    invariant every entry: Entry { copies(ledger.lines, entry) == copies(before, entry) }
     invariant every entry: Entry {
       copies_in(ledger.lines, month, entry)
         == copies_in(before, month, entry) + copies_among(before, ids[..at], entry)

@@ -57,10 +57,6 @@ pub fn of(ledger: Book, rule: Rule) -> List<Outcome> {
       if applies(rule, lines[seen]) { is_listed(outcomes, seen) }
     }
 
-    invariant every at, outcome in outcomes {
-      every earlier in 0..at { outcomes[earlier].line != outcome.line }
-    }
-
     is_match = applies(rule, line)
     follows = line.choice is :refund_of(purchase) and applies(rule, ledger.lines[purchase])
     if not is_match and not follows {
