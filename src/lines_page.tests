@@ -51,3 +51,18 @@ test "a line that a rule explains is passed over, and a tie is presented with it
   expect shown.contains("you:\nCAFE, any purchase → Eating out\nCORNER, any purchase → Transport")
   expect screen.press(up).contains("Filed by the rule SAFEWAY, any purchase → Groceries.")
 }
+
+test "lines are listed by date, and a key files the one that's shown" {
+  var ledger = three_lines()
+  ledger.add_line(december, entry("2026-11-30", "BAKERY", 3))
+  var screen = Screen.new(ledger)
+  expect screen.file("1").contains("30 Nov BAKERY 3.00 Groceries hand\n01 Dec SAFEWAY 12.34 ?")
+}
+
+test "undo goes back to the month of the change" {
+  var ledger = three_lines()
+  ledger.add_line(november, entry("2026-11-05", "BAKERY", 3))
+  var screen = Screen.new(ledger)
+  _ = screen.file("1")
+  expect screen.press("{left}u").contains("01 Dec SAFEWAY 12.34 ?")
+}

@@ -1,4 +1,4 @@
-import ./samples { book_of }
+import ./samples { book_of, eating_out, file_under, groceries, home, rule }
 import ./screen { Screen, escape, left, right, up }
 
 fn fuel() -> Screen {
@@ -62,4 +62,34 @@ test "the book can't change under a preview" {
 test "it says so if there's no rule to propose" {
   var screen = Screen.new(book_of([("***", 4)]))
   expect screen.press("1p").contains("There's no rule to propose")
+}
+
+test "every effect of a rule is counted and listed" {
+  var ledger = book_of([
+    ("SHELL OIL", 40),
+    ("SHELL OIL", 41),
+    ("SHELL OIL CAR WASH", 9),
+    ("SHELL OIL SALEM", 42),
+    ("SHELL OIL MART BEND", 3),
+    ("SHELL OIL", 40),
+  ])
+  file_under(edit ledger, 5, eating_out)
+  ledger.adopt(rule("OIL CAR WASH", home))
+  ledger.adopt(rule("SALEM", home))
+  ledger.adopt(rule("MART BEND", groceries))
+  var screen = Screen.new(ledger, (120, 30))
+  shown = screen.press("3").replace("│ ", "").replace(" │", "").replace("│", "")
+  expect shown.contains(
+    "Disagrees with 1 choice of yours. Sends 1 line to you. Moves 1 line. Catches 1 undecided line."
+  )
+  expect shown.contains(
+    each(
+      "2026-12-06 SHELL OIL 40.00 keeps your Eating out",
+      "2026-12-05 SHELL OIL MART BEND 3.00 a tie, so you decide",
+      "2026-12-04 SHELL OIL SALEM 42.00 moves from Home",
+      "2026-12-02 SHELL OIL 41.00 goes to Transport",
+      "2026-12-03 SHELL OIL CAR WASH 9.00 another rule keeps Home",
+      "2026-12-01 SHELL OIL 40.00 already Transport",
+    )
+  )
 }

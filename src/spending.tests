@@ -18,3 +18,11 @@ test "the table has a column for each month, which adds up to its statement" {
 
     """
 }
+
+test "a category is printed even if its months cancel out" {
+  var ledger = book_of([("IKEA", -80)])
+  ledger.add_line(november, entry("2026-11-05", "IKEA", 80))
+  file_under(edit ledger, 1, home)
+  ledger.link_refund(0, 1)
+  expect as_text(ledger, [november, december]).contains("Home                 80.00   -80.00\n")
+}

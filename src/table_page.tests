@@ -1,4 +1,6 @@
-import ./samples { book_of, entry, file_under, groceries, home, november }
+import time { YearMonth }
+import ./book { Book }
+import ./samples { book_of, entry, file_under, groceries, home, november, part }
 import ./screen { Screen, escape, left }
 
 test "the table shows this month beside the earlier ones" {
@@ -19,4 +21,29 @@ test "a month is removed only after y, and can be brought back" {
   expect screen.press("\tX{escape}").contains("statement 50.00")
   expect screen.press("Xy").contains("statement 0.00")
   expect screen.press("\t\t1snu").contains("SAFEWAY 50.00 ?")
+}
+
+test "credits keep their sign, on the line, in the heading and in the table" {
+  var ledger = book_of([("TARGET", -50), ("WHO KNOWS", -7)])
+  ledger.file(0, [part(groceries, -30), part(home, -20)])
+  var screen = Screen.new(ledger, (120, 24))
+  expect screen.press("").contains("TARGET -50.00 Groceries -30.00 + Home -20.00 hand")
+  shown = screen.press("\t")
+  expect shown.contains("Filed -50.00 + undecided -7.00 (1 line) = statement -57.00")
+  expect shown.contains("Groceries -30.00\n") and shown.contains("Home -20.00\n")
+  expect shown.contains(
+    "= Spending -50.00\nCard payment –\nUndecided -7.00\n= Statement total -57.00"
+  )
+}
+
+test "if the months don't all fit, the latest are shown" {
+  var ledger = Book.new()
+  for month in 1..=12 {
+    ledger.add_line(YearMonth { year: 2026, month }, entry("2026-01-01", "RENT", Money(month)))
+  }
+
+  var screen = Screen.new(ledger)
+  shown = screen.press("\t")
+  expect shown.contains("Category 2026-10 2026-11 2026-12\n")
+  expect shown.contains("= Statement total 10.00 11.00 12.00")
 }
