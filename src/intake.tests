@@ -106,3 +106,10 @@ test "any statement is counted exactly once" (first: Entry, others: List<Entry>)
     expect ledger.lines.sum(line => line.entry.amount) == entries.sum(each => each.amount)
   }
 }
+
+test "a file of 45 days is a statement, and one of 46 is a history" {
+  (start, months) = each(("2026-10-26", 1), ("2026-10-25", 2))
+  var ledger = Book.new()
+  _ = add(edit ledger, [entry(start, "RENT", 900), bread])
+  expect ledger.months().size == months
+}

@@ -134,6 +134,13 @@ test "it says why it can't start, and leaves a damaged book alone" with scenario
   })
 }
 
+test "a book that can't be read isn't taken for an empty one" with scenarios {
+  with_machine(() => {
+    scenarios.write_file("book/book.json/inside", "")
+    expect refusal(each("--table", "december.csv --table")).starts_with("can't read the book")
+  })
+}
+
 test "the table can be printed, for every month or for one" with scenarios {
   with_machine(() => {
     november = """

@@ -31,3 +31,9 @@ test "only what's left of a purchase is offered" {
   expect offered(ledger, 1) == [0] and offered(ledger, 2) == []
   expect offers(ledger, 3) == [Offer { purchase: 0, shared_words: 1, is_same_amount: true }]
 }
+
+test "a purchase on the credit's own day is offered" {
+  var ledger = book_of([("GAP", -20)])
+  ledger.add_line(samples.december, samples.entry("2026-12-01", "GAP", 20))
+  expect offered(ledger, 0) == [1]
+}
