@@ -25,21 +25,11 @@ pub data Outcome { line: LineId, effect: Effect, before: List<Part>, after: List
 pub fn of(ledger: Book, rule: Rule) -> List<Outcome> {
   spec lines = ledger.lines
 
-  claim foretells(result, ledger, rule)
+  claim foretells(result, ledger, rule) and explains(result, ledger, rule)
 
   // A line that's listed goes from and to just where it says, and the rest stay where they are.
   claim every outcome in result { is_accurate(outcome, ledger, rule) }
   claim every id in 0..lines.size { is_listed(result, id) or stays(ledger, rule, id) }
-  claim every outcome in result { is_well_named(outcome, ledger, rule) }
-
-  // Each line that the rule matches is listed, and no line is listed twice.
-  claim every id, line in lines {
-    if applies(rule, line) { is_listed(result, id) }
-  }
-
-  claim every at, outcome in result {
-    every earlier in 0..at { result[earlier].line != outcome.line }
-  }
 
   with_rule = ledger.rules + [rule]
   var outcomes = List<Outcome>()
@@ -97,6 +87,15 @@ pub spec fn came_true(outcomes: [Outcome], before: Book, after: Book) -> Bool {
       }
     }
   }
+}
+
+// Each line that the rule matches is listed, none is listed twice, and each has the right effect.
+pub spec fn explains(outcomes: [Outcome], ledger: Book, rule: Rule) -> Bool {
+  (every id, line in ledger.lines { not applies(rule, line) or is_listed(outcomes, id) })
+    and (every at, outcome in outcomes {
+      every earlier in 0..at { outcomes[earlier].line != outcome.line }
+    })
+    and every outcome in outcomes { is_well_named(outcome, ledger, rule) }
 }
 
 spec fn is_listed(outcomes: [Outcome], id: Int) -> Bool {

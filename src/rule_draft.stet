@@ -15,6 +15,7 @@ pub type RuleDraft {
 }
   // The preview is always of the rule as it now stands.
   claim preview.foretells(@outcomes, @previewed_book, @rule)
+  claim preview.explains(@outcomes, @previewed_book, @rule)
 
 pub type Adjustment = move_cursor(steps: Int) | toggle_word | cycle_amounts
 
