@@ -27,19 +27,44 @@ You can load a download from mid-cycle, and the full statement later. Lines that
 A rule matches a line that has all of its words and one of its amounts. The rule with the most words wins. After that an exact amount beats a range, and a range beats any amount. If the winners disagree, the line is marked as a tie, and you decide.
 
 ## What's proved
-- A month's category totals plus its undecided amount equal the sum of its lines, to the cent. That each part is added to the right category is only tested.
+The proofs start from the lines that were read from a file, and from each line's cleaned-up words. They stop at the rows of the table, at a preview's list, and at the book that's handed over to be written.
+
+**The table**
+- Each category has one row, under its own name. Its amount for a month is the sum of the parts that the month's lines have under that category, and the undecided amount is the sum of the lines that have none.
+- In each column, the categories other than card payments add up to the spending. That, card payments and the undecided amount equal the sum of the month's lines, to the cent.
+
+**Choices and rules**
 - A line that you filed by hand goes where you put it, whatever the rules are. Adopting or removing a rule changes no choice, and making a choice changes no other.
-- A line with no choice is filed if, and only if, some rule matches it and all of the most specific ones agree. It then goes where they say. Whether an amount is in a rule's range, and a split's proportions, are only tested.
-- A split adds up to its line, and a purchase's refunds never come to more than it cost. A choice or a saved file that would break either is refused when it's entered.
-- When a purchase's refunds are shared out, together they take no more from any part than the purchase put there, and a full return takes all of every part. Each purchase lists just its own refunds, by date and then as they were loaded. That each refund's line then gets its own shares is only tested.
-- Loading a statement removes no line, and changes no line's date, description, amount, choice or refund link.
+- A line with no choice is filed if, and only if, some rule matches it and all of the most specific ones agree. It then goes where they say. A range includes both of its ends, and a rule for purchases matches no credit.
+- A rule's shares add up to the line, and each is less than a cent from its exact proportion. Which shares get the odd cents is only tested.
+- Adopting a rule does just what its open preview lists: those lines go where it says, and no other line moves. A preview is never out of date. It lists each line that the rule matches, once, and marks each one whose choice by hand differs from the rule.
+
+**Refunds**
+- A split adds up to its line, and a purchase's refunds never come to more than it cost. The book accepts a credit against any purchase that has that much left.
+- A refund is undecided just when its purchase is. A purchase's refunds count by date, and then as they were loaded.
+- Together, the lines that are matched to a purchase take no more from a category than the purchase put there, unless the book was edited to give it a negative part. A full return takes it all, even then.
+
+**Statements**
+- After a file is loaded, the book has each of its lines, at least as many times as the file does. So loading it again changes nothing.
+- No line is added that the book already had, unless the load counts lines to warn you of. Any such lines share one date.
+- A statement that has anything new ends up whole under its month, which gains no other line. A history's new lines go under their calendar months, and it moves none.
+- Loading removes no line, and changes no line's date, description, amount, choice or refund link.
+- Removing a month takes out just its lines, and is never refused. The others keep their order, months, choices and links, except that a refund of a removed purchase is unlinked.
+
+**Saving and undo**
+- Each change to the book is one step for undo, which brings back the book exactly as it was.
+- A change stays marked as unsaved until a write of the book that has it succeeds. After each autosave, the book is saved or there's a failure for the screen to show.
+
+## What's checked as it runs
+- A choice, a rule or a saved book is refused if a split doesn't add up, a category doesn't exist, or a purchase would be refunded for more than it cost. It's proved that a book never holds any of those.
+- The proofs are about calls that return, and don't rule out a panic. Indexes and sums that weren't proved safe are checked, and so is that a purchase's parts can cover its refunds.
 
 ## What's only tested
-- Reading a statement, cleaning up names, and counting each line once when a file is loaded again.
-- Which lines move to another month, and that they're then counted once. This is tried on random downloads, beside a plain model.
+- Reading a statement, cleaning up names, and that a history is more than 45 days.
+- Which of several equal lines moves, and that matches on one date are added and not moved. This is tried on random downloads, beside a plain model.
 - Which rule is proposed, and which purchases are offered for a refund.
 - Which parts of a split each refund goes back to. This is tried on random returns, beside a plain model.
-- That adopting a rule does just what its preview showed. This is tried on random steps, beside a plain model of the rules.
-- The screen, the printed table and undo.
-- Saving, including a kill, a power loss, a full disk and two copies at once.
+- That each command changes the line, rule or month that's selected. Random steps file, split, refund, adopt, load, remove a month, undo and restart, and every line and cell is then compared with a plain model.
+- The keys, the screen, the notices and the printed table.
+- That a saved book reads back the same, and that it's saved before the screen shows a change. This includes a kill, a power loss, a full disk and two copies at once.
 - A book of 30,000 lines over ten years, with 1,000 rules.
