@@ -112,3 +112,23 @@ test "every line of a statement is read, once" (first: Charge, rest: List<Charge
   expect read(file, Hints { purchases: if layout is :negated { :negative } else { :positive } })
     == expected
 }
+
+test "a payment or a refund that the file marks isn't read as a purchase" {
+  (titles, cells) = each(
+    ("Amount,Debit/Credit", ["50,D", "100,C", "10,C"]),
+    ("Amount,CR/DR", ["50,DR", "100,CR", "10,CR"]),
+    ("Amount,Credit Debit Indicator", ["50,Debit", "100,Credit", "10,Credit"]),
+    ("Amount,", ["50,", "100,CR", "10,CR"]),
+    ("Amount,Type", ["-50,Debit", "100,Payment", "10,Other"]),
+    ("Amount,Type", ["50,Purchase", "100,Payment", "10,Refund"]),
+    ("Amount,Type", ["-50,Sale", "100,Payment", "10,Return"]),
+    ("Amount,Debit,Credit", ["50,50,", "100,,100", "10,,10"]),
+  )
+  expect amounts(titles, cells) == [50, -100, -10]
+}
+
+test "a line that the bank reversed cancels the one that it reverses" {
+  expect amounts("Debit,Credit", ["50,", ",500", ",-500", ",500"]) == [50, -500, 500, -500]
+  expect amounts("Debit,Credit", ["50,", ",500", ",-500"]) == [50, -500, 500]
+  expect amounts("Amount,Type", ["50,Debit", "70,Debit", "-70,Debit"]) == [50, 70, -70]
+}
