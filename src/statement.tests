@@ -132,3 +132,54 @@ test "a line that the bank reversed cancels the one that it reverses" {
   expect amounts("Debit,Credit", ["50,", ",500", ",-500"]) == [50, -500, 500]
   expect amounts("Amount,Type", ["50,Debit", "70,Debit", "-70,Debit"]) == [50, 70, -70]
 }
+
+type Kind = purchase | fee | payment | refund
+
+// A line that's reversed is followed by its opposite, and is then made again.
+type Cents = Int where 1 <= it <= 99_999
+data Posting { kind: Kind, cents: Cents, is_reversed: Bool }
+
+// The signs that a bank writes on its debits and its credits.
+table Signs        | debit: Int | credit: Int {
+  unsigned         | 1          | 1
+  credits_negative | 1          | -1
+  debits_negative  | -1         | 1
+}
+
+// The cells after a line's description, with N for its amount.
+table Marking | titles: Str                     | purchase: Str | fee: Str  | payment: Str | refund: Str {
+  suffix      | "Amount"                        | "N DR"        | "N DR"    | "N CR"       | "N CR"
+  letters     | "Amount,D/C"                    | "N,D"         | "N,D"     | "N,C"        | "N,C"
+  short       | "Amount,Cr/Dr"                  | "N,Dr"        | "N,Dr"    | "N,Cr"       | "N,Cr"
+  indicator   | "Amount,Credit Debit Indicator" | "N,DBIT"      | "N,DBIT"  | "N,CRDT"     | "N,CRDT"
+  words       | "Amount,Debit or Credit"        | "N,Debit"     | "N,Debit" | "N,Credit"   | "N,Credit"
+  kinds       | "Amount,Type"                   | "N,Sale"      | "N,Fee"   | "N,Payment"  | "N,Return"
+  mixed       | "Amount,Transaction Type"       | "N,DEBIT"     | "N,FEE"   | "N,PAYMENT"  | "N,CREDIT"
+  columns     | "Debit,Credit"                  | "N,"          | "N,"      | ",N"         | ",N"
+  all_three   | "Amount,Debit,Credit"           | "1,N,"        | "1,N,"    | "1,,N"       | "1,,N"
+}
+
+test "however a file marks its lines, each has its true sign" (
+  postings: List<Posting>,
+  marking: Marking,
+  signs: Signs,
+) {
+  var file = "Date,Description,{marking.titles}\n", expected = List<Amount>()
+  for posting in [Posting { kind: :purchase, cents: 500, is_reversed: false }] + postings {
+    (cells, written_sign, true_sign) = match posting.kind {
+      :purchase => (marking.purchase, signs.debit, 1)
+      :fee => (marking.fee, signs.debit, 1)
+      :payment => (marking.payment, signs.credit, -1)
+      :refund => (marking.refund, signs.credit, -1)
+    }
+
+    turns: List<Int> = if posting.is_reversed { [1, -1, 1] } else { [1] }
+    for turn in turns {
+      amount = Amount.units(posting.cents * turn)
+      file += "2026-12-03,SHOP,{cells.replace("N", "{amount * written_sign}")}\n"
+      expected.push(amount * true_sign)
+    }
+  }
+
+  expect read(file).map(entry => entry.amount) == expected
+}
