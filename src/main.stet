@@ -15,6 +15,7 @@ import ./book { Book }
 import ./book_file
 import ./dates
 import ./intake
+import ./signs
 import ./spending
 import ./statement
 import ./view
@@ -23,11 +24,11 @@ import ./wording
 // Sorts a card statement into categories. With no STATEMENT, it carries on where you left off.
 data Options {
   statement: cli.File?,
-  folder: cli.File?,           // where the book is kept, instead of ~/.local/share/spending
-  month: YearMonth?,           // the statement's month, or the one to show, as in 2026-12
-  prints_table: Bool,          // print the spending table, and exit
-  date_order: dates.Order?,    // how to read a date such as 03/04/2026
-  purchases: statement.Sign?,  // the sign that the statement gives to purchases
+  folder: cli.File?,         // where the book is kept, instead of ~/.local/share/spending
+  month: YearMonth?,         // the statement's month, or the one to show, as in 2026-12
+  prints_table: Bool,        // print the spending table, and exit
+  date_order: dates.Order?,  // how to read a date such as 03/04/2026
+  purchases: signs.Sign?,    // the sign that the statement gives to purchases
 }
 
 Options is cli.Cli {

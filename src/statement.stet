@@ -3,12 +3,10 @@ import csv
 import time { Date }
 import ./dates
 import ./money { Amount }
+import ./signs { Sign, Written }
 
 // One line of a statement.
 pub data Entry { date: Date, description: Text, amount: Amount }
-
-// The sign that a bank gives to purchases.
-pub type Sign = positive | negative
 
 // What the user has said about the file. Whatever they left out is worked out from its lines.
 pub data Hints { dates: dates.Order? = none, purchases: Sign? = none }
@@ -22,9 +20,6 @@ data Row { line: Size, cells: List<Text> }
 data Header { size: Size, date: Size, description: Size, amounts: AmountColumns }
 
 type AmountColumns = one(amount: Size, direction: Size?) | two(debit: Size, credit: Size)
-
-// An amount as the file has it. It's `signed` if only its sign tells a purchase from a credit.
-type Written = signed(Amount) | debit(Amount) | credit(Amount)
 
 // The titles that banks give each column, with the best first.
 const date_titles = [
@@ -50,7 +45,8 @@ const description_titles = [
 const amount_titles = ["amount", "transaction amount", "billing amount"]
 const debit_titles = ["debit", "debit amount", "charges", "money out", "paid out"]
 const credit_titles = ["credit", "credit amount", "credits", "money in", "paid in"]
-const direction_titles = ["debit/credit", "credit/debit", "dr/cr", "transaction type", "type"]
+const type_titles = ["transaction type", "type"]
+const title_separators = ascii_set("/-_ ")
 
 // Returns every line of the statement, or fails. It never skips one that it can't read, since the
 // total would then be wrong.
@@ -77,25 +73,41 @@ fn rows_of(text: Str) -> List<Row> {
 }
 
 fn header_in(row: Row) -> Header? {
-  amounts: AmountColumns = if row.find_title(amount_titles) is some(column) {
-    :one(column, row.find_title(direction_titles))
-  } else {
-    :two(try row.find_title(debit_titles), try row.find_title(credit_titles))
-  }
-
   Header {
     size: row.cells.size,
     date: try row.find_title(date_titles),
     description: try row.find_title(description_titles),
-    amounts,
+    amounts: try row.amount_columns(),
   }
 }
 
+// Debit and credit columns come first, since an amount beside them may have no sign.
+fn Row.amount_columns(self) -> AmountColumns? {
+  if (@find_title(debit_titles), @find_title(credit_titles)) is (some(debit), some(credit)) {
+    return :two(debit, credit)
+  }
+
+  amount = try @find_title(amount_titles)
+  untitled = if @cells.get(amount + 1) == "" { Size.of(amount + 1) } else { none }
+  :one(
+    amount,
+    @titles().find_where(names_both_directions) else @find_title(type_titles) else untitled,
+  )
+}
+
+// Says whether it's a title such as Debit/Credit, CR/DR or Credit Debit Indicator.
+fn names_both_directions(title: Text) -> Bool {
+  marks = title.split_in(title_separators).map(word => signs.mark_of(word))
+  marks.has(:debit) and marks.has(:credit)
+}
+
 // A title may be followed by a note, as in "Amount (USD)".
-fn Row.find_title(self, titles: [Str]) -> Size? {
-  names = @cells.map(cell => cell.cut('(').0.trim().lower_ascii())
-  for title in titles {
-    if names.find_where(name => name == title) is some(column) { return column }
+fn Row.titles(self) -> List<Text> { @cells.map(cell => cell.cut('(').0.trim().lower_ascii()) }
+
+fn Row.find_title(self, wanted: [Str]) -> Size? {
+  titles = @titles()
+  for name in wanted {
+    if titles.find_where(title => title == name) is some(column) { return column }
   }
 
   none
@@ -109,15 +121,15 @@ fn entries_in(rows: [Row], header: Header, hints: Hints) -> List<Entry> {
 
   days = dates_in(rows, header.date, hints.dates)
   written = rows.map(row => row.amount(header.amounts))
-  sign = hints.purchases else sign_of_purchases(written)
+  purchases = (hints.purchases else signs.of_purchases(written)) else fail Unreadable {
+    reason: "half its amounts are negative: add --purchases positive or negative",
+  }
+
+  true_amounts = signs.true_amounts(written, purchases)
   List.filled_by(rows.size, index => Entry {
     date: days[index],
     description: rows[index].cells[header.description],
-    amount: match written[index] {
-      :signed(amount) => if sign is :positive { amount } else { -amount }
-      :debit(amount) => amount.abs()
-      :credit(amount) => -amount.abs()
-    },
+    amount: true_amounts[index],
   })
 }
 
@@ -144,43 +156,28 @@ fn Row.amount(self, columns: AmountColumns) -> Written {
   match columns {
     :one(column, direction) => {
       cell = @cells[column]
-      if cell.strip_suffix("CR") is some(number) { return :credit(@parse_amount(number)) }
-      amount = @parse_amount(cell.trim_suffix("DR"))
+      if cell.strip_suffix("CR") is some(number) { return @written(number, :credit) }
+      if cell.strip_suffix("DR") is some(number) { return @written(number, :debit) }
       label = if direction is some(other) { @cells[other].lower_ascii() } else { "" }
-      if label is "credit" | "cr" { return :credit(amount) }
-      if label is "debit" | "dr" or cell.ends_with("DR") { :debit(amount) } else { :signed(amount) }
+      @written(cell, signs.mark_of(label))
     }
     :two(debit_column, credit_column) => {
       (debit, credit) = (@cells[debit_column], @cells[credit_column])
       if debit.is_empty() or (money.parse(debit) == 0 and not credit.is_empty()) {
-        return :credit(@parse_amount(credit))
+        return @written(credit, :credit)
       }
 
       if not credit.is_empty() and money.parse(credit) != 0 {
         fail @problem("it has both a debit and a credit")
       }
 
-      // A debit whose sign differs from the others has been reversed.
-      :signed(@parse_amount(debit))
+      @written(debit, :debit)
     }
   }
 }
 
-fn Row.parse_amount(self, cell: Str) -> Amount {
-  money.parse(cell) else fail @problem("can't read the amount '{cell}'")
-}
-
-// Most of a card's lines are purchases.
-fn sign_of_purchases(amounts: [Written]) -> Sign {
-  positive = amounts.count(each => each is :signed(amount) and amount > 0)
-  negative = amounts.count(each => each is :signed(amount) and amount < 0)
-  if positive == negative and positive > 0 {
-    fail Unreadable {
-      reason: "half its amounts are negative: add --purchases positive or negative",
-    }
-  }
-
-  if negative > positive { :negative } else { :positive }
+fn Row.written(self, cell: Str, mark: signs.Mark) -> Written {
+  Written { amount: money.parse(cell) else fail @problem("can't read the amount '{cell}'"), mark }
 }
 
 fn Row.problem(self, what: Str) -> Unreadable { Unreadable { reason: "line {@line}: {what}" } }

@@ -146,17 +146,17 @@ table Signs        | debit: Int | credit: Int {
   debits_negative  | -1         | 1
 }
 
-// The cells after a line's description, with N for its amount.
+// The cells after a line's description, with # for its amount.
 table Marking | titles: Str                     | purchase: Str | fee: Str  | payment: Str | refund: Str {
-  suffix      | "Amount"                        | "N DR"        | "N DR"    | "N CR"       | "N CR"
-  letters     | "Amount,D/C"                    | "N,D"         | "N,D"     | "N,C"        | "N,C"
-  short       | "Amount,Cr/Dr"                  | "N,Dr"        | "N,Dr"    | "N,Cr"       | "N,Cr"
-  indicator   | "Amount,Credit Debit Indicator" | "N,DBIT"      | "N,DBIT"  | "N,CRDT"     | "N,CRDT"
-  words       | "Amount,Debit or Credit"        | "N,Debit"     | "N,Debit" | "N,Credit"   | "N,Credit"
-  kinds       | "Amount,Type"                   | "N,Sale"      | "N,Fee"   | "N,Payment"  | "N,Return"
-  mixed       | "Amount,Transaction Type"       | "N,DEBIT"     | "N,FEE"   | "N,PAYMENT"  | "N,CREDIT"
-  columns     | "Debit,Credit"                  | "N,"          | "N,"      | ",N"         | ",N"
-  all_three   | "Amount,Debit,Credit"           | "1,N,"        | "1,N,"    | "1,,N"       | "1,,N"
+  suffix      | "Amount"                        | "# DR"        | "# DR"    | "# CR"       | "# CR"
+  letters     | "Amount,D/C"                    | "#,D"         | "#,D"     | "#,C"        | "#,C"
+  short       | "Amount,Cr/Dr"                  | "#,Dr"        | "#,Dr"    | "#,Cr"       | "#,Cr"
+  indicator   | "Amount,Credit Debit Indicator" | "#,DBIT"      | "#,DBIT"  | "#,CRDT"     | "#,CRDT"
+  words       | "Amount,Debit or Credit"        | "#,Debit"     | "#,Debit" | "#,Credit"   | "#,Credit"
+  kinds       | "Amount,Type"                   | "#,Sale"      | "#,Fee"   | "#,Payment"  | "#,Return"
+  mixed       | "Amount,Transaction Type"       | "#,DEBIT"     | "#,FEE"   | "#,PAYMENT"  | "#,CREDIT"
+  columns     | "Debit,Credit"                  | "#,"          | "#,"      | ",#"         | ",#"
+  all_three   | "Amount,Debit,Credit"           | "1,#,"        | "1,#,"    | "1,,#"       | "1,,#"
 }
 
 test "however a file marks its lines, each has its true sign" (
@@ -176,10 +176,19 @@ test "however a file marks its lines, each has its true sign" (
     turns: List<Int> = if posting.is_reversed { [1, -1, 1] } else { [1] }
     for turn in turns {
       amount = Amount.units(posting.cents * turn)
-      file += "2026-12-03,SHOP,{cells.replace("N", "{amount * written_sign}")}\n"
+      file += "2026-12-03,SHOP,{cells.replace("#", "{amount * written_sign}")}\n"
       expected.push(amount * true_sign)
     }
   }
 
   expect read(file).map(entry => entry.amount) == expected
+}
+
+test "a file with signs keeps them, whatever it calls a payment" {
+  expect amounts("Amount,Type", ["-5,Payment", "-7,Payment", "2,Refund"]) == [5, 7, -2]
+  expect amounts("Amount,Type", ["5,Purchase", "-90,Payment", "90,Payment"]) == [5, -90, 90]
+}
+
+test "a file that only has marked credits needs no option" {
+  expect amounts("Amount,Type", [each("90,Credit", "-90,Credit", "90,Payment")]) == [-90]
 }
