@@ -192,3 +192,9 @@ test "a file with signs keeps them, whatever it calls a payment" {
 test "a file that only has marked credits needs no option" {
   expect amounts("Amount,Type", [each("90,Credit", "-90,Credit", "90,Payment")]) == [-90]
 }
+
+test "a purchase abroad is read in the card's own currency" {
+  expect amounts("Transaction Amount,Currency,Billing Amount", ["42000,JPY,280.00"]) == [280]
+  expect refusal("Date,Description,Amount (JPY),Amount (USD)\n2026-12-03,HOTEL,42000,280.00")
+    == "line 2: 'Amount (JPY)' and 'Amount (USD)' differ: rename the title that isn't what you paid"
+}
