@@ -198,3 +198,35 @@ test "a purchase abroad is read in the card's own currency" {
   expect refusal("Date,Description,Amount (JPY),Amount (USD)\n2026-12-03,HOTEL,42000,280.00")
     == "line 2: 'Amount (JPY)' and 'Amount (USD)' differ: rename the title that isn't what you paid"
 }
+
+// What banks call a price abroad, and what was charged for it. Some pairs differ only by a note.
+table Titles   | abroad: Str          | billed: Str      | is_clear: Bool {
+  transaction  | "Transaction Amount" | "Billing Amount" | true
+  plain_abroad | "Amount"             | "Billed Amount"  | true
+  plain_billed | "Transaction Amount" | "Amount"         | true
+  both_noted   | "Amount (JPY)"       | "Amount (USD)"   | false
+  one_noted    | "Amount (original)"  | "Amount"         | false
+}
+
+data Price { abroad: Cents?, billed: Cents }
+
+test "in any order of columns, what's read is what was billed" (
+  first: Price,
+  rest: List<Price>,
+  titles: Titles,
+  is_billed_first: Bool,
+) {
+  prices = [first] + rest
+  var rows: List<List<Text>> = [[copy titles.abroad, copy titles.billed]]
+  for price in prices {
+    rows.push(["{Amount.units(price.abroad else price.billed)}", "{Amount.units(price.billed)}"])
+  }
+
+  cells = rows.map(row => (if is_billed_first { row.reversed() } else { copy row }).join(","))
+  if titles.is_clear or prices.all(price => (price.abroad else price.billed) == price.billed) {
+    expect amounts(cells[0], cells[1..].map(row => row[..]))
+      == prices.map(price => Amount.units(price.billed))
+  } else {
+    expect amounts(cells[0], cells[1..].map(row => row[..])) fails Unreadable { .. }
+  }
+}
