@@ -22,6 +22,7 @@
 - One row that can't be read, such as a footer with a total, refuses the whole file, with its line number.
 - A file is UTF-8, or else Latin-1. Its titles and the names of its months are in English, and a year of two digits is in this century.
 - An amount has at most two places, and is less than ten billion. `1,234` is a whole number, and `1.234` is refused.
+- Amounts come from debit and credit columns if there are both, and otherwise from Billing Amount or Billed Amount, then Amount, then Transaction Amount. If two columns have that title, as `Amount (JPY)` and `Amount (USD)` do, the file is refused unless the later one is blank or the same on every line.
 - Purchases are shown as positive. A file's sign for them is the one given by `--purchases`, or else the one that most of its marked debits have, or else the one that most of its lines have, apart from marked credits.
 - A line is marked by a debit or a credit column, by DR or CR after its amount, or by a word in a column such as Debit/Credit or Type, or in an untitled one after the amount. Debit, DR, D, DBIT, Purchase and Sale mark debits, and Credit, CR, C and CRDT mark credits. Payment, Refund and Return mark credits if most such lines are positive. Any other line goes by its sign.
 - A marked line whose sign differs from most of its kind has been reversed, and counts the other way. If half of the credits are negative, those are the reversals.

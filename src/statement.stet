@@ -17,7 +17,7 @@ pub data Unreadable { reason: Text }
 data Row { line: Size, cells: List<Text> }
 
 // Where each column is in a row.
-data Header { size: Size, date: Size, description: Size, amounts: AmountColumns }
+data Header { row: Row, date: Size, description: Size, amounts: AmountColumns }
 
 type AmountColumns = one(amount: Size, direction: Size?) | two(debit: Size, credit: Size)
 
@@ -42,7 +42,7 @@ const description_titles = [
   "memo",
 ]
 
-const amount_titles = ["amount", "transaction amount", "billing amount"]
+const amount_titles = ["billing amount", "billed amount", "amount", "transaction amount"]
 const debit_titles = ["debit", "debit amount", "charges", "money out", "paid out"]
 const credit_titles = ["credit", "credit amount", "credits", "money in", "paid in"]
 const type_titles = ["transaction type", "type"]
@@ -74,7 +74,7 @@ fn rows_of(text: Str) -> List<Row> {
 
 fn header_in(row: Row) -> Header? {
   Header {
-    size: row.cells.size,
+    row,
     date: try row.find_title(date_titles),
     description: try row.find_title(description_titles),
     amounts: try row.amount_columns(),
@@ -115,8 +115,14 @@ fn Row.find_title(self, wanted: [Str]) -> Size? {
 
 fn entries_in(rows: [Row], header: Header, hints: Hints) -> List<Entry> {
   if rows.is_empty() { fail Unreadable { reason: "it has no lines" } }
-  if rows.first_where(row => row.cells.size != header.size) is some(odd) {
-    fail odd.problem("it has {odd.cells.size} cells, and the titles have {header.size}")
+  width = header.row.cells.size
+  if rows.first_where(row => row.cells.size != width) is some(odd) {
+    fail odd.problem("it has {odd.cells.size} cells, and the titles have {width}")
+  }
+
+  match header.amounts {
+    :one(column, _) => check_twins(header.row, rows, column)
+    :two(debit, credit) => for column in [debit, credit] { check_twins(header.row, rows, column) }
   }
 
   days = dates_in(rows, header.date, hints.dates)
@@ -131,6 +137,18 @@ fn entries_in(rows: [Row], header: Header, hints: Hints) -> List<Entry> {
     description: rows[index].cells[header.description],
     amount: true_amounts[index],
   })
+}
+
+// Titles such as "Amount (JPY)" and "Amount (USD)" don't say which is the card's own currency.
+fn check_twins(heading: Row, rows: [Row], column: Size) {
+  titles = heading.titles()
+  for twin, title in titles {
+    if title != titles[column] { continue }
+    odd = rows.first_where(row => row.cells[twin] != "" and row.cells[twin] != row.cells[column])
+      else continue
+    names = "'{heading.cells[column]}' and '{heading.cells[twin]}'"
+    fail odd.problem("{names} differ: rename the title that isn't what you paid")
+  }
 }
 
 // If the user hasn't given the order, only one order may fit every line.

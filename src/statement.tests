@@ -197,6 +197,10 @@ test "a purchase abroad is read in the card's own currency" {
   expect amounts("Transaction Amount,Currency,Billing Amount", ["42000,JPY,280.00"]) == [280]
   expect refusal("Date,Description,Amount (JPY),Amount (USD)\n2026-12-03,HOTEL,42000,280.00")
     == "line 2: 'Amount (JPY)' and 'Amount (USD)' differ: rename the title that isn't what you paid"
+  expect amounts("Debit (JPY),Credit (JPY),Debit (USD),Credit (USD)", [
+    each("9,,1,", ",9,,1"),
+  ]) fails Unreadable { .. }
+  expect amounts("Amount,Amount (abroad)", ["5,"]) == [5]
 }
 
 // What banks call a price abroad, and what was charged for it. Some pairs differ only by a note.
