@@ -196,6 +196,18 @@ test "a fare on closing day counts on both statements, with a warning" with scen
   })
 }
 
+test "a line that comes back with another amount isn't counted twice unannounced" with scenarios {
+  with_machine(() => {
+    // The early download has too few lines to show its signs, or lacks a tip, or was cut short.
+    (early, final) = each(("612.50", "612.50"), ("-40.00", "-48.00"), ("-14", "-141.27"))
+    start = "Date,Description,Amount\n2026-11-17,ACME"
+    _ = notice_for("{start},{early}")
+    expect notice_for("{start},{final}\n2026-11-20,BUS,-2\n2026-12-10,BAKERY,-4\n")
+      == "Added 3 lines. Check for a repeat: the book had another amount for 1 line,"
+        + " starting with 2026-11-17 ACME."
+  })
+}
+
 test "whatever fails, a statement is added whole or not at all" with scenarios {
   with_machine(() => {
     scenarios.write_file("november.csv", "Date,Description,Amount\n2026-11-03,BUS,2\n")
