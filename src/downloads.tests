@@ -7,6 +7,7 @@ import ./merchant { Merchant }
 import ./money { Amount }
 import ./samples { december, november }
 import ./statement { Entry }
+import ./wording
 
 // There are few of everything, so that files often share lines.
 table Item | description: Str | amount: Amount {
@@ -65,6 +66,29 @@ test "each month ends up as its statement, however often it was downloaded" (cyc
     held = ledger.lines.filter(line => line.month == month).map(line => "{line.entry}")
     expect held.sorted() == statements[at].map(entry => "{entry}").sorted()
   }
+}
+
+// How an early download has a line of the statement.
+type Early = absent | same | negated | less
+data Sighting { charge: Charge, early: Early }
+
+test "there's a warning just when a download leaves a line counted twice" (seen: List<Sighting>) {
+  var full = [0, 1].map(day => entry_on("2026-11-16", day, :fare)), early = copy full
+  for sighting in seen {
+    entry = entry_on("2026-11-16", sighting.charge.day * 7, sighting.charge.item)
+    full.push(entry)
+    match sighting.early {
+      :absent => {}
+      :same => early.push(entry)
+      :negated => early.push(Entry { ..entry, amount: -entry.amount })
+      :less => early.push(Entry { ..entry, amount: entry.amount - 1 })
+    }
+  }
+
+  var ledger = Book.new()
+  _ = intake.add(edit ledger, early)
+  notice = wording.receipt(intake.add(edit ledger, full))
+  expect notice.contains("Check for") == (ledger.lines.size > full.size)
 }
 
 // Pairs each entry with the last line that's free, and returns those lines and the other entries.
