@@ -29,6 +29,7 @@
 - A file that covers more than 45 days is a history. Without `--month`, its lines go under their calendar months, and any that the book has are skipped.
 - A file that's wholly in the book changes nothing. Otherwise a statement's line is skipped if its month already has one with the same date, description and amount.
 - The rest are matched, one for one, with such lines in other months. Where several could match, the one loaded last is taken. A line that has moved counts as loaded when it first came.
+- A new line is added with a warning if the book has a line that the file lacks, with the same date and description and another amount. Both then count.
 - The notice says how many lines moved, and from which months. A month that's left with no lines disappears.
 
 **Rules**

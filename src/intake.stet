@@ -1,5 +1,5 @@
 // Adds a statement to the book, without counting any line twice.
-import time { YearMonth }
+import time { Date, YearMonth }
 import ./book { Book, Line, LineId }
 import ./statement { Entry }
 
@@ -8,6 +8,7 @@ const longest_statement_days = 45
 
 // `lookalikes` counts the added lines that are the same as a line on another month's statement.
 // `moved_from` has the months that the `moved` lines were in, earliest first.
+// `repriced` has the added lines that the book seems to have already, with another amount.
 pub data Receipt {
   month: YearMonth,
   added: Size,
@@ -15,6 +16,7 @@ pub data Receipt {
   lookalikes: Size,
   moved: Size = 0,
   moved_from: List<YearMonth> = [],
+  repriced: List<Entry> = [],
 }
 
 // A statement stays whole, under the month that's given or else the month of its last line. The
@@ -84,6 +86,7 @@ pub fn add(edit ledger: Book, entries: [Entry], given_month: YearMonth? = none) 
 
   Plan { fresh, moving, lookalikes } = plan(ledger.lines, by_date, month, is_history)
   moved_from = Set.of(moving.map(id => ledger.lines[id].month)).keys().sorted()
+  repriced = repriced_in(ledger.lines, by_date)
   move_lines(edit ledger, moving, month)
   add_lines(edit ledger, fresh, if is_history { none } else { month })
 
@@ -94,6 +97,7 @@ pub fn add(edit ledger: Book, entries: [Entry], given_month: YearMonth? = none) 
     lookalikes,
     moved: moving.size,
     moved_from,
+    repriced,
   }
 }
 
@@ -276,6 +280,19 @@ fn missing_from(lines: [Frozen<Line>], entries: [Entry]) -> List<Entry> {
   }
 
   missing
+}
+
+// Returns the new entries that share a date and a description with a line that the file lacks. An
+// earlier download may have had that line before its tip, or been read with the wrong signs.
+fn repriced_in(lines: [Frozen<Line>], entries: [Entry]) -> List<Entry> {
+  var spare = Map<Entry, Int>(), suspects = Set<(Date, Text)>()
+  for line in lines { spare.increment(line.entry) }
+  for entry in entries { spare.get_or_insert(entry, 0) -= 1 }
+  for entry, count in spare {
+    if count > 0 { _ = suspects.add((entry.date, entry.description)) }
+  }
+
+  missing_from(lines, entries).filter(entry => suspects.has((entry.date, entry.description)))
 }
 
 // Matches entries, one for one, with lines of other months, taking those that were loaded last.

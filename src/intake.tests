@@ -113,3 +113,10 @@ test "a file of 45 days is a statement, and one of 46 is a history" {
   _ = add(edit ledger, [entry(start, "RENT", 900), bread])
   expect ledger.months().size == months
 }
+
+test "another amount is only a repeat on the same date, with the same description" {
+  var ledger = Book.new()
+  _ = add(edit ledger, [fare])
+  other = each(entry("2026-11-15", "BUS", 3), entry("2026-11-14", "TRAM", 3))
+  expect add(edit ledger, [other, bread]).repriced == []
+}

@@ -3,6 +3,7 @@ import time { Date, YearMonth }
 import ./book { Book, Line }
 import ./dates
 import ./intake { Receipt }
+import ./merchant { Merchant }
 import ./money
 import ./parts { Part }
 import ./rules { Amounts, Rule }
@@ -61,6 +62,11 @@ pub fn receipt(loaded: Receipt) -> Text {
 
   if loaded.lookalikes > 0 {
     text += " Check for an overlap: another month has {lines(loaded.lookalikes)} just the same."
+  }
+
+  if loaded.repriced.first() is some(first) {
+    text += " Check for a repeat: the book had another amount for {lines(loaded.repriced.size)},"
+    text += " starting with {first.date} {Merchant.of(first.description).text()}."
   }
 
   text
