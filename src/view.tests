@@ -44,3 +44,9 @@ test "every page and dialog can be drawn at any size" {
   shown = screen.press(each("", "1", "c", "s", "nr", "\t", "\tr", "\tX", "\t\t"))
   expect columns < 80 or rows < 24 or shown.contains("= statement 0.00")
 }
+
+test "a failed save is shown in a short window" {
+  var screen = Screen.new(book_of([("SAFEWAY", 50)]), (80, 10))
+  screen.state.mark_save_failed("the disk is full")
+  expect screen.press("1").contains("NOT SAVED")
+}
