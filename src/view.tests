@@ -50,3 +50,12 @@ test "a failed save is shown in a short window" {
   screen.state.mark_save_failed("the disk is full")
   expect screen.press("1").contains("NOT SAVED")
 }
+
+test "a failed save is shown on every page, beside every dialog, at any size" {
+  (columns, rows) = (each(20, 40, 80, 300), each(1, 4, 8, 12, 16, 24, 100))
+  var screen = Screen.new(awkward_book(), (columns, rows))
+  screen.state.notice = "A long notice. ".repeat(10)
+  screen.state.mark_save_failed("can't save the book: a/long/path/".repeat(each(1, 9)))
+  shown = screen.press(each("", "1", "c", "s", "nr", "\t", "\tr", "\tX", "\t\t"))
+  expect shown.contains("NOT SAVED")
+}
