@@ -14,6 +14,8 @@ import ./table_page
 import ./totals
 import ./wording
 
+const not_saved = " NOT SAVED"
+
 pub fn show(edit state: App) {
   // A notice stays until the next key, which goes on to do its usual job.
   ui.intercept_keys(_ => {
@@ -23,11 +25,13 @@ pub fn show(edit state: App) {
 
   heading(state)
   ui.separator()
-  match state.page {
+
+  // In a short window it's the page that's cut, and not a warning below it.
+  ui.with_size((_, _) => match state.page {
     :lines => lines_page.show(edit state)
     :spending => table_page.show(edit state)
     :rules => rules_page.show(edit state)
-  }
+  })
 
   if ui.is_pressed(:tab, help: "page") { state.turn_page() }
   if ui.is_pressed(:left) { state.show_earlier_month() }
@@ -35,7 +39,7 @@ pub fn show(edit state: App) {
   if ui.is_pressed(:char('u'), help: "undo") { state.undo() }
   if ui.is_pressed(:char('q'), help: "quit") { ui.quit() }
   if not state.notice.is_empty() { ui.text(state.notice, style: styles.notice) }
-  if state.save_problem is some(problem) { ui.text("NOT SAVED: {problem}", style: styles.warning) }
+  if state.save_problem is some(problem) { ui.text(problem, style: styles.warning) }
   match state.dialog {
     :closed => ui.key_help()
     :pick_category => category_dialog.show_picker(edit state)
@@ -44,6 +48,11 @@ pub fn show(edit state: App) {
     :refund => refund_dialog.show(edit state)
     :split(_) => split_dialog.show(edit state)
     :rule(_) => rule_dialog.show(edit state)
+  }
+
+  // This is drawn last, so that no dialog can cover it.
+  if state.save_problem is not none {
+    ui.overlay(:top_right, () => ui.label(not_saved, style: styles.warning))
   }
 }
 
@@ -59,6 +68,9 @@ fn heading(state: App) {
         style: if page == state.page { styles.current } else { styles.quiet },
       )
     }
+
+    // This keeps the corner clear for the overlay.
+    if state.save_problem is not none { ui.label(" ".repeat(not_saved.size)) }
   })
 
   sums = totals.of(state.book, state.month)

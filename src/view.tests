@@ -59,3 +59,10 @@ test "a failed save is shown on every page, beside every dialog, at any size" {
   shown = screen.press(each("", "1", "c", "s", "nr", "\t", "\tr", "\tX", "\t\t"))
   expect shown.contains("NOT SAVED")
 }
+
+test "a short window still has the notice, and why a save failed" {
+  var screen = Screen.new(awkward_book(), (80, each(8, 10, 24)))
+  screen.state.notice = "Check for an overlap."
+  screen.state.mark_save_failed("the disk is full")
+  expect screen.press("").contains("Check for an overlap.\nthe disk is full")
+}
