@@ -21,6 +21,10 @@ test "dates are stripped, wherever they are" {
   expect cleaned("CORNER CAFE {date}") == "CORNER CAFE"
 }
 
+test "a month that's joined to its year isn't taken for a name" {
+  expect cleaned(each("PUREGYM JUNE26", "PUREGYM SEPT2026")) == "PUREGYM"
+}
+
 test "what the bank or the processor put in front is stripped" {
   expect cleaned("SQ *BLUE BOTTLE COFFEE") == "BLUE BOTTLE | COFFEE"
   expect cleaned("PURCHASE AUTHORIZED ON 12/03 THE HOME DEPOT 4007") == "THE HOME DEPOT"
