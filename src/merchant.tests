@@ -51,6 +51,13 @@ test "the date and the reference never change the merchant" (day: time.Date, ref
   expect cleaned("CORNER CAFE {day} REF {reference}") == "CORNER CAFE"
 }
 
+test "no way of writing a month beside a number changes the merchant" {
+  month = dates.month_name(each(1..=12)).first_bytes(each(3, 4, 9))
+  (number, gap) = (each("3", "26", "2026"), each("", " ", "-"))
+  date = each("{month}{gap}{number}", "{number}{gap}{month}")
+  expect cleaned(each("PUREGYM {date}", "{date} PUREGYM")) == "PUREGYM"
+}
+
 test "any description gives distinct words" (description: Text) {
   words = Merchant.of(description).words
   expect Set.of(words).size == words.size and not words.has("")
