@@ -91,7 +91,8 @@ fn word_at(tokens: [Text], index: Size) -> Text? {
     // A branch's number may be joined to the name, as in SAFEWAY1234.
     name = token.first_bytes(token.find_in(digits) else panic("it has a digit"))
     is_joined = name.size >= 4 and digit_count(token) == token.size - name.size
-    return if is_joined and not is_filler(name) and not labels.has(name) { name } else { none }
+    is_noise = is_filler(name) or labels.has(name) or dates.month_named(name) is not none
+    return if is_joined and not is_noise { name } else { none }
   }
 
   follows_number = tokens.get(index - 1) is some(before) and digit_count(before) > 0
