@@ -72,3 +72,8 @@ test "no rule is proposed from a split that no rule could make" {
   ledger.file(0, [part(groceries, first), part(home, amount - first)])
   expect for_line(ledger, 0) is none
 }
+
+test "no rule is proposed if the old one can't be beaten" {
+  adopted = [rule("SPOTIFY", home, :exactly(11.99))]
+  expect proposed_after([("PAYPAL *SPOTIFY", 11.99, groceries)], adopted) == "nothing"
+}
