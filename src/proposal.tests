@@ -1,4 +1,5 @@
 import ./samples { book_of, eating_out, file_under, groceries, home, part, rule, transport }
+import ./standing
 import ./wording
 
 // Files each line by hand, and describes the rule that's proposed from the last.
@@ -76,4 +77,43 @@ test "no rule is proposed from a split that no rule could make" {
 test "no rule is proposed if the old one can't be beaten" {
   adopted = [rule("SPOTIFY", home, :exactly(11.99))]
   expect proposed_after([("PAYPAL *SPOTIFY", 11.99, groceries)], adopted) == "nothing"
+}
+
+table Name  | words: Str {
+  uber      | "UBER"
+  eats      | "EATS"
+  uber_eats | "UBER EATS"
+}
+
+table Reach | amounts: Amounts {
+  broad     | :any_purchase
+  range     | :between(5, 20)
+  exact     | :exactly(10)
+}
+
+data Adopted { name: Name, reach: Reach, is_home: Bool }
+
+// Says whether the rules alone would put the book's first line under Home.
+fn goes_home(ledger: Book, adopted: [Rule]) -> Bool {
+  var cleared = copy ledger
+  cleared.clear_choice(0)
+  standing.of(cleared.lines, adopted, 0).parts == [part(home, 10)]
+}
+
+test "a rule is proposed just when one is needed and can work, and it does work" (
+  name: Name,
+  earlier: List<Adopted>,
+) {
+  var ledger = book_of([(name.words, 10)])
+  for each in earlier.first_items(4) {
+    category = if each.is_home { home } else { groceries }
+    ledger.adopt(rule(each.name.words, category, each.reach.amounts)) catch :known_rule {}
+  }
+
+  file_under(edit ledger, 0, home)
+  narrowest = rule(name.words, home, :exactly(10))
+  found = for_line(ledger, 0)
+  if found is some(proposed) { expect goes_home(ledger, ledger.rules + [proposed.rule]) }
+  expect (found is not none)
+    == (not goes_home(ledger, ledger.rules) and goes_home(ledger, ledger.rules + [narrowest]))
 }
