@@ -39,7 +39,7 @@
 - It's the broadest rule that would file the line as you did and contradicts the fewest of your choices. It starts from the words of the name that similar choices share, then narrows the amounts, and then adds words.
 - Its range goes from half the least of the similar amounts to twice the greatest, but only halfway to one that you filed elsewhere.
 - A rule from a split divides other amounts in the same proportions, and leaves out a category whose share rounds to nothing. Two rules disagree about a line if they'd put any cent of it in different categories, or for a line of 0.00, if they name different ones.
-- No rule is proposed if your rules already agree with the choice, if the line has no name, from a refund, or from a split that no rule could make, which only an edited book has.
+- No rule is proposed if your rules already agree with the choice, if the line has no name, from a refund, or from a split that no rule could make, which only an edited book has. Nor is one proposed against a rule that has all of the line's words and its exact amount, which has to be removed first.
 
 **Refunds**
 - A purchase is offered if it's no later than the credit, has enough left to refund, and shares a word of its name or has just that amount left. Both come first, then the name alone, and the latest first among equals.

@@ -9,8 +9,8 @@ import ./rules { Amounts, Rule, Words }
 pub data Proposal { rule: Rule, amount_options: List<Amounts> }
 
 // Returns the broadest rule that would file this line as the user did, and that contradicts the
-// fewest of their other choices. It's none if the rules need no help with the line, or if the line
-// has no words to go by.
+// fewest of their other choices. It's none if the rules need no help with the line, if the line
+// has no words to go by, or if no new rule could beat the ones that match it.
 pub fn for_line(ledger: Book, id: LineId) -> Proposal? {
   line = ledger.lines[id]
   :filed(like) = line.choice else return none
@@ -33,13 +33,10 @@ pub fn for_line(ledger: Book, id: LineId) -> Proposal? {
   amount_options = amounts_to_try(line.entry.amount, amounts_of(alike), amounts_of(unlike))
   candidates = words_to_try(line, alike)
     .flat_map(words => amount_options.map(amounts => Rule { words, amounts, like }))
+    .filter(rule => files_as_chosen((copy ledger.rules) + [rule], line))
 
   // Of candidates that do equally well, this picks the first.
-  best = try candidates.min_by(rule => {
-    is_blocked = not files_as_chosen((copy ledger.rules) + [rule], line)
-    (is_blocked, ledger.lines.count(other => contradicts(rule, other)))
-  })
-
+  best = try candidates.min_by(rule => ledger.lines.count(other => contradicts(rule, other)))
   Proposal { rule: best, amount_options }
 }
 
