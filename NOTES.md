@@ -3,6 +3,12 @@
 ## Open questions
 - **Should a book that already has lines twice be mended?** Here it isn't, since loading the statement again changes nothing. The extra lines only go if their month is removed and loaded again, which loses that month's choices.
 - **Should a closing-day fare stay put when other lines move?** Here it moves with them. So if two statements each have the same fare on closing day, and the second was also downloaded early, the two fares become one. That can't be told from a download that starts a day too soon.
+- **Should there be a key to remove one line?** Here there isn't. An early download's line is counted twice, with a warning, if its amount has since changed or if all of that download fell on one date. The only cure is to remove its month, which loses that month's choices.
+- **Should a short file with no marks ask for `--purchases`?** Here it only asks in a tie. So a download with just a payment, or a payment, a refund and one purchase, is read with every sign reversed, and there's no warning until those lines come again. Asking would refuse short files that load today.
+- **Should a statement that's wholly in the book take its lines back?** Here it doesn't. So nothing but removing the month mends a wrong `--month`, a history that was loaded with `--month` and took every month's lines, or a download of the last 30 days that took some of the last statement's.
+- **Should two statements that end in one month be kept apart?** Here they're merged without a warning, as when one closes on 2 November and the next has its last line on 30 November. A closing-day fare that's on both then counts once. `--month` avoids it.
+- **Should one old line make a statement a history?** Here it does, without a warning. A disputed charge that's credited under its date of two months ago spreads that statement over calendar months. `--month` avoids it.
+- **Should a book that was edited by hand be held to the keyboard's rules?** Here it only has to add up. It may have two categories whose names differ only in case, two rules that tie because they list one split in different orders, or a negative part, which lets a partial refund leave a category below zero. Refusing those would lock out a book that opens today. An edit that's made while the program is running is overwritten at the next change.
 
 ## What must always hold
 1. My category totals plus the undecided lines equal the statement total, to the cent.
@@ -20,7 +26,7 @@
 - A month is a statement, and not a calendar month. A statement stays whole, under the month of its last line.
 - A statement's total is the sum of its lines, including payments and refunds.
 - One row that can't be read, such as a footer with a total, refuses the whole file, with its line number.
-- A file is UTF-8, or else Latin-1. Its titles and the names of its months are in English, and a year of two digits is in this century.
+- A file is UTF-8, or else Latin-1. Its titles and the names of its months are in English, and a year of two digits is in this century and comes last, so `26-12-03` is in 2003.
 - An amount has at most two places, and is less than ten billion. `1,234` is a whole number, and `1.234` is refused.
 - Amounts come from debit and credit columns if there are both, and otherwise from Billing Amount or Billed Amount, then Amount, then Transaction Amount. If two columns have that title, as `Amount (JPY)` and `Amount (USD)` do, the file is refused unless the later one is blank or the same on every line.
 - Purchases are shown as positive. A file's sign for them is the one given by `--purchases`, or else the one that most of its marked debits have, or else the one that most of its lines have, apart from marked credits.
@@ -33,10 +39,11 @@
 - The notice says how many lines moved, and from which months. A month that's left with no lines disappears.
 
 **Rules**
+- A word with digits is usually dropped as a reference number, even if it's the name, so `123RF.COM LONDON` is known as `LONDON`.
 - More words make a rule more specific, and then a narrower test of the amount. Two ranges are equally specific.
 - A new rule reaches back into earlier months, and its preview shows those lines too.
 - A proposed rule is for purchases or for credits, and never both, so a refund isn't filed by its purchase's rule.
-- It's the broadest rule that would file the line as you did and contradicts the fewest of your choices. It starts from the words of the name that similar choices share, then narrows the amounts, and then adds words.
+- It's the broadest rule that would file the line as you did and contradicts the fewest of your choices, not counting refund links. It starts from the words of the name that similar choices share, then narrows the amounts, and then adds words.
 - Its range goes from half the least of the similar amounts to twice the greatest, but only halfway to one that you filed elsewhere.
 - A rule from a split divides other amounts in the same proportions, and leaves out a category whose share rounds to nothing. Two rules disagree about a line if they'd put any cent of it in different categories, or for a line of 0.00, if they name different ones.
 - No rule is proposed if your rules already agree with the choice, if the line has no name, from a refund, or from a split that no rule could make, which only an edited book has. Nor is one proposed against a rule that has all of the line's words and its exact amount, which has to be removed first.

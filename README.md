@@ -12,9 +12,9 @@ Build it with `stet release -o out/spending`, and give it the CSV file that your
 
 Your lines, choices and rules are the *book*, which is saved after every change. Without `--book`, it's in ~/.local/share/spending.
 
-The file needs a row of titles, with a date, a description, and either an amount or a debit and a credit. If its dates or signs could be read two ways, the program asks you to add `--dates` or `--purchases`. A statement goes under the month of its last line, unless you add `--month 2026-12`.
+The file needs a row of titles, with a date, a description, and either an amount or a debit and a credit. If its dates could be day-first or month-first, the program asks you to add `--dates`. If it doesn't mark its debits, the sign that most lines have is taken to mean a purchase, and the program only asks in a tie. So add `--purchases positive` or `negative` for a file that's mostly payments and refunds. A statement goes under the month of its last line, unless you add `--month 2026-12`.
 
-You can load a download from mid-cycle, and the full statement later. Lines that went under another month move to the statement's, with your choices and refund links. There are two limits. If the lines that match all fall on one date, they may be separate fares on closing day, so they're added again, with a warning. And a file that's wholly in the book changes nothing, so its lines stay where they are.
+You can load a download from mid-cycle, and the full statement later. Lines that went under another month move to the statement's, with your choices and refund links. There are three limits. If the lines that match all fall on one date, they may be separate fares on closing day, so they're added again, with a warning. So is a line whose amount has changed, as by a tip. And a file that's wholly in the book changes nothing, so its lines stay where they are.
 
 | Where | Keys |
 |-|-|
@@ -44,7 +44,7 @@ The proofs start from the lines that were read from a file, and from each line's
 - A refund is undecided just when its purchase is. A purchase's refunds count by date, and then as they were loaded.
 - Together, the lines that are matched to a purchase take no more from a category than the purchase put there, unless the book was edited to give it a negative part. A full return takes it all, even then.
 
-**Statements**
+**Statements**, where two lines are the same only if their dates, descriptions and amounts all are
 - After a file is loaded, the book has each of its lines, at least as many times as the file does. So loading it again changes nothing.
 - No line is added that the book already had, unless the load counts lines to warn you of. Any such lines share one date.
 - A statement that has anything new ends up whole under its month, which gains no other line. A history's new lines go under their calendar months, and it moves none.
@@ -60,7 +60,9 @@ The proofs start from the lines that were read from a file, and from each line's
 - The proofs are about calls that return, and don't rule out a panic. Indexes and sums that weren't proved safe are checked, and so is that a purchase's parts can cover its refunds.
 
 ## What's only tested
-- Reading a statement, cleaning up names, and that a history is more than 45 days.
+- Reading a statement, including which column has its amounts and which lines are credits. This is tried on random files, in many layouts.
+- Cleaning up names, that a history is more than 45 days, and the warning about a line whose amount has changed.
+- Adding and renaming a category, which months get a column, and which lines a month lists.
 - Which of several equal lines moves, and that matches on one date are added and not moved. This is tried on random downloads, beside a plain model.
 - Which rule is proposed, and which purchases are offered for a refund.
 - Which parts of a split each refund goes back to. This is tried on random returns, beside a plain model.
