@@ -234,3 +234,18 @@ test "in any order of columns, what's read is what was billed" (
     expect amounts(cells[0], cells[1..].map(row => row[..])) fails Unreadable { .. }
   }
 }
+
+test "a quiet month with no marks asks which sign is a purchase" {
+  rows = [
+    "Date,Description,Amount",
+    "2026-11-03,CAFE,10.00",
+    "2026-11-10,PAYMENT,-500.00",
+    "2026-11-12,SHOP,-20.00",
+  ]
+  expect refusal(rows.join("\n")).contains("--purchases")
+  expect read(rows.join("\n"), Hints { purchases: :positive }).sum(entry => entry.amount) == -510
+  expect amounts("Amount", ["-500"]) fails Unreadable { .. }
+  expect amounts("Amount", ["10", "10", "10", "-500"]) fails Unreadable { .. }
+  expect amounts("Amount", ["10", "10", "10", "10", "-500"]).sum() == -460
+  expect amounts("Amount,Type", ["-10,Sale", "500,Payment", "20,Return"]).sum() == -510
+}
