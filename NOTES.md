@@ -4,7 +4,6 @@
 - **Should a book that already has lines twice be mended?** Here it isn't, since loading the statement again changes nothing. The extra lines only go if their month is removed and loaded again, which loses that month's choices.
 - **Should a closing-day fare stay put when other lines move?** Here it moves with them. So if two statements each have the same fare on closing day, and the second was also downloaded early, the two fares become one. That can't be told from a download that starts a day too soon.
 - **Should there be a key to remove one line?** Here there isn't. An early download's line is counted twice, with a warning, if its amount has since changed or if all of that download fell on one date. The only cure is to remove its month, which loses that month's choices.
-- **Should a short file with no marks ask for `--purchases`?** Here it only asks in a tie. So a download with just a payment, or a payment, a refund and one purchase, is read with every sign reversed, and there's no warning until those lines come again. Asking would refuse short files that load today.
 - **Should a statement that's wholly in the book take its lines back?** Here it doesn't. So nothing but removing the month mends a wrong `--month`, a history that was loaded with `--month` and took every month's lines, or a download of the last 30 days that took some of the last statement's.
 - **Should two statements that end in one month be kept apart?** Here they're merged without a warning, as when one closes on 2 November and the next has its last line on 30 November. A closing-day fare that's on both then counts once. `--month` avoids it.
 - **Should one old line make a statement a history?** Here it does, without a warning. A disputed charge that's credited under its date of two months ago spreads that statement over calendar months. `--month` avoids it.
@@ -29,7 +28,7 @@
 - A file is UTF-8, or else Latin-1. Its titles and the names of its months are in English, and a year of two digits is in this century and comes last, so `26-12-03` is in 2003.
 - An amount has at most two places, and is less than ten billion. `1,234` is a whole number, and `1.234` is refused.
 - Amounts come from debit and credit columns if there are both, and otherwise from Billing Amount or Billed Amount, then Amount, then Transaction Amount. If two columns have that title, as `Amount (JPY)` and `Amount (USD)` do, the file is refused unless the later one is blank or the same on every line.
-- Purchases are shown as positive. A file's sign for them is the one given by `--purchases`, or else the one that most of its marked debits have, or else the one that most of its lines have, apart from marked credits.
+- Purchases are shown as positive. A file's sign for them is the one given by `--purchases`, or else the one that most of its marked debits have, or else the one that most of its lines have, apart from marked credits. That last sign has to lead by three lines, or the file is refused. Lines of 0.00 don't count, and a file that has only marked credits needs no sign.
 - A line is marked by a debit or a credit column, by DR or CR after its amount, or by a word in a column such as Debit/Credit or Type, or in an untitled one after the amount. Debit, DR, D, DBIT, Purchase and Sale mark debits, and Credit, CR, C and CRDT mark credits. Payment, Refund and Return mark credits if most such lines are positive. Any other line goes by its sign.
 - A marked line whose sign differs from most of its kind has been reversed, and counts the other way. If half of the credits are negative, those are the reversals.
 - A file that covers more than 45 days is a history. Without `--month`, its lines go under their calendar months, and any that the book has are skipped.

@@ -8,8 +8,8 @@ import ./samples
 
 const statement_file = """
   Date,Description,Amount
-  2026-12-03,CORNER BAKERY 0042,4.50
-  2026-12-05,SHELL 5744,40.00
+  2026-12-03,CORNER BAKERY 0042,4.50 DR
+  2026-12-05,SHELL 5744,40.00 DR
   """
 
 const enter_full_screen = "\x1b[?1049h"
@@ -161,9 +161,9 @@ test "the table can be printed, for every month or for one" with scenarios {
 }
 
 // Loads a statement, and returns the notice.
-fn notice_for(file: Str) -> Text {
+fn notice_for(file: Str, options: Str = "") -> Text {
   scenarios.write_file("statement.csv", file)
-  result = run_command("--book book statement.csv --table")
+  result = run_command("--book book statement.csv --table {options}")
   expect result.exit_code == 0
   result.stderr.trim()
 }
@@ -189,20 +189,29 @@ test "an early download isn't counted again with the full statement" with scenar
 
 test "a fare on closing day counts on both statements, with a warning" with scenarios {
   with_machine(() => {
-    _ = notice_for("Date,Description,Amount\n2026-11-02,SHELL,40\n2026-11-14,BUS,2.50\n")
-    expect notice_for("Date,Description,Amount\n2026-11-14,BUS,2.50\n2026-12-10,BAKERY,4\n")
-      == "Added 2 lines. Check for an overlap: another month has 1 line just the same."
+    _ = notice_for(
+      "Date,Description,Amount\n2026-11-02,SHELL,40\n2026-11-14,BUS,2.50\n",
+      "--purchases positive",
+    )
+    expect notice_for(
+      "Date,Description,Amount\n2026-11-14,BUS,2.50\n2026-12-10,BAKERY,4\n",
+      "--purchases positive",
+    ) == "Added 2 lines. Check for an overlap: another month has 1 line just the same."
     expect saved_months() == ["2026-11: 2 for 42.50", "2026-12: 2 for 6.50"]
   })
 }
 
 test "a line that comes back with another amount isn't counted twice unannounced" with scenarios {
   with_machine(() => {
-    // The early download has too few lines to show its signs, or lacks a tip, or was cut short.
+    // The early download was read with the wrong sign, or lacks a tip, or was cut short.
     (early, final) = each(("612.50", "612.50"), ("-40.00", "-48.00"), ("-14", "-141.27"))
     start = "Date,Description,Amount\n2026-11-17,ACME"
-    _ = notice_for("{start},{early}")
-    expect notice_for("{start},{final}\n2026-11-20,BUS,-2\n2026-12-10,BAKERY,-4\n")
+    sign = if early.starts_with("-") { "negative" } else { "positive" }
+    _ = notice_for("{start},{early}", "--purchases {sign}")
+    expect notice_for(
+      "{start},{final}\n2026-11-20,BUS,-2\n2026-12-10,BAKERY,-4\n",
+      "--purchases negative",
+    )
       == "Added 3 lines. Check for a repeat: the book had another amount for 1 line,"
         + " starting with 2026-11-17 ACME."
   })
@@ -210,7 +219,7 @@ test "a line that comes back with another amount isn't counted twice unannounced
 
 test "whatever fails, a statement is added whole or not at all" with scenarios {
   with_machine(() => {
-    scenarios.write_file("november.csv", "Date,Description,Amount\n2026-11-03,BUS,2\n")
+    scenarios.write_file("november.csv", "Date,Description,Amount\n2026-11-03,BUS,2 DR\n")
     expect run_command("--book book november.csv --table").exit_code == 0
     check_all_or_nothing("--book book december.csv --table", reads: ["--book book --table"])
   })
@@ -218,7 +227,7 @@ test "whatever fails, a statement is added whole or not at all" with scenarios {
 
 test "two copies that load statements at once act as if they took turns" with scenarios {
   with_machine(() => {
-    scenarios.write_file("november.csv", "Date,Description,Amount\n2026-11-03,BUS,2\n")
+    scenarios.write_file("november.csv", "Date,Description,Amount\n2026-11-03,BUS,2 DR\n")
     other = each("november.csv", "december.csv", "")
     check_concurrent("--book book december.csv --table", "--book book {other} --table", busy: [
       "another window",

@@ -1,6 +1,9 @@
 // Tells a statement's purchases from its credits, however the bank marks and signs them.
 import ./money { Amount }
 
+// A quiet month can have more credits than purchases, so a smaller majority doesn't show a sign.
+const least_lead = 3
+
 // The sign that a bank gives to purchases.
 pub type Sign = positive | negative
 
@@ -21,15 +24,25 @@ pub table mark_of(lowercase_label: Str) -> Mark {
 // The marked debits show a purchase's sign. Failing that, most of a card's lines are purchases.
 pub fn of_purchases(lines: [Written]) -> Sign? {
   if usual_sign(lines, mark => mark is :debit) is some(sign) { return sign }
-  if lines.all(line => line.mark is :credit or line.amount == 0) { return :positive }
-  usual_sign(lines, mark => mark is not :credit)
+  credit_marks: List<Mark> = if is_money_back_credit(lines) {
+    [:credit, :money_back]
+  } else {
+    [:credit]
+  }
+
+  if lines.all(line => credit_marks.has(line.mark) or line.amount == 0) { return :positive }
+  usual_sign(lines, mark => not credit_marks.has(mark), least_lead)
+}
+
+fn is_money_back_credit(lines: [Written]) -> Bool {
+  usual_sign(lines, mark => mark is :money_back) == :positive
 }
 
 // Returns the amounts with purchases positive. A line whose sign differs from the others of its
 // kind has been reversed, and so counts the other way.
 pub fn true_amounts(lines: [Written], purchases: Sign) -> List<Amount> {
   credits = usual_sign(lines, mark => mark is :credit) else :positive
-  is_money_back_positive = usual_sign(lines, mark => mark is :money_back) == :positive
+  is_money_back_positive = is_money_back_credit(lines)
   lines.map(line => {
     is_negated = match line.mark {
       :credit => credits is :positive
@@ -41,10 +54,10 @@ pub fn true_amounts(lines: [Written], purchases: Sign) -> List<Amount> {
   })
 }
 
-// Returns the sign that most of the lines with such a mark have, or none if it's a tie.
-fn usual_sign(lines: [Written], is_counted: fn(Mark) -> Bool) -> Sign? {
+// Returns the sign that most of the lines with such a mark have, if it leads by that many lines.
+fn usual_sign(lines: [Written], is_counted: fn(Mark) -> Bool, lead: Size = 1) -> Sign? {
   positive = lines.count(line => is_counted(line.mark) and line.amount > 0)
   negative = lines.count(line => is_counted(line.mark) and line.amount < 0)
-  if positive == negative { return none }
+  if (positive - negative).abs() < lead { return none }
   if positive > negative { :positive } else { :negative }
 }

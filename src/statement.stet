@@ -128,7 +128,7 @@ fn entries_in(rows: [Row], header: Header, hints: Hints) -> List<Entry> {
   days = dates_in(rows, header.date, hints.dates)
   written = rows.map(row => row.amount(header.amounts))
   purchases = (hints.purchases else signs.of_purchases(written)) else fail Unreadable {
-    reason: "half its amounts are negative: add --purchases positive or negative",
+    reason: "its lines don't show which sign is a purchase: add --purchases positive or negative",
   }
 
   true_amounts = signs.true_amounts(written, purchases)

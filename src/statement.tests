@@ -1,5 +1,6 @@
-fn summary(file: [u8], hints: Hints = Hints {}) -> List<Text> {
-  read(file, hints).map(entry => "{entry.date} {entry.description} {entry.amount}")
+fn summary(file: [u8], order: dates.Order? = none) -> List<Text> {
+  read(file, Hints { dates: order, purchases: :positive })
+    .map(entry => "{entry.date} {entry.description} {entry.amount}")
 }
 
 fn refusal(file: Str) -> Text {
@@ -16,8 +17,7 @@ test "columns are found by their titles, below any heading" {
     ,,,
     2026-12-06,-3.5,2026-12-05, 12" SUBS
     """
-  expect summary(file, Hints { purchases: :positive })
-    == ["2026-12-03 SMITH, JONES 1200.00", `2026-12-05 12" SUBS -3.50`]
+  expect summary(file) == ["2026-12-03 SMITH, JONES 1200.00", `2026-12-05 12" SUBS -3.50`]
 }
 
 test "semicolons, a byte-order mark and Latin-1 are understood" {
@@ -26,6 +26,8 @@ test "semicolons, a byte-order mark and Latin-1 are understood" {
   expect summary(concat(["Date,Payee,Amount\n2026-12-03,CAF", [0xc9], ",4.50"])) == expected
 }
 
+const positive = Hints { purchases: :positive }
+
 fn amounts(titles: Str, cells: [Str], hints: Hints = Hints {}) -> List<Amount> {
   lines = cells.map(cell => "2026-12-03,SHOP,{cell}\n").join("")
   read("Date,Description,{titles}\n{lines}", hints).map(entry => entry.amount)
@@ -33,8 +35,8 @@ fn amounts(titles: Str, cells: [Str], hints: Hints = Hints {}) -> List<Amount> {
 
 test "purchases come out positive, however the bank marks them" {
   expected: List<Amount> = [5, 7, -2]
-  expect amounts("Amount", ["5", "7", "-2"]) == expected
-  expect amounts("Amount", ["-5", "-7", "2"]) == expected
+  expect amounts("Amount", ["5", "7", "-2", "1", "3"]) == expected + [1, 3]
+  expect amounts("Amount", ["-5", "-7", "2", "-1", "-3"]) == expected + [1, 3]
   expect amounts("Amount", ["5", "7 DR", "2 CR"]) == expected
   expect amounts("Amount,Type", ["5,Debit", "7,Debit", "2,Credit"]) == expected
   expect amounts("Amount,Type", ["-5,Sale", "-7,Sale", "2,Return"]) == expected
@@ -58,7 +60,7 @@ test "one date settles the order of them all, or else the user does" {
   expect summary("{start}25/12/2026,B,1")[0] == "2026-12-03 A 1.00"
   expect summary("{start}03/25/2026,B,1")[0] == "2026-03-12 A 1.00"
   expect refusal(start).contains("--dates")
-  expect summary(start, Hints { dates: :day_first }) == ["2026-12-03 A 1.00"]
+  expect summary(start, :day_first) == ["2026-12-03 A 1.00"]
   expect refusal("{start}03/25/2026,B,1\n25/12/2026,C,1").starts_with("line 4: can't read the date")
 }
 
@@ -118,13 +120,14 @@ test "a payment or a refund that the file marks isn't read as a purchase" {
     ("Amount,Debit/Credit", ["50,D", "100,C", "10,C"]),
     ("Amount,CR/DR", ["50,DR", "100,CR", "10,CR"]),
     ("Amount,Credit Debit Indicator", ["50,Debit", "100,Credit", "10,Credit"]),
-    ("Amount,", ["50,", "100,CR", "10,CR"]),
+    ("Amount,", ["50,DR", "100,CR", "10,CR"]),
     ("Amount,Type", ["-50,Debit", "100,Payment", "10,Other"]),
     ("Amount,Type", ["50,Purchase", "100,Payment", "10,Refund"]),
     ("Amount,Type", ["-50,Sale", "100,Payment", "10,Return"]),
     ("Amount,Debit,Credit", ["50,50,", "100,,100", "10,,10"]),
   )
   expect amounts(titles, cells) == [50, -100, -10]
+  expect amounts("Amount,", ["50,", "100,CR", "10,CR", "1,", "2,"]) == [50, -100, -10, 1, 2]
 }
 
 test "a line that the bank reversed cancels the one that it reverses" {
@@ -185,7 +188,9 @@ test "however a file marks its lines, each has its true sign" (
 }
 
 test "a file with signs keeps them, whatever it calls a payment" {
-  expect amounts("Amount,Type", ["-5,Payment", "-7,Payment", "2,Refund"]) == [5, 7, -2]
+  expect amounts("Amount,Type", [
+    "-5,Payment", "-7,Payment", "2,Refund", "-1,Payment", "-3,Payment",
+  ]) == [5, 7, -2, 1, 3]
   expect amounts("Amount,Type", ["5,Purchase", "-90,Payment", "90,Payment"]) == [5, -90, 90]
 }
 
@@ -194,13 +199,14 @@ test "a file that only has marked credits needs no option" {
 }
 
 test "a purchase abroad is read in the card's own currency" {
-  expect amounts("Transaction Amount,Currency,Billing Amount", ["42000,JPY,280.00"]) == [280]
+  expect amounts("Transaction Amount,Currency,Billing Amount", ["42000,JPY,280.00"], positive)
+    == [280]
   expect refusal("Date,Description,Amount (JPY),Amount (USD)\n2026-12-03,HOTEL,42000,280.00")
     == "line 2: 'Amount (JPY)' and 'Amount (USD)' differ: rename the title that isn't what you paid"
   expect amounts("Debit (JPY),Credit (JPY),Debit (USD),Credit (USD)", [
     each("9,,1,", ",9,,1"),
   ]) fails Unreadable { .. }
-  expect amounts("Amount,Amount (abroad)", ["5,"]) == [5]
+  expect amounts("Amount,Amount (abroad)", ["5,"], positive) == [5]
 }
 
 // What banks call a price abroad, and what was charged for it. Some pairs differ only by a note.
@@ -228,10 +234,10 @@ test "in any order of columns, what's read is what was billed" (
 
   cells = rows.map(row => (if is_billed_first { row.reversed() } else { copy row }).join(","))
   if titles.is_clear or prices.all(price => (price.abroad else price.billed) == price.billed) {
-    expect amounts(cells[0], cells[1..].map(row => row[..]))
+    expect amounts(cells[0], cells[1..].map(row => row[..]), positive)
       == prices.map(price => Amount.units(price.billed))
   } else {
-    expect amounts(cells[0], cells[1..].map(row => row[..])) fails Unreadable { .. }
+    expect amounts(cells[0], cells[1..].map(row => row[..]), positive) fails Unreadable { .. }
   }
 }
 

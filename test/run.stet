@@ -27,7 +27,7 @@ fn main() {
     input_permit: exec.any_input(),
   }
 
-  io.save("december.csv", "Date,Description,Amount\n2026-12-03,BAKERY,4.50\n")
+  io.save("december.csv", "Date,Description,Amount\n2026-12-03,BAKERY,4.50 DR\n")
   :started(child) = exec.start("{program} december.csv", options) else panic("it didn't start")
   terminal = Exec.stream(child, :input) else panic("it has no terminal")
   var screen = tui.Pane.new(80, 24, 0)
