@@ -294,3 +294,11 @@ test "a file is read by most lines' sign just when that leads by three" (mix: Mi
     expect read(file).map(entry => entry.amount) == swapped
   }
 }
+
+test "a line is named for its merchant, and not for the cardholder" {
+  file = each(
+    "Date,Name,Details,Amount\n2026-11-03,CARDHOLDER,CAFE,10.00",
+    "Date,Name,Memo,Amount\n2026-11-03,CAFE,LUNCH,10.00",
+  )
+  expect summary(file) == ["2026-11-03 CAFE 10.00"]
+}
