@@ -302,3 +302,28 @@ test "a line is named for its merchant, and not for the cardholder" {
   )
   expect summary(file) == ["2026-11-03 CAFE 10.00"]
 }
+
+// Titles that only a merchant is put under. Name may be the cardholder's, and Memo a note.
+table Seller    | title: Str {
+  description   | "Description"
+  transaction   | "Transaction Description"
+  merchant      | "Merchant"
+  merchant_name | "Merchant Name"
+  payee         | "Payee"
+  details       | "Details"
+}
+
+test "the merchant's column is found, whatever is beside it, in any order" {
+  var columns = List<(Str, Str)>()
+  if each(true, false) { columns.push((each(Seller.all).title, "CAFE")) }
+  for (title, other_use) in [("Name", "CARDHOLDER"), ("Memo", "LUNCH")] {
+    if each(true, false) { continue }
+    cell = if columns.is_empty() { "CAFE" } else { other_use }
+    columns.insert(each(0..=columns.size), (title, cell))
+  }
+
+  if columns.is_empty() { return }
+  (titles, cells) = (columns.map(column => column.0), columns.map(column => column.1))
+  expect summary("Date,{titles.join(",")},Amount\n2026-11-03,{cells.join(",")},10")
+    == ["2026-11-03 CAFE 10.00"]
+}
