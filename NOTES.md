@@ -27,6 +27,7 @@
 - One row that can't be read, such as a footer with a total, refuses the whole file, with its line number.
 - A file is UTF-8, or else Latin-1. Its titles and the names of its months are in English, and a year of two digits is in this century and comes last, so `26-12-03` is in 2003.
 - An amount has at most two places, and is less than ten billion. `1,234` is a whole number, and `1.234` is refused.
+- A description comes from Description, Transaction Description, Merchant, Merchant Name, Payee, Details, Name or Memo, whichever is first in this list.
 - Amounts come from debit and credit columns if there are both, and otherwise from Billing Amount or Billed Amount, then Amount, then Transaction Amount. If two columns have that title, as `Amount (JPY)` and `Amount (USD)` do, the file is refused unless the later one is blank or the same on every line.
 - Purchases are shown as positive. A file's sign for them is the one given by `--purchases`, or else the one that most of its marked debits have, or else the one that most of its lines have, apart from marked credits. That last sign has to lead by three lines, or the file is refused. Lines of 0.00 don't count, and a file that has only marked credits needs no sign.
 - A line is marked by a debit or a credit column, by DR or CR after its amount, or by a word in a column such as Debit/Credit or Type, or in an untitled one after the amount. Debit, DR, D, DBIT, Purchase and Sale mark debits, and Credit, CR, C and CRDT mark credits. Payment, Refund and Return mark credits if most such lines are positive. Any other line goes by its sign.

@@ -37,8 +37,8 @@ const description_titles = [
   "merchant",
   "merchant name",
   "payee",
-  "name",
   "details",
+  "name",  // Beside any of those, this may be the cardholder.
   "memo",
 ]
 
