@@ -3,8 +3,8 @@ fn summary(file: [u8], order: dates.Order? = none) -> List<Text> {
     .map(entry => "{entry.date} {entry.description} {entry.amount}")
 }
 
-fn refusal(file: Str) -> Text {
-  _ = read(file) catch e { return e.reason }
+fn refusal(file: Str, hints: Hints = Hints {}) -> Text {
+  _ = read(file, hints) catch e { return e.reason }
   "it was read"
 }
 
@@ -326,4 +326,16 @@ test "the merchant's column is found, whatever is beside it, in any order" {
   (titles, cells) = (columns.map(column => column.0), columns.map(column => column.1))
   expect summary("Date,{titles.join(",")},Amount\n2026-11-03,{cells.join(",")},10")
     == ["2026-11-03 CAFE 10.00"]
+}
+
+test "two stray quotes don't make a purchase vanish" {
+  file = """
+    Date,Description,Amount
+    2026-11-03,"BIG CAFE,10.00
+    2026-11-04,PIZZA 12",20.00
+    2026-11-05,SHOP,30.00
+    """
+  expect refusal(file, positive).starts_with("line 2: ")
+  expect summary("Date,Description,Amount\n2026-11-03,\"BIG CAFE\nHIGH STREET\",10.00")
+    == ["2026-11-03 BIG CAFE\nHIGH STREET 10.00"]
 }
