@@ -339,3 +339,42 @@ test "two stray quotes don't make a purchase vanish" {
   expect summary("Date,Description,Amount\n2026-11-03,\"BIG CAFE\nHIGH STREET\",10.00")
     == ["2026-11-03 BIG CAFE\nHIGH STREET 10.00"]
 }
+
+const date_styles = ["2026-11-24", "11/24/26", "24.11.2026", " 24 Nov 2026", "2026-11-24T10:30"]
+
+test "stray quotes in any column lose no line, however the file is laid out" {
+  (separator, line_break) = (each(",", ";", "\t", "|"), each("\n", "\r\n", "\r", "\n\n"))
+  var columns: List<(Str, Str)> = [
+    ("Payee", each("CAFE", "")),
+    ("Amount", "10.00"),
+    ("Memo", "LUNCH"),
+  ]
+  columns.insert(each(0..=columns.size), ("Date", each(date_styles)))
+  var rows = List.filled(4, columns.map(column => copy column.1))
+  (column, (opening, closing)) = (each(0..columns.size), each((0, 1), (1, 3)))
+  rows[opening][column].insert(0, "\"")
+  rows[closing][column].add("\"")
+
+  titles = columns.map(each => each.0).join(separator)
+  file = ([titles] + rows.map(row => row.join(separator))).join(line_break)
+  line = 1 + (opening + 1) * if line_break == "\n\n" { 2 } else { 1 }
+  expect refusal(file, positive).starts_with("line {line}: ")
+}
+
+test "a line break is refused if it's in a description and a date follows it" {
+  is_date = each(true, false)
+  after = if is_date {
+    each(date_styles)
+  } else {
+    each("12 HIGH STREET", "PAID 2026-11-24", "800-542-8818")
+  }
+
+  text = "BIG CAFE{each("\n", "\r\n", "\r", "\nLEEDS\n")}{after}"
+  start = "Date,Description,Amount,Memo\n2026-11-03"
+  expect summary("{start},CAFE,10,\"{text}\"") == ["2026-11-03 CAFE 10.00"]
+  if is_date {
+    expect refusal("{start},\"{text}\",10,", positive).starts_with("line 2: ")
+  } else {
+    expect summary("{start},\"{text}\",10,") == ["2026-11-03 {text} 10.00"]
+  }
+}
