@@ -1,6 +1,7 @@
 # Notes
 
 ## Open questions
+- **Should joined rows be refused even if no date follows a description's line break?** Here they are, as when the stray quotes are in Memo, or Date isn't the first column. You asked for other line breaks to load, but these would lose a line, against rule 6.
 - **Should a book that already has lines twice be mended?** Here it isn't, since loading the statement again changes nothing. The extra lines only go if their month is removed and loaded again, which loses that month's choices.
 - **Should a closing-day fare stay put when other lines move?** Here it moves with them. So if two statements each have the same fare on closing day, and the second was also downloaded early, the two fares become one. That can't be told from a download that starts a day too soon.
 - **Should there be a key to remove one line?** Here there isn't. An early download's line is counted twice, with a warning, if its amount has since changed or if all of that download fell on one date. The only cure is to remove its month, which loses that month's choices.
@@ -25,6 +26,7 @@
 - A month is a statement, and not a calendar month. A statement stays whole, under the month of its last line.
 - A statement's total is the sum of its lines, including payments and refunds.
 - One row that can't be read, such as a footer with a total, refuses the whole file, with its line number.
+- A description with a line break that's followed by a date refuses the file, with the line where its row starts. So do quotes in any column that join lines which would each be a whole row, with a date and an amount. Other line breaks inside quotes load.
 - A file is UTF-8, or else Latin-1. Its titles and the names of its months are in English, and a year of two digits is in this century and comes last, so `26-12-03` is in 2003.
 - An amount has at most two places, and is less than ten billion. `1,234` is a whole number, and `1.234` is refused.
 - A description comes from Description, Transaction Description, Merchant, Merchant Name, Payee, Details, Name or Memo, whichever is first in this list.

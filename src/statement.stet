@@ -13,8 +13,9 @@ pub data Hints { dates: dates.Order? = none, purchases: Sign? = none }
 
 pub data Unreadable { reason: Text }
 
-// A row of the file, and the line that it starts on.
-data Row { line: Size, cells: List<Text> }
+// A row of the file, and the line that it starts on. `untrimmed` has the cells with any spaces and
+// line breaks at their ends.
+data Row { line: Size, cells: List<Text>, untrimmed: List<Text> }
 
 // Where each column is in a row.
 data Header { row: Row, date: Size, description: Size, amounts: AmountColumns }
@@ -47,29 +48,65 @@ const debit_titles = ["debit", "debit amount", "charges", "money out", "paid out
 const credit_titles = ["credit", "credit amount", "credits", "money in", "paid in"]
 const type_titles = ["transaction type", "type"]
 const title_separators = ascii_set("/-_ ")
+const line_breaks = ascii_set("\r\n")
 
 // Returns every line of the statement, or fails. It never skips one that it can't read, since the
 // total would then be wrong.
 pub fn read(file: [u8], hints: Hints = Hints {}) -> List<Entry> {
-  rows = rows_of(if file.utf8() is some(text) { copy text } else { Text.from_latin1(file) })
+  text = if file.utf8() is some(utf8) { copy utf8 } else { Text.from_latin1(file) }
+  separator = csv.guess_separator(text)
+  rows = rows_of(text, separator)
   for index, row in rows {
-    if header_in(row) is some(header) { return entries_in(rows[index + 1..], header, hints) }
+    header = header_in(row) else continue
+    below = rows[index + 1..]
+    if below.first_where(each => each.joins_rows(header, "{Char(separator)}")) is some(joined) {
+      fail joined.problem("a quote joins it to the next row: remove the stray quotes")
+    }
+
+    return entries_in(below, header, hints)
   }
 
   fail Unreadable { reason: "no row has the titles Date, Description and Amount" }
 }
 
-fn rows_of(text: Str) -> List<Row> {
-  separator = csv.guess_separator(text)
+fn rows_of(text: Str, separator: csv.Separator) -> List<Row> {
   leniency = csv.Leniency { quotes: :allow_bare, trim_around_quotes: true, allow_lone_cr: true }
   repaired = csv.repair(text, separator, leniency)
   var reader = csv.reader(repaired, separator), rows = List<Row>()
   while (reader.next() catch e { fail Unreadable { reason: "{e}" } }) {
-    cells = reader.row.map(cell => copy cell.trim())
-    if cells.any(cell => not cell.is_empty()) { rows.push(Row { line: reader.line, cells }) }
+    row = Row.new(reader.line, reader.row)
+    if row.cells.any(cell => not cell.is_empty()) { rows.push(row) }
   }
 
   rows
+}
+
+fn Row.new(line: Size, take untrimmed: List<Text>) -> Row {
+  Row { line, cells: untrimmed.map(cell => copy cell.trim()), untrimmed }
+}
+
+// Two stray quotes make one valid cell of everything between them, which hides a row.
+fn Row.joins_rows(self, header: Header, separator: Str) -> Bool {
+  if @untrimmed.all(cell => cell.find_in(line_breaks) is none) { return false }
+  description = @untrimmed.get(header.description) else return false
+  later_lines = description.split_in(line_breaks).list()[1..]
+  if later_lines.any(line => is_date(line.replace(separator, " "))) { return true }
+
+  // The quotes may be in another column, or the date may not come first.
+  text = @untrimmed.join(separator)
+  unquoted =
+    text.split_in(line_breaks).map(line => line.split_text(separator).map(cell => copy cell))
+  unquoted.count(cells => Row.new(@line, cells).is_entry(header)) > 1
+}
+
+fn Row.is_entry(self, header: Header) -> Bool {
+  if @cells.size < header.row.cells.size { return false }
+  _ = @amount(header.amounts) catch Unreadable(_) { return false }
+  is_date(@cells[header.date])
+}
+
+fn is_date(text: Str) -> Bool {
+  dates.Order.all.any(order => dates.parse(text.trim(), order) is not none)
 }
 
 fn header_in(row: Row) -> Header? {

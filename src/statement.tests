@@ -364,7 +364,7 @@ test "stray quotes in any column lose no line, however the file is laid out" {
 test "a line break is refused if it's in a description and a date follows it" {
   is_date = each(true, false)
   after = if is_date {
-    each(date_styles)
+    each(each(date_styles), "November 24, 2026")
   } else {
     each("12 HIGH STREET", "PAID 2026-11-24", "800-542-8818")
   }
