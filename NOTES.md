@@ -2,13 +2,6 @@
 
 ## Open questions
 - **Should joined rows be refused even if no date follows a description's line break?** Here they are, as when the stray quotes are in Memo, or Date isn't the first column. You asked for other line breaks to load, but these would lose a line, against rule 6.
-- **Should a book that already has lines twice be mended?** Here it isn't, since loading the statement again changes nothing. The extra lines only go if their month is removed and loaded again, which loses that month's choices.
-- **Should a closing-day fare stay put when other lines move?** Here it moves with them. So if two statements each have the same fare on closing day, and the second was also downloaded early, the two fares become one. That can't be told from a download that starts a day too soon.
-- **Should there be a key to remove one line?** Here there isn't. An early download's line is counted twice, with a warning, if its amount has since changed or if all of that download fell on one date. The only cure is to remove its month, which loses that month's choices.
-- **Should a statement that's wholly in the book take its lines back?** Here it doesn't. So nothing but removing the month mends a wrong `--month`, a history that was loaded with `--month` and took every month's lines, or a download of the last 30 days that took some of the last statement's.
-- **Should two statements that end in one month be kept apart?** Here they're merged without a warning, as when one closes on 2 November and the next has its last line on 30 November. A closing-day fare that's on both then counts once. `--month` avoids it.
-- **Should one old line make a statement a history?** Here it does, without a warning. A disputed charge that's credited under its date of two months ago spreads that statement over calendar months. `--month` avoids it.
-- **Should a book that was edited by hand be held to the keyboard's rules?** Here it only has to add up. It may have two categories whose names differ only in case, two rules that tie because they list one split in different orders, or a negative part, which lets a partial refund leave a category below zero. Refusing those would lock out a book that opens today. An edit that's made while the program is running is overwritten at the next change.
 
 ## What must always hold
 1. My category totals plus the undecided lines equal the statement total, to the cent.
@@ -20,6 +13,9 @@
 7. A choice that I've seen on the screen is saved, or else I'm told that it isn't.
 8. A line that moves to another month is counted once, and keeps what I decided about it.
 9. A purchase's refunds never take more from a category than the purchase put there, so a full return leaves nothing in any category.
+10. Removing a line takes out just that line. Every other line keeps its month and its choice, and every refund stays with the same purchase, unless that's the one removed.
+11. Loading a file that's wholly in the book never adds or removes a line, or changes a choice or a refund link. Doing any load twice in a row is the same as doing it once.
+12. A refused file leaves the book as it was.
 
 ## Other rules
 **Statements**
@@ -34,9 +30,11 @@
 - Purchases are shown as positive. A file's sign for them is the one given by `--purchases`, or else the one that most of its marked debits have, or else the one that most of its lines have, apart from marked credits. That last sign has to lead by three lines, or the file is refused. Lines of 0.00 don't count, and a file that has only marked credits needs no sign.
 - A line is marked by a debit or a credit column, by DR or CR after its amount, or by a word in a column such as Debit/Credit or Type, or in an untitled one after the amount. Debit, DR, D, DBIT, Purchase and Sale mark debits, and Credit, CR, C and CRDT mark credits. Payment, Refund and Return mark credits if most such lines are positive. Any other line goes by its sign.
 - A marked line whose sign differs from most of its kind has been reversed, and counts the other way. If half of the credits are negative, those are the reversals.
-- A file that covers more than 45 days is a history. Without `--month`, its lines go under their calendar months, and any that the book has are skipped.
-- A file that's wholly in the book changes nothing. Otherwise a statement's line is skipped if its month already has one with the same date, description and amount.
+- A file that covers more than 45 days is a history. Without `--month`, its lines go under their calendar months, and any that the book has are skipped. One old line is enough to make a history, so if it adds lines, the notice says where they went, and names `--month`.
+- If a statement without `--month` adds lines to a month that has lines dated before the file's earliest, the notice counts those, and names `--month`.
+- Without `--month`, a file that's wholly in the book changes nothing. Otherwise a statement's line is skipped if its month already has one with the same date, description and amount.
 - The rest are matched, one for one, with such lines in other months. Where several could match, the one loaded last is taken. A line that has moved counts as loaded when it first came.
+- With `--month`, a file that's wholly in the book ends up whole under that month, even if the lines that move share one date. No load mends a book that has a line twice.
 - A new line is added with a warning if the book has a line that the file lacks, with the same date and description and another amount. Both then count.
 - The notice says how many lines moved, and from which months. A month that's left with no lines disappears.
 
@@ -57,12 +55,15 @@
 - Each is set against what the earlier ones have left of each part. If just one part has exactly that amount left, it takes the whole refund. Otherwise the refund is shared in proportion to what's left. A refund lists only the categories that it takes something from.
 - Odd cents go to the shares that lost most by rounding, and then to the earlier category.
 - If a book was edited to give a purchase a negative part, only the refund that completes its return takes that part back.
-- Removing a month unlinks any refunds of its purchases.
+- Removing a purchase, alone or with its month, unlinks its refunds. A removed refund no longer counts against its purchase.
 
 **The book**
 - A book is for one card. A second card's line would be taken for a repeat if its date, description and amount were the same, so give each card its own `--book`.
 - Card payments count toward the statement total, but not toward spending.
 - Categories can be added and renamed, but not removed. Only the first ten have keys, and two can't have names that differ only in case.
+- The book doesn't remember that a line was removed, so a file that has it brings it back.
+- After a line is removed, the next one is selected. If its month has no lines left, the book's latest month is shown.
+- A book that was edited by hand only has to add up. An edit that's made while the program is running is overwritten at the next change.
 - Undo goes back to the start of the session, after its statement was loaded.
 - Only one copy of the program can have a book open, though `--table` can read it meanwhile. A damaged book is refused and left as it is.
 - If a save fails, the screen says NOT SAVED and the save is tried again every two seconds. If it still fails on quitting, those changes are lost, and the program says so and exits with 1.
