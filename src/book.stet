@@ -290,50 +290,81 @@ pub fn Book.remove_rule(edit self, id: RuleId) {
   _ = @rules.remove(id)
 }
 
-// Takes out a month that was loaded by mistake. A refund of one of its purchases loses its link.
-pub fn Book.remove_month(edit self, month: YearMonth) {
-  spec before = (old self).lines
+// Takes out one line. Every other keeps its month and its choice, and each refund keeps its
+// purchase unless that's the line.
+pub fn Book.remove_line(edit self, id: LineId) {
+  require id < @lines.size
 
   claim succeeds and has_same_setup(self, old self)
+  claim lacks_only(old @lines, id, @lines)
 
-  // The other months keep all of their lines, in order, with their choices and links.
-  claim @lines.size == kept_before(before, month, before.size)
-  claim every id, line in before {
-    if line.month != month {
-      @lines.get(kept_before(before, month, id)) is some(kept)
+  @remove_lines(List.filled_by(@lines.size, at => at == id))
+}
+
+pub spec fn lacks_only(before: [Frozen<Line>], removed: Int, after: [Frozen<Line>]) -> Bool {
+  after.size == before.size - 1 and every id, line in before {
+    if id != removed {
+      after.get(shifted(id, removed)) is some(kept)
         and kept.month == line.month
         and kept.entry == line.entry
-        and is_kept(before, month, line.choice, kept.choice)
+        and match line.choice {
+          :refund_of(purchase) if purchase == removed => kept.choice is :unmade
+          :refund_of(purchase) =>
+            kept.choice is :refund_of(now) and now == shifted(purchase, removed)
+          else => kept.choice == line.choice
+        }
     }
   }
+}
 
+spec fn shifted(id: Int, removed: Int) -> Int {
+  if id > removed { id - 1 } else { id }
+}
+
+// Takes out a month that was loaded by mistake.
+pub fn Book.remove_month(edit self, month: YearMonth) {
+  claim succeeds and has_same_setup(self, old self)
+  claim keeps_the_rest(old @lines, (old @lines).map(line => line.month == month), @lines)
   claim every line in @lines { line.month != month }
+
+  @remove_lines(@lines.map(line => line.month == month))
+}
+
+// Takes out each line whose place in `removed` is true. A refund of one of them loses its link.
+fn Book.remove_lines(edit self, removed: [Bool]) {
+  require removed.size == @lines.size
+
+  spec before = (old self).lines
+  claim succeeds and has_same_setup(self, old self)
+  claim keeps_the_rest(before, removed, @lines)
+  claim every line in @lines { keeps_month(before, removed, line.month) }
 
   var rest = Book { categories: @categories, rules: @rules }, new_ids = List<LineId?>()
   for id, line in @lines {
     invariant has_same_setup(rest, self)
       and new_ids.size == id
-      and rest.lines.size == kept_before(before, month, id)
-    invariant are_renumbered(before[..id], month, new_ids, rest.lines)
+      and rest.lines.size == kept_before(removed, id)
+    invariant are_renumbered(before[..id], removed, new_ids, rest.lines)
     invariant every at, new_id in new_ids {
-      if new_id is some(number) { number == kept_before(before, month, at) }
+      if new_id is some(number) { number == kept_before(removed, at) }
     }
 
-    invariant every each in rest.lines { each.choice is :unmade and each.month != month }
+    invariant every each in rest.lines {
+      each.choice is :unmade and keeps_month(before, removed, each.month)
+    }
 
-    new_ids.push(if line.month == month { none } else { rest.lines.size })
-    if line.month != month { rest.add_line(line.month, line.entry) }
+    new_ids.push(if removed[id] { none } else { rest.lines.size })
+    if not removed[id] { rest.add_line(line.month, line.entry) }
   }
 
   for id, line in @lines {
-    invariant has_same_setup(rest, self)
-      and rest.lines.size == kept_before(before, month, before.size)
-    invariant are_renumbered(before, month, new_ids, rest.lines)
-    invariant every each in rest.lines { each.month != month }
+    invariant has_same_setup(rest, self) and rest.lines.size == kept_before(removed, before.size)
+    invariant are_renumbered(before, removed, new_ids, rest.lines)
+    invariant every each in rest.lines { keeps_month(before, removed, each.month) }
     invariant every at, each in new_ids {
       if each is some(number) {
         if at < id {
-          is_kept(before, month, before[at].choice, rest.lines[number].choice)
+          is_kept(removed, before[at].choice, rest.lines[number].choice)
         } else {
           rest.lines[number].choice is :unmade
         }
@@ -358,27 +389,43 @@ pub fn Book.remove_month(edit self, month: YearMonth) {
   self = rest
 }
 
-// Counts the earlier lines that stay when a month is removed. That's a line's new id.
-spec fn kept_before(lines: [Frozen<Line>], removed: YearMonth, id: Int) -> Int {
-  if 0 <= id <= lines.size { lines[..id].count(line => line.month != removed) } else { 0 }
+// Just the lines that weren't removed are left, in order, with their months, choices and links.
+spec fn keeps_the_rest(before: [Frozen<Line>], removed: [Bool], after: [Frozen<Line>]) -> Bool {
+  after.size == kept_before(removed, before.size) and every id, line in before {
+    if removed.get(id) == false {
+      after.get(kept_before(removed, id)) is some(kept)
+        and kept.month == line.month
+        and kept.entry == line.entry
+        and is_kept(removed, line.choice, kept.choice)
+    }
+  }
 }
 
-spec fn is_kept(lines: [Frozen<Line>], removed: YearMonth, was: Choice, now: Choice) -> Bool {
+spec fn keeps_month(before: [Frozen<Line>], removed: [Bool], month: YearMonth) -> Bool {
+  any id, line in before { removed.get(id) == false and line.month == month }
+}
+
+// Counts the earlier lines that stay when others are removed. That's a line's new id.
+spec fn kept_before(removed: [Bool], id: Int) -> Int {
+  if 0 <= id <= removed.size { removed[..id].count(is_removed => not is_removed) } else { 0 }
+}
+
+spec fn is_kept(removed: [Bool], was: Choice, now: Choice) -> Bool {
   :refund_of(purchase) = was else return now == was
-  if lines.get(purchase)?.month == removed { return now is :unmade }
-  now is :refund_of(id) and id == kept_before(lines, removed, purchase)
+  if removed.get(purchase) == true { return now is :unmade }
+  now is :refund_of(id) and id == kept_before(removed, purchase)
 }
 
 spec fn are_renumbered(
   before: [Frozen<Line>],
-  removed: YearMonth,
+  removed: [Bool],
   new_ids: [LineId?],
   after: [Frozen<Line>],
 ) -> Bool {
   new_ids.size == before.size and every id, line in before {
     match new_ids[id] {
-      none => line.month == removed
-      some(number) => line.month != removed
+      none => removed.get(id) == true
+      some(number) => removed.get(id) == false
         and number < after.size
         and after[number].month == line.month
         and after[number].entry == line.entry

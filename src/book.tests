@@ -57,6 +57,26 @@ test "removing a month keeps the other months' choices and refunds" {
   expect ledger.lines.map(line => line.choice) == [:filed([part(home, 70)]), :refund_of(0), :unmade]
 }
 
+test "removing a line keeps each refund with its purchase, unless that's the line" {
+  var ledger = book_of([("CAFE", 5), ("GAP", -7), ("GAP", 50), ("GAP", 50), ("GAP", -8)])
+  ledger.file(3, [part(home, 50)])
+  ledger.link_refund(1, 3)
+  ledger.link_refund(4, 2)
+  filed = Choice.filed([part(home, 50)])
+  ledger.remove_line(0)
+  expect ledger.lines.map(line => line.choice) == [:refund_of(2), :unmade, filed, :refund_of(1)]
+  ledger.remove_line(1)
+  expect ledger.lines.map(line => line.choice) == [:refund_of(1), filed, :unmade]
+}
+
+test "a removed refund leaves room for another" {
+  var ledger = book_of([("GAP", 50), ("GAP", -50), ("GAP", -30)])
+  ledger.link_refund(1, 0)
+  expect ledger.link_refund(2, 0) fails :over_refunded
+  ledger.remove_line(1)
+  ledger.link_refund(1, 0)
+}
+
 test "a new category can't have an old one's name, in any case" {
   var ledger = Book.new()
   expect ledger.add_category(each("Home", "HOME", " home ")) fails :name_taken
