@@ -19,7 +19,7 @@ You can load a download from mid-cycle, and the full statement later. Lines that
 | Where | Keys |
 |-|-|
 | Any page | Tab turns the page, ↑ ↓ select, ← → change the month, `u` undoes and `q` quits |
-| Lines | `1` to `9` file the line, and `0` marks a card payment. `c` finds or makes a category, `s` splits, `r` matches a refund, `x` clears your choice, `p` proposes its rule again and `n` goes to the next undecided line |
+| Lines | `1` to `9` file the line, and `0` marks a card payment. `c` finds or makes a category, `s` splits, `r` matches a refund, `x` clears your choice, `X` removes the line, `p` proposes its rule again and `n` goes to the next undecided line |
 | A proposed rule | Enter adopts it and Esc skips it. ← → and Space pick its words, and `a` changes its amounts |
 | Spending | `r` renames a category, and `X` removes a month that was loaded by mistake |
 | Rules | `x` removes a rule |

@@ -20,6 +20,7 @@ pub type Dialog =
   | closed
   | pick_category
   | rename(Category)
+  | remove_line
   | remove_month
   | refund
   | split(SplitDraft)
@@ -211,6 +212,19 @@ pub fn App.skip_rule(edit self) {
 
 pub fn App.remove_rule(edit self, id: RuleId) {
   if @change(ledger => ledger.remove_rule(id)) { @notice = "The rule is removed. Press u to undo." }
+}
+
+pub fn App.remove_line(edit self) {
+  id = @selected_line() else return
+  @close_dialog()
+  if not @change(ledger => ledger.remove_line(id)) { return }
+  if Size.of(@rows().size - 1) is some(last_row) {
+    @selected = min(@selected, last_row)
+  } else {
+    @show_month(@book.months().last() else @month)
+  }
+
+  @notice = "The line is removed. Press u to undo."
 }
 
 pub fn App.remove_month(edit self) {

@@ -44,6 +44,7 @@ pub fn show(edit state: App) {
   if is_filed and ui.is_pressed(:char('p'), help: "propose") { state.propose_rule() }
   if ui.is_pressed(:char('n'), help: "next") { state.go_to_next_undecided() }
   if ui.is_pressed(:char('x'), help: "clear") { state.clear_choice() }
+  if ui.is_pressed(:char('X'), help: "remove") { state.open(:remove_line) }
 }
 
 table decided_by(reason: Reason) -> Str {

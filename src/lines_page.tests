@@ -1,5 +1,5 @@
 import ./samples { book_of, december, eating_out, entry, groceries, november, rule, transport }
-import ./screen { Screen, down, left, right, up }
+import ./screen { Screen, down, escape, left, right, up }
 
 fn three_lines() -> Book {
   book_of([("SAFEWAY #1234", 12.34), ("SQ *CORNER CAFE 12/02", 4.50), ("SHELL 5744", 40)])
@@ -65,4 +65,53 @@ test "undo goes back to the month of the change" {
   var screen = Screen.new(ledger)
   _ = screen.file("1")
   expect screen.press("{left}u").contains("01 Dec SAFEWAY 12.34 ?")
+}
+
+test "X names the line, which is removed only after y, and can be brought back" {
+  var screen = Screen.new(three_lines())
+  asked = screen.press("{down}X")
+  expect asked.contains("Remove this line?") and asked.contains("2026-12-02 CORNER CAFE 4.50")
+  expect screen.press(escape).contains("statement 56.84") and not screen.state.has_unsaved_changes
+
+  // Other keys can't change which line the question is about.
+  shown = screen.press("X{up}ny")
+  expect shown.contains("statement 52.34") and shown.contains("40.00 SHELL 5744")
+  expect screen.press("u").contains("4.50 SQ *CORNER CAFE 12/02")
+  expect screen.state.book.value == three_lines()
+}
+
+test "a month goes with its last line" {
+  var ledger = three_lines()
+  ledger.add_line(november, entry("2026-11-05", "BAKERY", 3))
+  var screen = Screen.new(ledger)
+  shown = screen.press("{down}{down}XyXyXy")
+  expect shown.starts_with("November 2026 Lines") and shown.contains("BAKERY")
+  expect screen.press("u").contains("01 Dec SAFEWAY")
+}
+
+test "removing lines around a purchase's refunds" {
+  var screen = Screen.new(book_of([("CAFE", 5), ("STORE", 100), ("STORE", -30), ("STORE", -30)]))
+  _ = screen.file("{down}s70{down}{down}{down}\r")
+  _ = screen.press("r\rr\r")
+  for (keys, groceries_row, total) in [
+    ("", "40.00", "45.00"),
+    ("Xy", "40.00", "40.00"),
+    ("{down}Xy", "70.00", "70.00"),
+  ] {
+    shown = screen.press("{keys}\t")
+    expect shown.contains("Groceries {groceries_row}") and shown.contains("Home –")
+    expect shown.contains("= Statement total {total}")
+    _ = screen.press("\t\t")
+  }
+
+  expect screen.press("{up}Xy").contains("Filed 0.00 + undecided -30.00 (1 line)")
+  expect screen.state.book.lines.map(line => line.choice) == [:unmade]
+  _ = screen.press("Xy")
+  expect screen.state.book.months() == []
+}
+
+test "every key is listed in a window of the usual width" {
+  var screen = Screen.new(book_of([("GAP", -5)]))
+  shown = screen.file("1")
+  expect shown.contains("shift+x remove") and shown.contains("q quit")
 }

@@ -217,6 +217,34 @@ test "a line that comes back with another amount isn't counted twice unannounced
   })
 }
 
+// Loads rows of 2026 in which purchases are positive, and returns the notice.
+fn load_rows(rows: [Str], options: Str = "") -> Text {
+  lines = rows.map(row => "2026-{row}\n").join("")
+  notice_for("Date,Description,Amount\n{lines}", "--purchases positive {options}")
+}
+
+test "a line that was counted twice stays removed, until a file has it again" with scenarios {
+  with_machine(() => {
+    early = ["11-03,DINER,40.00", "11-04,SHOP,20.00"]
+    _ = load_rows(early)
+    expect quit(start("", "SHOP"), "n4\rq") == 0
+    expect load_rows(["11-03,DINER,48.00", "11-04,SHOP,20.00", "11-09,CAFE,5.00"])
+      == "Added 2 lines. 1 line was already in the book. Check for a repeat:"
+        + " the book had another amount for 1 line, starting with 2026-11-03 DINER."
+
+    program = start("", "statement 113.00")
+    mended = "Filed 20.00 + undecided 53.00 (2 lines) = statement 73.00"
+    press(program, "X", "2026-11-03 DINER 40.00")
+    press(program, "y", mended)
+    press(program, "u", "statement 113.00")
+    expect quit(program, "Xyq") == 0
+    expect quit(start("", mended)) == 0
+
+    _ = load_rows(early)
+    expect saved_months() == ["2026-11: 4 for 113.00"]
+  })
+}
+
 test "whatever fails, a statement is added whole or not at all" with scenarios {
   with_machine(() => {
     scenarios.write_file("november.csv", "Date,Description,Amount\n2026-11-03,BUS,2 DR\n")

@@ -60,6 +60,7 @@ type Step =
   | adopt_proposed(Pick, Kind, adjustment: Pick)
   | remove_rule(Pick)
   | load(new: Charge, repeated: [Pick; 2])
+  | remove_line(Pick)
   | remove_month(Pick)
   | undo
 
@@ -140,8 +141,7 @@ fn Model.can_refund(self, id: LineId, purchase: LineId) -> Bool {
   credit < 0 and @lines[purchase].entry.amount + others + credit >= 0
 }
 
-fn Model.remove_month(edit self, month: YearMonth) {
-  kept = @ids(line => line.month != month)
+fn Model.keep_only(edit self, kept: [LineId]) {
   @lines = kept.map(id => copy @lines[id])
   for edit line in @lines {
     if line.choice is :refund_of(purchase) {
@@ -336,10 +336,15 @@ fn Trial.take_step(edit self, step: Step) {
       @restart((edit ledger) => { _ = intake.add(edit ledger, file) })
       downloads.model_load(edit @model.lines, file, none)
     }
+    :remove_line(pick) => if @select_any(pick) is some(id) {
+      @state.remove_line()
+      @past.push(@model)
+      @model.keep_only(everything.filter(other => other != id))
+    }
     :remove_month(pick) => if @select_any(pick) is some(id) {
       @state.remove_month()
       @past.push(@model)
-      @model.remove_month(@model.lines[id].month)
+      @model.keep_only(@model.ids(line => line.month != @model.lines[id].month))
     }
     :undo => {
       @state.undo()

@@ -44,6 +44,7 @@ pub fn show(edit state: App) {
     :closed => ui.key_help()
     :pick_category => category_dialog.show_picker(edit state)
     :rename(category) => category_dialog.show_rename(edit state, category)
+    :remove_line => ask_to_remove_line(edit state)
     :remove_month => ask_to_remove_month(edit state)
     :refund => refund_dialog.show(edit state)
     :split(_) => split_dialog.show(edit state)
@@ -85,10 +86,30 @@ fn heading(state: App) {
   ])
 }
 
+fn ask_to_remove_line(edit state: App) {
+  id = state.selected_line() else panic("the question is about the selected line")
+  ask_to_remove(
+    edit state,
+    "this line",
+    wording.line(state.book.lines[id]),
+    (edit asked) => asked.remove_line(),
+  )
+}
+
 fn ask_to_remove_month(edit state: App) {
-  ui.dialog("remove", "Remove {wording.month(state.month)}?", gap: 1, () => {
-    ui.text("That's {wording.lines(state.rows().size)}, and your choices for them. The rules stay.")
-    if ui.is_pressed(:char('y'), help: "remove") { state.remove_month() }
+  detail = "That's {wording.lines(state.rows().size)}, and your choices for them. The rules stay."
+  ask_to_remove(
+    edit state,
+    wording.month(state.month),
+    detail,
+    (edit asked) => asked.remove_month(),
+  )
+}
+
+fn ask_to_remove(edit state: App, what: Str, detail: Str, remove: fn(edit App)) {
+  ui.dialog("remove", "Remove {what}?", gap: 1, () => {
+    ui.text(detail)
+    if ui.is_pressed(:char('y'), help: "remove") { remove(edit state) }
     if ui.is_pressed(:escape, help: "keep") { state.close_dialog() }
     ui.key_help()
   })

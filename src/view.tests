@@ -1,5 +1,5 @@
 // These tests explore the whole interface, by pressing whatever keys it listens for.
-import ./book { Book }
+import ./book { Book, Line }
 import ./book_file
 import ./samples { book_of, entry, home, november, rule, transport }
 import ./screen { Screen }
@@ -21,15 +21,27 @@ fn awkward_book() -> Book {
 test "whatever is pressed, the totals hold, the book can be saved, and undo takes it all back" (
   choices: List<u16>,
 ) {
-  var screen = Screen.new(awkward_book())
+  var screen = Screen.new(awkward_book()), removed = List<Line>()
   _ = screen.press("")
   for choice in choices {
     events = screen.session.active_events().filter(event => event != :key(:char('q'), :plain))
-    screen.session.send_event(events[choice % events.size])
+    event = events[choice % events.size]
+    is_removal = screen.state.dialog is :remove_line and event == :key(:char('y'), :plain)
+    if is_removal and screen.state.selected_line() is some(id) {
+      removed.push(screen.state.book.lines[id].value)
+    }
+
+    screen.session.send_event(event)
     expect not screen.press("").contains("\x1b")
+    if screen.state.notice == "Undone." {
+      removed.retain(gone => screen.state.book.lines.all(line => line.entry != gone.entry))
+    }
+
     for month in screen.state.book.months() {
       sums = totals.of(screen.state.book, month)
-      expect sums.by_category.sum() + sums.undecided == if month == november { 20.01 } else { 0 }
+      loaded: money.Money = if month == november { 20.01 } else { 0 }
+      gone = removed.filter(line => line.month == month).sum(line => line.entry.amount)
+      expect sums.by_category.sum() + sums.undecided == loaded - gone
     }
   }
 
@@ -41,7 +53,7 @@ test "whatever is pressed, the totals hold, the book can be saved, and undo take
 test "every page and dialog can be drawn at any size" {
   (columns, rows) = (each(0, 1, 20, 80, 300), each(0, 1, 8, 24, 100))
   var screen = Screen.new(awkward_book(), (columns, rows))
-  shown = screen.press(each("", "1", "c", "s", "nr", "\t", "\tr", "\tX", "\t\t"))
+  shown = screen.press(each("", "1", "c", "s", "nr", "X", "\t", "\tr", "\tX", "\t\t"))
   expect columns < 80 or rows < 24 or shown.contains("= statement 0.00")
 }
 
@@ -56,7 +68,7 @@ test "a failed save is shown on every page, beside every dialog, at any size" {
   var screen = Screen.new(awkward_book(), (columns, rows))
   screen.state.notice = "A long notice. ".repeat(10)
   screen.state.mark_save_failed("can't save the book: a/long/path/".repeat(each(1, 9)))
-  shown = screen.press(each("", "1", "c", "s", "nr", "\t", "\tr", "\tX", "\t\t"))
+  shown = screen.press(each("", "1", "c", "s", "nr", "X", "\t", "\tr", "\tX", "\t\t"))
   expect shown.contains("NOT SAVED")
 }
 
