@@ -62,7 +62,7 @@
 - Card payments count toward the statement total, but not toward spending.
 - Categories can be added and renamed, but not removed. Only the first ten have keys, and two can't have names that differ only in case.
 - The book doesn't remember that a line was removed, so a file that has it brings it back.
-- After a line is removed, the next one is selected. If its month has no lines left, the book's latest month is shown.
+- After a line is removed, the next one is selected. If its month has no lines left, the book's latest month is shown. An empty book shows no month.
 - A book that was edited by hand only has to add up. An edit that's made while the program is running is overwritten at the next change.
 - Undo goes back to the start of the session, after its statement was loaded.
 - Only one copy of the program can have a book open, though `--table` can read it meanwhile. A damaged book is refused and left as it is.

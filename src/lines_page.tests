@@ -106,8 +106,9 @@ test "removing lines around a purchase's refunds" {
 
   expect screen.press("{up}Xy").contains("Filed 0.00 + undecided -30.00 (1 line)")
   expect screen.state.book.lines.map(line => line.choice) == [:unmade]
-  _ = screen.press("Xy")
-  expect screen.state.book.months() == []
+  expect screen.press("Xy").starts_with("The book is empty")
+  expect not screen.press("Xy\tX").contains("2026") and screen.state.book.months() == []
+  expect screen.press("u").starts_with("December 2026")
 }
 
 test "every key is listed in a window of the usual width" {

@@ -13,6 +13,7 @@ const bar_width = 14
 
 // Shows the current month, and as many earlier ones as fit.
 pub fn show(edit state: App) {
+  if state.book.lines.is_empty() { return }
   ui.with_size((width, _) => {
     room = max((width - title_width - bar_width - 2) / (month_width + 1), 1)
     so_far = state.book.months().filter(month => month < state.month) + [state.month]

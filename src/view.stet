@@ -61,8 +61,9 @@ fn heading(state: App) {
   months = state.book.months()
   earlier = if months.any(month => month < state.month) { "← " } else { "" }
   later = if months.any(month => month > state.month) { " →" } else { "" }
+  title = if months.is_empty() { "The book is empty" } else { wording.month(state.month) }
   ui.row(() => {
-    ui.label("{earlier}{wording.month(state.month)}{later}", style: styles.strong, width: :fill)
+    ui.label("{earlier}{title}{later}", style: styles.strong, width: :fill)
     for page in Page.all {
       ui.label(
         " {page.title} ",
