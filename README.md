@@ -14,7 +14,9 @@ Your lines, choices and rules are the *book*, which is saved after every change.
 
 The file needs a row of titles, with a date, a description, and either an amount or a debit and a credit. If its dates could be day-first or month-first, the program asks you to add `--dates`. If it doesn't mark its debits, the sign that most lines have is taken to mean a purchase, if it leads by at least three lines. Otherwise the program asks you to add `--purchases positive` or `negative`. A statement goes under the month of its last line, unless you add `--month 2026-12`.
 
-You can load a download from mid-cycle, and the full statement later. Lines that went under another month move to the statement's, with your choices and refund links. There are three limits. If the lines that match all fall on one date, they may be separate fares on closing day, so they're added again, with a warning. So is a line whose amount has changed, as by a tip. And a file that's wholly in the book changes nothing, so its lines stay where they are.
+You can load a download from mid-cycle, and the full statement later. Lines that went under another month move to the statement's, with your choices and refund links. If the lines that match all fall on one date, they may be separate fares on closing day, so they're added again, with a warning. So is a line whose amount has changed, as by a tip. Remove the extra line with `X`.
+
+If a statement went under the wrong month, load it again with `--month`. Its lines move there, and nothing is added. Without `--month`, a file that's wholly in the book changes nothing.
 
 | Where | Keys |
 |-|-|

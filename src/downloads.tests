@@ -113,7 +113,7 @@ pub fn model_load(edit lines: List<Line>, file: [Entry], given: YearMonth?) {
   last = entries[entries.size - 1].date
   month = given else last.year_month()
   (_, unknown) = model_pairs(lines, entries, _ => true)
-  if unknown.is_empty() { return }
+  if unknown.is_empty() and given is none { return }
   if given is none and time.days_between(entries[0].date, last) > 45 {
     lines += unknown.map(entry => new_line(entry.date.year_month(), entry))
     return
@@ -121,7 +121,7 @@ pub fn model_load(edit lines: List<Line>, file: [Entry], given: YearMonth?) {
 
   (_, rest) = model_pairs(lines, entries, line => line.month == month)
   (matches, unmatched) = model_pairs(lines, rest, line => line.month != month)
-  if matches.any(id => lines[id].entry.date != lines[matches[0]].entry.date) {
+  if unknown.is_empty() or matches.any(id => lines[id].entry.date != lines[matches[0]].entry.date) {
     for id in matches { lines[id].month = month }
     lines += unmatched.map(entry => new_line(month, entry))
   } else {
@@ -137,9 +137,20 @@ type Month = Int where 10 <= it <= 12
 type Overlap = Int where 0 <= it <= 2
 type Charges = List<Charge> where 1 <= it.size <= 12
 
-// A file has charges of its own, and those of the last `overlap` files.
-data File { charges: Charges, overlap: Overlap, month: Month? }
+// A file has charges of its own, and those of the last `overlap` files. It may be loaded again
+// under a `mended` month.
+data File { charges: Charges, overlap: Overlap, month: Month?, mended: Month? }
 type Files = List<File> where it.size <= 8
+
+// Checks a load against the model, and that doing it again changes nothing.
+fn check_load(edit ledger: Book, entries: [Entry], given: YearMonth?) {
+  var expected = ledger.lines.map(line => line.value)
+  model_load(edit expected, entries, given)
+  for _ in 0..2 {
+    _ = intake.add(edit ledger, entries, given)
+    expect ledger.lines.map(line => line.value) == expected
+  }
+}
 
 test "any files load as a plain model says" (files: Files) {
   var ledger = Book.new()
@@ -148,11 +159,9 @@ test "any files load as a plain model says" (files: Files) {
     entries = files[..=at].last_items(file.overlap + 1)
       .flat_map(each => each.charges)
       .map(charge => entry_on("2026-10-28", charge.day * 12, charge.item))
-    given = file.month.map(month => YearMonth { year: 2026, month })
-    var expected = ledger.lines.map(line => line.value)
-    model_load(edit expected, entries, given)
-    _ = intake.add(edit ledger, entries, given)
-    expect ledger.lines.map(line => line.value) == expected
-    decide_all(edit ledger)
+    for option in [file.month, file.mended] {
+      check_load(edit ledger, entries, option.map(month => YearMonth { year: 2026, month }))
+      decide_all(edit ledger)
+    }
   }
 }

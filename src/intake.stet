@@ -20,7 +20,8 @@ pub data Receipt {
 }
 
 // A statement stays whole, under the month that's given or else the month of its last line. The
-// lines of a history go under the months of their dates.
+// lines of a history go under the months of their dates. A file that has nothing new only moves
+// lines if a month is given.
 pub fn add(edit ledger: Book, entries: [Entry], given_month: YearMonth? = none) -> Receipt {
   require not entries.is_empty()
 
@@ -32,9 +33,12 @@ pub fn add(edit ledger: Book, entries: [Entry], given_month: YearMonth? = none) 
 
   claim book.has_same_setup(ledger, old ledger)
 
-  // Afterward the book has every line of the file, so loading it again changes nothing.
-  claim has_all(ledger.lines, entries)
-  claim if has_all(old ledger.lines, entries) { identical(ledger, old ledger) }
+  // Afterward the book has every line of the file, so the same load again changes nothing.
+  claim is_loaded(ledger.lines, entries, given_month)
+  claim if is_loaded(old ledger.lines, entries, given_month) { identical(ledger, old ledger) }
+
+  // A file that's wholly in the book adds nothing, whatever month is given.
+  claim if has_all(old ledger.lines, entries) { result.added == 0 }
 
   // No line is added that the book already had, unless there's a warning. Such lines share a date.
   claim if result.lookalikes == 0 {
@@ -54,7 +58,8 @@ pub fn add(edit ledger: Book, entries: [Entry], given_month: YearMonth? = none) 
 
   // A statement's month has each of its lines once, whether that line was there, moved or is new.
   claim result.month == (given_month else entries.map(entry => entry.date).max()?.year_month())
-  claim if is_statement(entries, given_month) and not has_all(old ledger.lines, entries) {
+  claim if given_month is not none
+      or (is_statement(entries, given_month) and not has_all(old ledger.lines, entries)) {
     every entry: Entry {
       copies_in(ledger.lines, result.month, entry)
         == max(copies_in(old ledger.lines, result.month, entry), entries.count_of(entry))
@@ -80,15 +85,21 @@ pub fn add(edit ledger: Book, entries: [Entry], given_month: YearMonth? = none) 
   by_date = entries.sorted_by(entry => entry.date)
   (first, last) = (by_date[0].date, by_date[by_date.size - 1].date)
   month = given_month else last.year_month()
-  is_history = given_month is none and time.days_between(first, last) > longest_statement_days
+  kind: Kind = if given_month is not none {
+    :month_given
+  } else if time.days_between(first, last) > longest_statement_days {
+    :history
+  } else {
+    :month_guessed
+  }
 
-  prove is_history == not is_statement(entries, given_month)
+  prove (kind is :history) == not is_statement(entries, given_month)
 
-  Plan { fresh, moving, lookalikes } = plan(ledger.lines, by_date, month, is_history)
+  Plan { fresh, moving, lookalikes } = plan(ledger.lines, by_date, month, kind)
   moved_from = Set.of(moving.map(id => ledger.lines[id].month)).keys().sorted()
   repriced = repriced_in(ledger.lines, by_date)
   move_lines(edit ledger, moving, month)
-  add_lines(edit ledger, fresh, if is_history { none } else { month })
+  add_lines(edit ledger, fresh, if kind is :history { none } else { month })
 
   Receipt {
     month,
@@ -101,13 +112,16 @@ pub fn add(edit ledger: Book, entries: [Entry], given_month: YearMonth? = none) 
   }
 }
 
+// A file is a history, or else a statement whose month was given or guessed.
+type Kind = month_given | month_guessed | history
+
 // The entries to add, and the lines to move to the statement's month.
 data Plan { fresh: List<Entry>, moving: List<LineId> = [], lookalikes: Size = 0 }
 
-fn plan(lines: [Frozen<Line>], entries: [Entry], month: YearMonth, is_history: Bool) -> Plan {
+fn plan(lines: [Frozen<Line>], entries: [Entry], month: YearMonth, kind: Kind) -> Plan {
   claim can_move(lines, result.moving, month)
-  claim if has_all(lines, entries) { result.fresh.is_empty() }
-  claim if has_all(lines, entries) or is_history {
+  claim if has_all(lines, entries) { result.fresh.is_empty() and result.lookalikes == 0 }
+  claim if kind is :history or (kind is :month_guessed and has_all(lines, entries)) {
     result.moving.is_empty() and result.lookalikes == 0
   }
 
@@ -124,7 +138,7 @@ fn plan(lines: [Frozen<Line>], entries: [Entry], month: YearMonth, is_history: B
     }
   }
 
-  claim if not is_history and not has_all(lines, entries) {
+  claim if kind is :month_given or (kind is :month_guessed and not has_all(lines, entries)) {
     every entry: Entry {
       copies_among(lines, result.moving, entry) + result.fresh.count_of(entry)
         == max(entries.count_of(entry) - copies_in(lines, month, entry), 0)
@@ -133,12 +147,13 @@ fn plan(lines: [Frozen<Line>], entries: [Entry], month: YearMonth, is_history: B
 
   fresh = missing_from(lines, entries)
   prove if not fresh.is_empty() { fresh.count_of(fresh[0]) > 0 and entries.has(fresh[0]) }
-  if is_history or fresh.is_empty() { return Plan { fresh } }
+  if kind is :history or (kind is :month_guessed and fresh.is_empty()) { return Plan { fresh } }
 
   in_month = lines.filter(line => line.month == month)
   prove every entry: Entry { copies(in_month, entry) == copies_in(lines, month, entry) }
   rest = missing_from(in_month, entries)
   matches = matches_outside(month, lines, rest)
+  if fresh.is_empty() { return Plan { fresh, moving: matches } }
 
   // Two bus fares on the day that a statement closes can fall on different statements. So matches
   // in other months are only taken for the same lines if they have more than one date.
@@ -177,6 +192,14 @@ spec fn copies_among(lines: [Frozen<Line>], ids: [LineId], entry: Entry) -> Int 
 
 spec fn has_all(lines: [Frozen<Line>], entries: [Entry]) -> Bool {
   every entry in entries { copies(lines, entry) >= entries.count_of(entry) }
+}
+
+// The book has all of the entries, and has them under the month if one is given.
+spec fn is_loaded(lines: [Frozen<Line>], entries: [Entry], given_month: YearMonth?) -> Bool {
+  has_all(lines, entries)
+    and if given_month is some(month) {
+      every entry in entries { copies_in(lines, month, entry) >= entries.count_of(entry) }
+    }
 }
 
 // Returns how many more of a line the book has than either the old book or the file had.

@@ -120,3 +120,12 @@ test "another amount is only a repeat on the same date, with the same descriptio
   other = each(entry("2026-11-15", "BUS", 3), entry("2026-11-14", "TRAM", 3))
   expect add(edit ledger, [other, bread]).repriced == []
 }
+
+test "a month that's given counts its own lines first, and then takes the last loaded" {
+  october = YearMonth { year: 2026, month: 10 }
+  var ledger = Book.new()
+  for month in [december, november, october] { ledger.add_line(month, fare) }
+  expect wording.receipt(add(edit ledger, [fare, fare], december))
+    == "Added 0 lines. 1 line moved from October 2026. 1 line was already in the book."
+  expect ledger.lines.map(line => line.month) == [december, november, december]
+}

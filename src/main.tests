@@ -245,6 +245,28 @@ test "a line that was counted twice stays removed, until a file has it again" wi
   })
 }
 
+test "loading a file again with its month mends a wrong one" with scenarios {
+  with_machine(() => {
+    october: List<Str> = ["10-03,SHOP,20.00", "10-20,CAFE,10.00"]
+    november: List<Str> = ["11-03,GARAGE,30.00", "11-20,CAFE,5.00"]
+    bus: List<Str> = ["12-02,BUS,2.50"]
+    _ = load_rows(october)
+    expect quit(start("", "SHOP"), "4\rq") == 0
+    _ = load_rows(november)
+    _ = load_rows(october + november + bus, "--month 2026-12")
+    expect load_rows(october) == "Added 0 lines. 2 lines were already in the book."
+    expect saved_months() == ["2026-12: 5 for 67.50"]
+
+    expect load_rows(october, "--month 2026-10")
+      == "Added 0 lines. 2 lines moved from December 2026."
+    expect quit(start("--month 2026-10", "Filed 20.00 + undecided 10.00")) == 0
+    _ = load_rows(november, "--month 2026-11")
+    expect saved_months() == ["2026-10: 2 for 30.00", "2026-11: 2 for 35.00", "2026-12: 1 for 2.50"]
+    _ = load_rows(bus, "--month 2026-11")
+    expect saved_months() == ["2026-10: 2 for 30.00", "2026-11: 3 for 37.50"]
+  })
+}
+
 test "whatever fails, a statement is added whole or not at all" with scenarios {
   with_machine(() => {
     scenarios.write_file("november.csv", "Date,Description,Amount\n2026-11-03,BUS,2 DR\n")
