@@ -9,6 +9,7 @@ const longest_statement_days = 45
 // `lookalikes` counts the added lines that are the same as a line on another month's statement.
 // `moved_from` has the months that the `moved` lines were in, earliest first.
 // `repriced` has the added lines that the book seems to have already, with another amount.
+// `guess` is what the user should know about how the added lines' months were chosen.
 pub data Receipt {
   month: YearMonth,
   added: Size,
@@ -17,7 +18,11 @@ pub data Receipt {
   moved: Size = 0,
   moved_from: List<YearMonth> = [],
   repriced: List<Entry> = [],
+  guess: Guess? = none,
 }
+
+// `earlier_lines` counts the month's lines from before the file, which may be another statement's.
+pub type Guess = calendar_months | earlier_lines(Size)
 
 // A statement stays whole, under the month that's given or else the month of its last line. The
 // lines of a history go under the months of their dates. A file that has nothing new only moves
@@ -98,6 +103,7 @@ pub fn add(edit ledger: Book, entries: [Entry], given_month: YearMonth? = none) 
   Plan { fresh, moving, lookalikes } = plan(ledger.lines, by_date, month, kind)
   moved_from = Set.of(moving.map(id => ledger.lines[id].month)).keys().sorted()
   repriced = repriced_in(ledger.lines, by_date)
+  guess = if fresh.is_empty() { none } else { guess_for(kind, ledger.lines, month, first) }
   move_lines(edit ledger, moving, month)
   add_lines(edit ledger, fresh, if kind is :history { none } else { month })
 
@@ -109,11 +115,23 @@ pub fn add(edit ledger: Book, entries: [Entry], given_month: YearMonth? = none) 
     moved: moving.size,
     moved_from,
     repriced,
+    guess,
   }
 }
 
 // A file is a history, or else a statement whose month was given or guessed.
 type Kind = month_given | month_guessed | history
+
+fn guess_for(kind: Kind, lines: [Frozen<Line>], month: YearMonth, earliest: Date) -> Guess? {
+  match kind {
+    :month_given => none
+    :history => :calendar_months
+    :month_guessed => {
+      earlier = lines.count(line => line.month == month and line.entry.date < earliest)
+      if earlier > 0 { :earlier_lines(earlier) } else { none }
+    }
+  }
+}
 
 // The entries to add, and the lines to move to the statement's month.
 data Plan { fresh: List<Entry>, moving: List<LineId> = [], lookalikes: Size = 0 }

@@ -129,3 +129,12 @@ test "a month that's given counts its own lines first, and then takes the last l
     == "Added 0 lines. 1 line moved from October 2026. 1 line was already in the book."
   expect ledger.lines.map(line => line.month) == [december, november, december]
 }
+
+test "earlier lines are counted in the guessed month alone, and only if a line is added" {
+  var ledger = Book.new()
+  ledger.add_line(november, fare)
+  for known in [fare, shoes, bread] { ledger.add_line(december, known) }
+  expect add(edit ledger, [shoes, bread]).guess is none
+  expect add(edit ledger, [bread, bread, shoes]).guess == :earlier_lines(1)
+  expect add(edit ledger, [shoes, shoes, bread], december).guess is none
+}

@@ -180,7 +180,9 @@ fn saved_months() -> List<Text> {
 test "an early download isn't counted again with the full statement" with scenarios {
   with_machine(() => {
     expect notice_for(samples.november_file) == "Added 15 lines."
-    expect notice_for(samples.early_december_file) == "Added 6 lines."
+    expect notice_for(samples.early_december_file)
+      == "Added 6 lines. November 2026 has 15 earlier lines."
+        + " If that's another statement, load it again with --month."
     notice = notice_for(samples.december_file)
     expect saved_months() == ["2026-11: 15 for 156.99", "2026-12: 12 for 335.95"]
     expect notice == "Added 6 lines. 6 lines moved from November 2026."
@@ -264,6 +266,35 @@ test "loading a file again with its month mends a wrong one" with scenarios {
     expect saved_months() == ["2026-10: 2 for 30.00", "2026-11: 2 for 35.00", "2026-12: 1 for 2.50"]
     _ = load_rows(bus, "--month 2026-11")
     expect saved_months() == ["2026-10: 2 for 30.00", "2026-11: 3 for 37.50"]
+  })
+}
+
+test "a statement that one old line makes a history is pointed out, and can be mended"
+    with scenarios {
+  with_machine(() => {
+    rows = ["10-20,DISPUTE,-40.00", "11-18,CAFE,10.00", "12-12,SHOP,20.00"]
+    expect load_rows(rows)
+      == "Added 3 lines. The new lines went under their calendar months."
+        + " If this is one statement, load it again with --month."
+    expect saved_months().size == 3
+    expect load_rows(rows) == "Added 0 lines. 3 lines were already in the book."
+    expect load_rows(rows, "--month 2026-12")
+      == "Added 0 lines. 2 lines moved from October 2026 and November 2026."
+        + " 1 line was already in the book."
+    expect saved_months() == ["2026-12: 3 for -10.00"]
+  })
+}
+
+test "two statements that end in one month are pointed out, and can be parted" with scenarios {
+  with_machine(() => {
+    first = ["10-04,SHOP,20.00", "11-02,BUS,2.50"]
+    expect load_rows(first) == "Added 2 lines."
+    expect load_rows(["11-05,GARAGE,30.00", "11-30,CAFE,10.00"])
+      == "Added 2 lines. November 2026 has 2 earlier lines."
+        + " If that's another statement, load it again with --month."
+    expect saved_months() == ["2026-11: 4 for 62.50"]
+    _ = load_rows(first, "--month 2026-10")
+    expect saved_months() == ["2026-10: 2 for 22.50", "2026-11: 2 for 40.00"]
   })
 }
 

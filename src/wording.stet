@@ -69,5 +69,17 @@ pub fn receipt(loaded: Receipt) -> Text {
     text += " starting with {first.date} {Merchant.of(first.description).text()}."
   }
 
+  match loaded.guess {
+    none => {}
+    some(:calendar_months) => {
+      text += " The new lines went under their calendar months."
+      text += " If this is one statement, load it again with --month."
+    }
+    some(:earlier_lines(count)) => {
+      text += " {month(loaded.month)} has {count.with_noun("earlier line", "earlier lines")}."
+      text += " If that's another statement, load it again with --month."
+    }
+  }
+
   text
 }
