@@ -94,6 +94,8 @@ fn save(folder: Path, ledger: Book) {
 }
 
 fn add_statement(edit ledger: Book, path: Path, options: Options) -> intake.Receipt {
+  claim if succeeds { statement.read returned _ }
+
   file = io.read(path) catch e { fail Failure { message: "can't read the statement: {e}" } }
   hints = statement.Hints { dates: options.date_order, purchases: options.purchases }
   entries = statement.read(file, hints) catch e {
@@ -105,6 +107,9 @@ fn add_statement(edit ledger: Book, path: Path, options: Options) -> intake.Rece
 
 // Loads the book, adds the statement if there is one, and chooses the month to show.
 fn open_book(folder: Path, options: Options) -> App {
+  // A refused file leaves the book as it was.
+  claim before save(_, _) { add_statement returned _ }
+
   var ledger = load(folder), wanted = options.month, notice = ""
   if options.statement is some(file) {
     receipt = add_statement(edit ledger, file.path(), options)

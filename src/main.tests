@@ -298,6 +298,20 @@ test "two statements that end in one month are pointed out, and can be parted" w
   })
 }
 
+test "a refused file leaves the book as it was" with scenarios {
+  with_machine(() => {
+    _ = load_rows(["11-03,CAFE,10.00"])
+    before = scenarios.read_file("book/book.json")
+    (rows, reason) = each(
+      ("2026-11-10,PAYMENT,-500.00\n2026-11-12,SHOP,-20.00", "--purchases"),
+      ("2026-11-03,\"BIG CAFE,10.00\n2026-11-04,PIZZA 12\",20.00", "line 3: a quote"),
+    )
+    scenarios.write_file("bad.csv", "Date,Description,Amount\n2026-11-03,CAFE,10.00\n{rows}")
+    expect refusal("bad.csv --month 2026-12 --table").contains(reason)
+    expect scenarios.read_file("book/book.json") == before
+  })
+}
+
 test "whatever fails, a statement is added whole or not at all" with scenarios {
   with_machine(() => {
     scenarios.write_file("november.csv", "Date,Description,Amount\n2026-11-03,BUS,2 DR\n")
