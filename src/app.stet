@@ -215,6 +215,10 @@ pub fn App.remove_rule(edit self, id: RuleId) {
 }
 
 pub fn App.remove_line(edit self) {
+  claim if (old self).selected_line() is some(selected) {
+    book.lacks_only(old @book.lines, selected, @book.lines)
+  }
+
   id = @selected_line() else return
   @close_dialog()
   if not @change(ledger => ledger.remove_line(id)) { return }

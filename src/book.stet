@@ -298,7 +298,21 @@ pub fn Book.remove_line(edit self, id: LineId) {
   claim succeeds and has_same_setup(self, old self)
   claim lacks_only(old @lines, id, @lines)
 
-  @remove_lines(List.filled_by(@lines.size, at => at == id))
+  removed = List.filled_by(@lines.size, at => at == id)
+  prove every at in 0..=removed.size { kept_before(removed, at) == shifted(at, id) } by {
+    later_ids_shift(removed, id, at)
+  }
+
+  @remove_lines(removed)
+}
+
+proof fn later_ids_shift(removed: [Bool], only: Int, id: Int) {
+  require 0 <= only, 0 <= id <= removed.size
+  require every at, is_removed in removed { is_removed == (at == only) }
+
+  claim kept_before(removed, id) == shifted(id, only)
+
+  if id > 0 { later_ids_shift(removed, only, id - 1) }
 }
 
 pub spec fn lacks_only(before: [Frozen<Line>], removed: Int, after: [Frozen<Line>]) -> Bool {
