@@ -56,3 +56,10 @@ for _ in range(2):
 
     for key, amount in expected.items():
         assert printed[key] == amount, (key, printed[key], amount)
+
+# With a month, all of the file's lines move there, and none is added.
+subprocess.run(command + ["--month", "2027-01"], stdout=subprocess.DEVNULL, check=True)
+with open("book/book.json") as book:
+    saved = Counter(line["month"] for line in json.load(book)["lines"])
+
+assert saved == Counter(line["month"] for line in lines) + Counter({"2027-01": 250 * len(months)})
