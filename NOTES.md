@@ -23,7 +23,7 @@
 - A statement's total is the sum of its lines, including payments and refunds.
 - One row that can't be read, such as a footer with a total, refuses the whole file, with its line number.
 - A description with a line break that's followed by a date refuses the file, with the line where its row starts. So do quotes in any column that join lines which would each be a whole row, with a date and an amount. Other line breaks inside quotes load.
-- A file is UTF-8, or else Latin-1. Its titles and the names of its months are in English, and a year of two digits is in this century and comes last, so `26-12-03` is in 2003.
+- A file is UTF-8, or else Latin-1. Its titles and the names of its months are in English, and a year of two digits is in this century.
 - An amount has at most two places, and is less than ten billion. `1,234` is a whole number, and `1.234` is refused.
 - A description comes from Description, Transaction Description, Merchant, Merchant Name, Payee, Details, Name or Memo, whichever is first in this list.
 - Amounts come from debit and credit columns if there are both, and otherwise from Billing Amount or Billed Amount, then Amount, then Transaction Amount. If two columns have that title, as `Amount (JPY)` and `Amount (USD)` do, the file is refused unless the later one is blank or the same on every line.

@@ -16,7 +16,7 @@ The file needs a row of titles, with a date, a description, and either an amount
 
 You can load a download from mid-cycle, and the full statement later. Lines that went under another month move to the statement's, with your choices and refund links. If the lines that match all fall on one date, they may be separate fares on closing day, so they're added again, with a warning. So is a line whose amount has changed, as by a tip. Remove the extra line with `X`.
 
-If a statement went under the wrong month, load it again with `--month`. Its lines move there, and nothing is added. Without `--month`, a file that's wholly in the book changes nothing.
+If a statement went under the wrong month, load it again with `--month`. Its lines move there, and nothing is added. Without `--month`, a file that's wholly in the book changes nothing. The notice tells you when a file of more than 45 days went under calendar months, and when a statement joined a month that has earlier lines.
 
 | Where | Keys |
 |-|-|
@@ -27,6 +27,12 @@ If a statement went under the wrong month, load it again with `--month`. Its lin
 | Rules | `x` removes a rule |
 
 A rule matches a line that has all of its words and one of its amounts. The rule with the most words wins. After that an exact amount beats a range, and a range beats any amount. If the winners disagree, the line is marked as a tie, and you decide.
+
+## Limits
+- **A closing-day fare.** If two statements each have the same fare on closing day, it counts once when they share a month. It also moves with the other lines, and so counts once, when the second statement was downloaded early too.
+- **An unmarked file whose credits lead by three** or more is read with every sign reversed. Load it with `--purchases`.
+- **A returned payment that's a file's only Payment** is read as a credit, if the file's purchases are positive.
+- **A two-digit year that comes first** is taken for the day, so `26-12-03` is 26 December 2003.
 
 ## What's proved
 The proofs start from the lines that were read from a file, and from each line's cleaned-up words. They stop at the rows of the table, at a preview's list, and at the book that's handed over to be written.
@@ -47,11 +53,13 @@ The proofs start from the lines that were read from a file, and from each line's
 - Together, the lines that are matched to a purchase take no more from a category than the purchase put there, unless the book was edited to give it a negative part. A full return takes it all, even then.
 
 **Statements**, where two lines are the same only if their dates, descriptions and amounts all are
-- After a file is loaded, the book has each of its lines, at least as many times as the file does. So loading it again changes nothing.
+- After a file is loaded, the book has each of its lines, at least as many times as the file does. Doing the same load twice in a row is the same as doing it once, and a file that's wholly in the book adds no line, even with `--month`.
 - No line is added that the book already had, unless the load counts lines to warn you of. Any such lines share one date.
-- A statement that has anything new ends up whole under its month, which gains no other line. A history's new lines go under their calendar months, and it moves none.
+- A statement that has anything new, or any file with `--month`, ends up whole under its month, which gains no other line. A history's new lines go under their calendar months, and it moves none.
 - Loading removes no line, and changes no line's date, description, amount, choice or refund link.
 - Removing a month takes out just its lines, and is never refused. The others keep their order, months, choices and links, except that a refund of a removed purchase is unlinked.
+- Removing the selected line takes out just that line, and keeps the others in the same way.
+- A load only writes the book once its file has been read without a refusal.
 
 **Saving and undo**
 - Each change to the book is one step for undo, which brings back the book exactly as it was.
@@ -62,13 +70,13 @@ The proofs start from the lines that were read from a file, and from each line's
 - The proofs are about calls that return, and don't rule out a panic. Indexes and sums that weren't proved safe are checked, and so is that a purchase's parts can cover its refunds.
 
 ## What's only tested
-- Reading a statement, including which column has its amounts and which lines are credits. This is tried on random files, in many layouts.
-- Cleaning up names, that a history is more than 45 days, and the warning about a line whose amount has changed.
+- Reading a statement, including which columns it uses, which lines are credits, and when its signs or quotes get it refused. This is tried on random files, in many layouts.
+- Cleaning up names, that a history is more than 45 days, and the warnings about a changed amount or a guessed month.
 - Adding and renaming a category, which months get a column, and which lines a month lists.
-- Which of several equal lines moves, and that matches on one date are added and not moved. This is tried on random downloads, beside a plain model.
+- Which of several equal lines moves, and that a new statement's matches on one date are added and not moved. This is tried on random downloads, beside a plain model.
 - Which rule is proposed, and which purchases are offered for a refund.
 - Which parts of a split each refund goes back to. This is tried on random returns, beside a plain model.
-- That each command changes the line, rule or month that's selected. Random steps file, split, refund, adopt, load, remove a month, undo and restart, and every line and cell is then compared with a plain model.
+- That each other command changes the line, rule or month that's selected. Random steps file, split, refund, adopt, load, remove a line or a month, undo and restart, and every line and cell is then compared with a plain model.
 - The keys, the screen, the notices and the printed table.
 - That a saved book reads back the same, and that it's saved before the screen shows a change. This includes a kill, a power loss, a full disk and two copies at once.
 - A book of 30,000 lines over ten years, with 1,000 rules.
