@@ -299,20 +299,9 @@ pub fn Book.remove_line(edit self, id: LineId) {
   claim lacks_only(old @lines, id, @lines)
 
   removed = List.filled_by(@lines.size, at => at == id)
-  prove every at in 0..=removed.size { kept_before(removed, at) == shifted(at, id) } by {
-    later_ids_shift(removed, id, at)
-  }
+  prove every at in 0..=removed.size { kept_before(removed, at) == shifted(at, id) }
 
   @remove_lines(removed)
-}
-
-proof fn later_ids_shift(removed: [Bool], only: Int, id: Int) {
-  require 0 <= only, 0 <= id <= removed.size
-  require every at, is_removed in removed { is_removed == (at == only) }
-
-  claim kept_before(removed, id) == shifted(id, only)
-
-  if id > 0 { later_ids_shift(removed, only, id - 1) }
 }
 
 pub spec fn lacks_only(before: [Frozen<Line>], removed: Int, after: [Frozen<Line>]) -> Bool {
