@@ -1,7 +1,7 @@
 # Notes
 
 ## Open questions
-- **Should joined rows be refused even if no date follows a description's line break?** Here they are, as when the stray quotes are in Memo, or Date isn't the first column. You asked for other line breaks to load, but these would lose a line, against rule 6.
+None.
 
 ## What must always hold
 1. My category totals plus the undecided lines equal the statement total, to the cent.
@@ -16,9 +16,21 @@
 10. Removing a line takes out just that line. Every other line keeps its month and its choice, and every refund stays with the same purchase, unless that's the one removed.
 11. Loading a file that's wholly in the book never adds or removes a line, or changes a choice or a refund link. Doing any load twice in a row is the same as doing it once.
 12. A refused file leaves the book as it was.
+13. Nothing that I load or remove on one card adds, removes or moves a line of another, or changes my choice for it, except that a refund of a removed purchase is unlinked.
+14. Each card's category totals plus its undecided lines equal the sum of its own lines, in every month. Each of the household's figures is the sum of the cards' figures, to the cent.
+15. The view never changes where a line is filed, or what a rule or a refund does.
 
 ## Other rules
+**Cards**
+- A name's letters and digits may be of any script. Accents count, so `Credit` and `Crédit` are two cards.
+- The notice only calls a card new if `--card` named it. It names every other card that has more than half of the file's lines.
+- A card can be renamed to its own name in another case. If an edited book spells a card in two ways, its first line's spelling is kept.
+- In a book with one card, the heading gives its name, unless that's Main.
+- Undo goes back to the month and the line of the change. It goes back to that view too, unless all cards are shown.
+- The Rules page lists every card's lines, whatever the view.
+
 **Statements**
+- These rules look only at the lines of the file's own card.
 - A month is a statement, and not a calendar month. A statement stays whole, under the month of its last line.
 - A statement's total is the sum of its lines, including payments and refunds.
 - One row that can't be read, such as a footer with a total, refuses the whole file, with its line number.
@@ -49,20 +61,19 @@
 - No rule is proposed if your rules already agree with the choice, if the line has no name, from a refund, or from a split that no rule could make, which only an edited book has. Nor is one proposed against a rule that has all of the line's words and its exact amount, which has to be removed first.
 
 **Refunds**
-- A purchase is offered if it's no later than the credit, has enough left to refund, and shares a word of its name or has just that amount left. Both come first, then the name alone, and the latest first among equals.
-- A refund counts in its own month, under its purchase's categories. It follows if the purchase is filed again, by hand or by a rule, and is undecided while the purchase is.
-- A purchase's refunds count in date order, and in the order loaded within a date, whatever order they were matched in.
+- A purchase is offered if it's no later than the credit, has enough left to refund, and shares a word of its name or has just that amount left. Those on the credit's own card come before the rest. In each group, both come first, then the name alone, and the latest first among equals.
+- A refund counts in its own month and on its own card, under its purchase's categories. It follows if the purchase is filed again, by hand or by a rule, and is undecided while the purchase is.
+- A purchase's refunds count in date order, and in the order loaded within a date, whatever cards they're on and whatever order they were matched in.
 - Each is set against what the earlier ones have left of each part. If just one part has exactly that amount left, it takes the whole refund. Otherwise the refund is shared in proportion to what's left. A refund lists only the categories that it takes something from.
 - Odd cents go to the shares that lost most by rounding, and then to the earlier category.
 - If a book was edited to give a purchase a negative part, only the refund that completes its return takes that part back.
 - Removing a purchase, alone or with its month, unlinks its refunds. A removed refund no longer counts against its purchase.
 
 **The book**
-- A book is for one card. A second card's line would be taken for a repeat if its date, description and amount were the same, so give each card its own `--book`.
 - Card payments count toward the statement total, but not toward spending.
 - Categories can be added and renamed, but not removed. Only the first ten have keys, and two can't have names that differ only in case.
 - The book doesn't remember that a line was removed, so a file that has it brings it back.
-- After a line is removed, the next one is selected. If its month has no lines left, the book's latest month is shown. An empty book shows no month.
+- After a line is removed, the next one is selected. If a removal leaves the month with no lines on any card, the book's latest month is shown. If the card that's shown disappears, all cards are. An empty book shows no month.
 - A book that was edited by hand only has to add up. An edit that's made while the program is running is overwritten at the next change.
 - Undo goes back to the start of the session, after its statement was loaded.
 - Only one copy of the program can have a book open, though `--table` can read it meanwhile. A damaged book is refused and left as it is.
