@@ -1,6 +1,7 @@
 // Everything that the household has loaded and decided.
 import time { YearMonth }
 import unicode
+import ./cards { CardName }
 import ./merchant { Merchant }
 import ./money { Amount, Money }
 import ./parts { Category, Part }
@@ -36,6 +37,7 @@ pub type Choice = unmade | filed(List<Part>) | refund_of(LineId)
 
 // `month` is the statement's, so it may not be the month of the entry's date.
 pub data Line {
+  card: CardName,
   month: YearMonth,
   entry: Entry,
   merchant: Merchant,
@@ -130,6 +132,7 @@ spec fn can_refund(lines: [Frozen<Line>], id: LineId, purchase: LineId) -> Bool 
 spec fn differ_only_in_choice(before: [Frozen<Line>], after: [Frozen<Line>], id: Int) -> Bool {
   before.size == after.size and every at in 0..before.size {
     after[at].entry == before[at].entry
+      and after[at].card == before[at].card
       and after[at].month == before[at].month
       and after[at].merchant == before[at].merchant
       and (at == id or after[at].choice == before[at].choice)
@@ -157,15 +160,16 @@ pub table Refusal  | message: Str {
 
 pub fn Book.new(take categories: Categories = first_categories) -> Book { Book { categories } }
 
-pub fn Book.add_line(edit self, month: YearMonth, take entry: Entry) {
+pub fn Book.add_line(edit self, month: YearMonth, take entry: Entry, card: CardName = cards.main) {
   claim @lines.size == (old @lines).size + 1 and identical(@lines[..@lines.size - 1], old @lines)
   claim @lines.last() is some(line)
+    and line.card == card
     and line.month == month
     and line.entry == entry
     and line.choice is :unmade
   claim has_same_setup(self, old self)
 
-  @lines.push(Frozen.of(Line { month, merchant: Merchant.of(entry.description), entry }))
+  @lines.push(Frozen.of(Line { card, month, merchant: Merchant.of(entry.description), entry }))
 }
 
 pub fn Book.move_line(edit self, id: LineId, month: YearMonth) {
@@ -183,6 +187,21 @@ pub fn Book.move_line(edit self, id: LineId, month: YearMonth) {
 // Returns the months that have lines, earliest first.
 pub fn Book.months(self) -> List<YearMonth> {
   Set.of(@lines.map(line => line.month)).keys().sorted()
+}
+
+// Returns the cards that have lines, in alphabetical order.
+pub fn Book.cards(self) -> List<CardName> {
+  claim every line in @lines { result.count_of(line.card) == 1 }
+  claim every card in result {
+    any line in @lines { line.card == card }
+  }
+
+  var found = List<CardName>()
+  for line in @lines {
+    if not found.has(line.card) { found.push(line.card) }
+  }
+
+  found.sorted_by(card => cards.sort_key(card))
 }
 
 pub fn Book.category_named(self, name: Str) -> Category? {
@@ -308,6 +327,7 @@ pub spec fn lacks_only(before: [Frozen<Line>], removed: Int, after: [Frozen<Line
   after.size == before.size - 1 and every id, line in before {
     if id != removed {
       after.get(shifted(id, removed)) is some(kept)
+        and kept.card == line.card
         and kept.month == line.month
         and kept.entry == line.entry
         and match line.choice {
@@ -357,7 +377,7 @@ fn Book.remove_lines(edit self, removed: [Bool]) {
     }
 
     new_ids.push(if removed[id] { none } else { rest.lines.size })
-    if not removed[id] { rest.add_line(line.month, line.entry) }
+    if not removed[id] { rest.add_line(line.month, line.entry, line.card) }
   }
 
   for id, line in @lines {
@@ -397,6 +417,7 @@ spec fn keeps_the_rest(before: [Frozen<Line>], removed: [Bool], after: [Frozen<L
   after.size == kept_before(removed, before.size) and every id, line in before {
     if removed.get(id) == false {
       after.get(kept_before(removed, id)) is some(kept)
+        and kept.card == line.card
         and kept.month == line.month
         and kept.entry == line.entry
         and is_kept(removed, line.choice, kept.choice)
@@ -430,6 +451,7 @@ spec fn are_renumbered(
       none => removed.get(id) == true
       some(number) => removed.get(id) == false
         and number < after.size
+        and after[number].card == line.card
         and after[number].month == line.month
         and after[number].entry == line.entry
         and every earlier in 0..id {

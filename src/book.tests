@@ -82,3 +82,14 @@ test "a new category can't have an old one's name, in any case" {
   expect ledger.add_category(each("Home", "HOME", " home ")) fails :name_taken
   expect ledger == Book.new()
 }
+
+test "cards are in alphabetical order, and one goes with its last line" {
+  var ledger = Book.new()
+  for card in ["Visa", "Élan", "amex", "Visa", "Diners"] {
+    ledger.add_line(november, entry("2026-11-05", "BUS", 2.50), card)
+  }
+
+  expect ledger.cards() == ["amex", "Diners", "Élan", "Visa"]
+  ledger.remove_line(1)
+  expect ledger.cards() == ["amex", "Diners", "Visa"]
+}

@@ -3,6 +3,7 @@
 import json { Json }
 import time { Date, YearMonth }
 import ./book { Book, Categories, Line, LineId }
+import ./cards { CardName }
 import ./money { Amount }
 import ./parts { Part }
 import ./rules { Rule }
@@ -13,6 +14,7 @@ SavedBook is Json { is_saved = true }
 
 // A line has `parts` only if it was filed by hand. `refund_of` is a position in `lines`.
 data SavedLine {
+  card: CardName = cards.main,
   month: YearMonth,
   date: Date,
   description: Text,
@@ -36,6 +38,7 @@ pub fn encode(ledger: Book) -> Text {
 fn saved_line(line: Line) -> SavedLine {
   Entry { date, description, amount } = line.entry
   SavedLine {
+    card: line.card,
     month: line.month,
     date,
     description,
@@ -52,12 +55,12 @@ pub fn decode(bytes: [u8]) -> Book {
     ledger.adopt(rule) catch refusal { fail Damaged { reason: "rules[{id}]: {refusal.message}" } }
   }
 
+  var known = List<CardName>()
   for line in saved.lines {
-    ledger.add_line(line.month, Entry {
-      date: line.date,
-      description: line.description,
-      amount: line.amount,
-    })
+    card = cards.named(known, line.card) else line.card
+    known.push_unique(card)
+    entry = Entry { date: line.date, description: line.description, amount: line.amount }
+    ledger.add_line(line.month, entry, card)
   }
 
   for id, line in saved.lines {

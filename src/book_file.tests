@@ -49,3 +49,19 @@ test "a line can't be both filed and a refund" {
   both = `"parts": [{"category": 1, "amount": -5}], "refund_of": 0`
   expect damage(`"refund_of": 0`, both).starts_with("lines[2]: ")
 }
+
+test "each line's card reads back" {
+  expect decode(encode(samples.two_cards())) == samples.two_cards()
+}
+
+test "a book from before there were cards has every line on Main" {
+  line = `{"month": "2026-11", "date": "2026-11-05", "description": "BUS", "amount": 2.50}`
+  saved = `{"categories": ["Card payment"], "rules": [], "lines": [` + line + "]}"
+  expect decode(saved).cards() == ["Main"]
+}
+
+test "an edited book can't give a card a bad name, or two spellings" {
+  expect damage(`"Main"`, `"My card"`).contains("lines[0].card")
+  respelled = encode(samples.two_cards()).replace("Amex", "VISA")
+  expect decode(respelled).cards() == ["Visa"]
+}

@@ -2,6 +2,7 @@
 // README.md and NOTES.md, and calls none of the code that it checks.
 import time { Date, YearMonth }
 import ./book { Book, Line }
+import ./cards
 import ./intake
 import ./merchant { Merchant }
 import ./money { Amount }
@@ -130,7 +131,7 @@ pub fn model_load(edit lines: List<Line>, file: [Entry], given: YearMonth?) {
 }
 
 fn new_line(month: YearMonth, entry: Entry) -> Line {
-  Line { month, entry, merchant: Merchant.of(entry.description) }
+  Line { card: cards.main, month, entry, merchant: Merchant.of(entry.description) }
 }
 
 type Month = Int where 10 <= it <= 12

@@ -5,6 +5,7 @@ import time { YearMonth }
 import ./app { App }
 import ./book { Book, Choice, Line, LineId }
 import ./book_file
+import ./cards
 import ./downloads
 import ./intake
 import ./merchant { Merchant }
@@ -180,7 +181,12 @@ fn Trial.new() -> Trial {
   var ledger = Book.new(), model = Model {}
   for (month, each) in lines {
     ledger.add_line(month, each)
-    model.lines.push(Line { month, entry: each, merchant: Merchant.of(each.description) })
+    model.lines.push(Line {
+      card: cards.main,
+      month,
+      entry: each,
+      merchant: Merchant.of(each.description),
+    })
   }
 
   Trial { state: App.new(ledger, december), model }

@@ -1,6 +1,7 @@
 // Small books for the tests.
 import time { Date, YearMonth }
 import ./book { Book, LineId }
+import ./cards { CardName }
 import ./money { Amount }
 import ./parts { Category, Part }
 import ./rules { Amounts, Rule }
@@ -8,6 +9,9 @@ import ./statement { Entry }
 
 pub const november = YearMonth { year: 2026, month: 11 }
 pub const december = YearMonth { year: 2026, month: 12 }
+
+pub const amex: CardName = "Amex"
+pub const visa: CardName = "Visa"
 
 pub const groceries: Category = 1
 pub const eating_out: Category = 2
@@ -30,6 +34,26 @@ pub fn book_of(lines: [(Str, Amount)]) -> Book {
   var ledger = Book.new()
   for index, (description, amount) in lines {
     ledger.add_line(december, entry("2026-12-{(index + 1).zero_pad(2)}", description, amount))
+  }
+
+  ledger
+}
+
+// Returns a book with November's statement for each of two cards. Visa's lines are 0 to 3.
+pub fn two_cards() -> Book {
+  lines: List<(CardName, Str, Str, Amount)> = [
+    (visa, "03", "SHOP", 60),
+    (visa, "05", "BUS", 2.50),
+    (visa, "09", "BUS", 2.50),
+    (visa, "20", "CAFE", 10),
+    (amex, "05", "BUS", 2.50),
+    (amex, "09", "BUS", 2.50),
+    (amex, "12", "SHOP", 40),
+    (amex, "20", "CAFE", 12),
+  ]
+  var ledger = Book.new()
+  for (card, day, description, amount) in lines {
+    ledger.add_line(november, entry("2026-11-{day}", description, amount), card)
   }
 
   ledger
