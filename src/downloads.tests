@@ -2,11 +2,11 @@
 // README.md and NOTES.md, and calls none of the code that it checks.
 import time { Date, YearMonth }
 import ./book { Book, Line }
-import ./cards
+import ./cards { CardName }
 import ./intake
 import ./merchant { Merchant }
 import ./money { Amount }
-import ./samples { december, november }
+import ./samples { amex, december, november, visa }
 import ./statement { Entry }
 import ./wording
 
@@ -109,29 +109,29 @@ fn model_pairs(
   (paired, others)
 }
 
-pub fn model_load(edit lines: List<Line>, file: [Entry], given: YearMonth?) {
+pub fn model_load(edit lines: List<Line>, file: [Entry], given: YearMonth?, card: CardName) {
   entries = file.sorted_by(entry => entry.date)
   last = entries[entries.size - 1].date
   month = given else last.year_month()
-  (_, unknown) = model_pairs(lines, entries, _ => true)
+  (_, unknown) = model_pairs(lines, entries, line => line.card == card)
   if unknown.is_empty() and given is none { return }
   if given is none and time.days_between(entries[0].date, last) > 45 {
-    lines += unknown.map(entry => new_line(entry.date.year_month(), entry))
+    lines += unknown.map(entry => new_line(card, entry.date.year_month(), entry))
     return
   }
 
-  (_, rest) = model_pairs(lines, entries, line => line.month == month)
-  (matches, unmatched) = model_pairs(lines, rest, line => line.month != month)
+  (_, rest) = model_pairs(lines, entries, line => line.card == card and line.month == month)
+  (matches, unmatched) = model_pairs(lines, rest, line => line.card == card and line.month != month)
   if unknown.is_empty() or matches.any(id => lines[id].entry.date != lines[matches[0]].entry.date) {
     for id in matches { lines[id].month = month }
-    lines += unmatched.map(entry => new_line(month, entry))
+    lines += unmatched.map(entry => new_line(card, month, entry))
   } else {
-    lines += rest.map(entry => new_line(month, entry))
+    lines += rest.map(entry => new_line(card, month, entry))
   }
 }
 
-fn new_line(month: YearMonth, entry: Entry) -> Line {
-  Line { card: cards.main, month, entry, merchant: Merchant.of(entry.description) }
+fn new_line(card: CardName, month: YearMonth, entry: Entry) -> Line {
+  Line { card, month, entry, merchant: Merchant.of(entry.description) }
 }
 
 type Month = Int where 10 <= it <= 12
@@ -140,15 +140,15 @@ type Charges = List<Charge> where 1 <= it.size <= 12
 
 // A file has charges of its own, and those of the last `overlap` files. It may be loaded again
 // under a `mended` month.
-data File { charges: Charges, overlap: Overlap, month: Month?, mended: Month? }
+data File { is_visa: Bool, charges: Charges, overlap: Overlap, month: Month?, mended: Month? }
 type Files = List<File> where it.size <= 8
 
 // Checks a load against the model, and that doing it again changes nothing.
-fn check_load(edit ledger: Book, entries: [Entry], given: YearMonth?) {
+fn check_load(edit ledger: Book, entries: [Entry], given: YearMonth?, card: CardName) {
   var expected = ledger.lines.map(line => line.value)
-  model_load(edit expected, entries, given)
+  model_load(edit expected, entries, given, card)
   for _ in 0..2 {
-    _ = intake.add(edit ledger, entries, given)
+    _ = intake.add(edit ledger, entries, given, card)
     expect ledger.lines.map(line => line.value) == expected
   }
 }
@@ -161,7 +161,8 @@ test "any files load as a plain model says" (files: Files) {
       .flat_map(each => each.charges)
       .map(charge => entry_on("2026-10-28", charge.day * 12, charge.item))
     for option in [file.month, file.mended] {
-      check_load(edit ledger, entries, option.map(month => YearMonth { year: 2026, month }))
+      given = option.map(month => YearMonth { year: 2026, month })
+      check_load(edit ledger, entries, given, if file.is_visa { visa } else { amex })
       decide_all(edit ledger)
     }
   }

@@ -1,6 +1,7 @@
-// Adds a statement to the book, without counting any line twice.
+// Adds a statement to one of the book's cards, without counting any of that card's lines twice.
 import time { Date, YearMonth }
 import ./book { Book, Line, LineId }
+import ./cards { CardName }
 import ./statement { Entry }
 
 // A file that covers more days than this is a history, and not one month's statement.
@@ -27,7 +28,12 @@ pub type Guess = calendar_months | earlier_lines(Size)
 // A statement stays whole, under the month that's given or else the month of its last line. The
 // lines of a history go under the months of their dates. A file that has nothing new only moves
 // lines if a month is given.
-pub fn add(edit ledger: Book, entries: [Entry], given_month: YearMonth? = none) -> Receipt {
+pub fn add(
+  edit ledger: Book,
+  entries: [Entry],
+  given_month: YearMonth? = none,
+  card: CardName = cards.main,
+) -> Receipt {
   require not entries.is_empty()
 
   // No line is lost, and each keeps its choice. Its id stays too, so refunds keep their purchases.
@@ -38,24 +44,30 @@ pub fn add(edit ledger: Book, entries: [Entry], given_month: YearMonth? = none) 
 
   claim book.has_same_setup(ledger, old ledger)
 
-  // Afterward the book has every line of the file, so the same load again changes nothing.
-  claim is_loaded(ledger.lines, entries, given_month)
-  claim if is_loaded(old ledger.lines, entries, given_month) { identical(ledger, old ledger) }
+  // The other cards' lines are just as they were.
+  claim every id, line in old ledger.lines {
+    ledger.lines[id].card == line.card
+      and (line.card == card or ledger.lines[id].value == line.value)
+  }
 
-  // A file that's wholly in the book adds nothing, whatever month is given.
-  claim if has_all(old ledger.lines, entries) { result.added == 0 }
+  // Afterward the card has every line of the file, so the same load again changes nothing.
+  claim is_loaded(ledger.lines, card, entries, given_month)
+  claim if is_loaded(old ledger.lines, card, entries, given_month) { identical(ledger, old ledger) }
 
-  // No line is added that the book already had, unless there's a warning. Such lines share a date.
+  // A file that's wholly on the card adds nothing, whatever month is given.
+  claim if has_all(old ledger.lines, card, entries) { result.added == 0 }
+
+  // No line is added that the card already had, unless there's a warning. Such lines share a date.
   claim if result.lookalikes == 0 {
     every entry: Entry {
-      extra_copies(old ledger.lines, entries, ledger.lines, entry) == 0
+      extra_copies(old ledger.lines, card, entries, ledger.lines, entry) == 0
     }
   }
 
   claim every one: Entry {
     every other: Entry {
-      if extra_copies(old ledger.lines, entries, ledger.lines, one) > 0
-          and extra_copies(old ledger.lines, entries, ledger.lines, other) > 0 {
+      if extra_copies(old ledger.lines, card, entries, ledger.lines, one) > 0
+          and extra_copies(old ledger.lines, card, entries, ledger.lines, other) > 0 {
         one.date == other.date
       }
     }
@@ -64,10 +76,10 @@ pub fn add(edit ledger: Book, entries: [Entry], given_month: YearMonth? = none) 
   // A statement's month has each of its lines once, whether that line was there, moved or is new.
   claim result.month == (given_month else entries.map(entry => entry.date).max()?.year_month())
   claim if given_month is not none
-      or (is_statement(entries, given_month) and not has_all(old ledger.lines, entries)) {
+      or (is_statement(entries, given_month) and not has_all(old ledger.lines, card, entries)) {
     every entry: Entry {
-      copies_in(ledger.lines, result.month, entry)
-        == max(copies_in(old ledger.lines, result.month, entry), entries.count_of(entry))
+      copies_in(ledger.lines, card, result.month, entry)
+        == max(copies_in(old ledger.lines, card, result.month, entry), entries.count_of(entry))
     }
   }
 
@@ -79,6 +91,7 @@ pub fn add(edit ledger: Book, entries: [Entry], given_month: YearMonth? = none) 
 
   claim every line in ledger.lines[(old ledger.lines).size..] {
     line.choice is :unmade
+      and line.card == card
       and line.month
         == if is_statement(entries, given_month) {
           result.month
@@ -100,12 +113,12 @@ pub fn add(edit ledger: Book, entries: [Entry], given_month: YearMonth? = none) 
 
   prove (kind is :history) == not is_statement(entries, given_month)
 
-  Plan { fresh, moving, lookalikes } = plan(ledger.lines, by_date, month, kind)
+  Plan { fresh, moving, lookalikes } = plan(ledger.lines, card, by_date, month, kind)
   moved_from = Set.of(moving.map(id => ledger.lines[id].month)).keys().sorted()
-  repriced = repriced_in(ledger.lines, by_date)
-  guess = if fresh.is_empty() { none } else { guess_for(kind, ledger.lines, month, first) }
-  move_lines(edit ledger, moving, month)
-  add_lines(edit ledger, fresh, if kind is :history { none } else { month })
+  repriced = repriced_in(ledger.lines, card, by_date)
+  guess = if fresh.is_empty() { none } else { guess_for(kind, ledger.lines, card, month, first) }
+  move_lines(edit ledger, card, moving, month)
+  add_lines(edit ledger, card, fresh, if kind is :history { none } else { month })
 
   Receipt {
     month,
@@ -122,12 +135,20 @@ pub fn add(edit ledger: Book, entries: [Entry], given_month: YearMonth? = none) 
 // A file is a history, or else a statement whose month was given or guessed.
 type Kind = month_given | month_guessed | history
 
-fn guess_for(kind: Kind, lines: [Frozen<Line>], month: YearMonth, earliest: Date) -> Guess? {
+fn guess_for(
+  kind: Kind,
+  lines: [Frozen<Line>],
+  card: CardName,
+  month: YearMonth,
+  earliest: Date,
+) -> Guess? {
   match kind {
     :month_given => none
     :history => :calendar_months
     :month_guessed => {
-      earlier = lines.count(line => line.month == month and line.entry.date < earliest)
+      earlier = lines.count(
+        line => line.card == card and line.month == month and line.entry.date < earliest
+      )
       if earlier > 0 { :earlier_lines(earlier) } else { none }
     }
   }
@@ -136,41 +157,51 @@ fn guess_for(kind: Kind, lines: [Frozen<Line>], month: YearMonth, earliest: Date
 // The entries to add, and the lines to move to the statement's month.
 data Plan { fresh: List<Entry>, moving: List<LineId> = [], lookalikes: Size = 0 }
 
-fn plan(lines: [Frozen<Line>], entries: [Entry], month: YearMonth, kind: Kind) -> Plan {
-  claim can_move(lines, result.moving, month)
-  claim if has_all(lines, entries) { result.fresh.is_empty() and result.lookalikes == 0 }
-  claim if kind is :history or (kind is :month_guessed and has_all(lines, entries)) {
+fn plan(
+  lines: [Frozen<Line>],
+  card: CardName,
+  entries: [Entry],
+  month: YearMonth,
+  kind: Kind,
+) -> Plan {
+  claim can_move(lines, card, result.moving, month)
+  claim if has_all(lines, card, entries) { result.fresh.is_empty() and result.lookalikes == 0 }
+  claim if kind is :history or (kind is :month_guessed and has_all(lines, card, entries)) {
     result.moving.is_empty() and result.lookalikes == 0
   }
 
-  claim every entry: Entry { surplus(lines, entries, result, entry) >= 0 }
+  claim every entry: Entry { surplus(lines, card, entries, result, entry) >= 0 }
   claim if result.lookalikes == 0 {
-    every entry: Entry { surplus(lines, entries, result, entry) == 0 }
+    every entry: Entry { surplus(lines, card, entries, result, entry) == 0 }
   }
 
   claim every one: Entry {
     every other: Entry {
-      if surplus(lines, entries, result, one) > 0 and surplus(lines, entries, result, other) > 0 {
+      if surplus(lines, card, entries, result, one) > 0
+          and surplus(lines, card, entries, result, other) > 0 {
         one.date == other.date
       }
     }
   }
 
-  claim if kind is :month_given or (kind is :month_guessed and not has_all(lines, entries)) {
+  claim if kind is :month_given or (kind is :month_guessed and not has_all(lines, card, entries)) {
     every entry: Entry {
       copies_among(lines, result.moving, entry) + result.fresh.count_of(entry)
-        == max(entries.count_of(entry) - copies_in(lines, month, entry), 0)
+        == max(entries.count_of(entry) - copies_in(lines, card, month, entry), 0)
     }
   }
 
-  fresh = missing_from(lines, entries)
+  fresh = missing_from(lines, card, entries)
   prove if not fresh.is_empty() { fresh.count_of(fresh[0]) > 0 and entries.has(fresh[0]) }
   if kind is :history or (kind is :month_guessed and fresh.is_empty()) { return Plan { fresh } }
 
-  in_month = lines.filter(line => line.month == month)
-  prove every entry: Entry { copies(in_month, entry) == copies_in(lines, month, entry) }
-  rest = missing_from(in_month, entries)
-  matches = matches_outside(month, lines, rest)
+  in_month = lines.filter(line => line.card == card and line.month == month)
+  prove every entry: Entry {
+    copies(in_month, card, entry) == copies_in(lines, card, month, entry)
+  }
+
+  rest = missing_from(in_month, card, entries)
+  matches = matches_outside(month, lines, card, rest)
   if fresh.is_empty() { return Plan { fresh, moving: matches } }
 
   // Two bus fares on the day that a statement closes can fall on different statements. So matches
@@ -184,8 +215,14 @@ fn plan(lines: [Frozen<Line>], entries: [Entry], month: YearMonth, kind: Kind) -
   Plan { fresh: rest, lookalikes: matches.size }
 }
 
-spec fn surplus(lines: [Frozen<Line>], entries: [Entry], planned: Plan, entry: Entry) -> Int {
-  planned.fresh.count_of(entry) - max(entries.count_of(entry) - copies(lines, entry), 0)
+spec fn surplus(
+  lines: [Frozen<Line>],
+  card: CardName,
+  entries: [Entry],
+  planned: Plan,
+  entry: Entry,
+) -> Int {
+  planned.fresh.count_of(entry) - max(entries.count_of(entry) - copies(lines, card, entry), 0)
 }
 
 spec fn is_statement(entries: [Entry], given_month: YearMonth?) -> Bool {
@@ -196,49 +233,60 @@ spec fn is_statement(entries: [Entry], given_month: YearMonth?) -> Bool {
   }
 }
 
-spec fn copies(lines: [Frozen<Line>], entry: Entry) -> Int {
-  lines.count(line => line.entry == entry)
+spec fn copies(lines: [Frozen<Line>], card: CardName, entry: Entry) -> Int {
+  lines.count(line => line.card == card and line.entry == entry)
 }
 
-spec fn copies_in(lines: [Frozen<Line>], month: YearMonth, entry: Entry) -> Int {
-  lines.count(line => line.month == month and line.entry == entry)
+spec fn copies_in(lines: [Frozen<Line>], card: CardName, month: YearMonth, entry: Entry) -> Int {
+  lines.count(line => line.card == card and line.month == month and line.entry == entry)
 }
 
 spec fn copies_among(lines: [Frozen<Line>], ids: [LineId], entry: Entry) -> Int {
   ids.count(id => lines.get(id)?.entry == entry)
 }
 
-spec fn has_all(lines: [Frozen<Line>], entries: [Entry]) -> Bool {
-  every entry in entries { copies(lines, entry) >= entries.count_of(entry) }
+spec fn has_all(lines: [Frozen<Line>], card: CardName, entries: [Entry]) -> Bool {
+  every entry in entries { copies(lines, card, entry) >= entries.count_of(entry) }
 }
 
-// The book has all of the entries, and has them under the month if one is given.
-spec fn is_loaded(lines: [Frozen<Line>], entries: [Entry], given_month: YearMonth?) -> Bool {
-  has_all(lines, entries)
+// The card has all of the entries, and has them under the month if one is given.
+spec fn is_loaded(
+  lines: [Frozen<Line>],
+  card: CardName,
+  entries: [Entry],
+  given_month: YearMonth?,
+) -> Bool {
+  has_all(lines, card, entries)
     and if given_month is some(month) {
-      every entry in entries { copies_in(lines, month, entry) >= entries.count_of(entry) }
+      every entry in entries {
+        copies_in(lines, card, month, entry) >= entries.count_of(entry)
+      }
     }
 }
 
-// Returns how many more of a line the book has than either the old book or the file had.
+// Returns how many more of a line the card has than either it or the file had before.
 spec fn extra_copies(
   before: [Frozen<Line>],
+  card: CardName,
   file: [Entry],
   after: [Frozen<Line>],
   entry: Entry,
 ) -> Int {
-  copies(after, entry) - max(copies(before, entry), file.count_of(entry))
+  copies(after, card, entry) - max(copies(before, card, entry), file.count_of(entry))
 }
 
-// The ids are of lines in other months, and none is repeated.
-spec fn can_move(lines: [Frozen<Line>], ids: [LineId], month: YearMonth) -> Bool {
+// The ids are of the card's lines in other months, and none is repeated.
+spec fn can_move(lines: [Frozen<Line>], card: CardName, ids: [LineId], month: YearMonth) -> Bool {
   every at, id in ids {
-    id < lines.size and lines[id].month != month and every earlier in 0..at { ids[earlier] > id }
+    id < lines.size
+      and lines[id].card == card
+      and lines[id].month != month
+      and every earlier in 0..at { ids[earlier] > id }
   }
 }
 
-fn move_lines(edit ledger: Book, ids: [LineId], month: YearMonth) {
-  proved require can_move(ledger.lines, ids, month)
+fn move_lines(edit ledger: Book, card: CardName, ids: [LineId], month: YearMonth) {
+  proved require can_move(ledger.lines, card, ids, month)
 
   spec before = (old ledger).lines
   claim book.has_same_setup(ledger, old ledger)
@@ -248,10 +296,13 @@ fn move_lines(edit ledger: Book, ids: [LineId], month: YearMonth) {
       == Line { ..line.value, month: if ids.has(id) { month } else { line.month } }
   }
 
-  claim every entry: Entry { copies(ledger.lines, entry) == copies(before, entry) }
   claim every entry: Entry {
-    copies_in(ledger.lines, month, entry)
-      == copies_in(before, month, entry) + copies_among(before, ids, entry)
+    copies(ledger.lines, card, entry) == copies(before, card, entry)
+  }
+
+  claim every entry: Entry {
+    copies_in(ledger.lines, card, month, entry)
+      == copies_in(before, card, month, entry) + copies_among(before, ids, entry)
   }
 
   for at, id in ids {
@@ -261,8 +312,8 @@ fn move_lines(edit ledger: Book, ids: [LineId], month: YearMonth) {
     }
 
     invariant every entry: Entry {
-      copies_in(ledger.lines, month, entry)
-        == copies_in(before, month, entry) + copies_among(before, ids[..at], entry)
+      copies_in(ledger.lines, card, month, entry)
+        == copies_in(before, card, month, entry) + copies_among(before, ids[..at], entry)
     }
 
     ledger.move_line(id, month)
@@ -270,50 +321,57 @@ fn move_lines(edit ledger: Book, ids: [LineId], month: YearMonth) {
 }
 
 // With no month, each line goes under the month of its date.
-fn add_lines(edit ledger: Book, entries: [Entry], month: YearMonth?) {
+fn add_lines(edit ledger: Book, card: CardName, entries: [Entry], month: YearMonth?) {
   spec before = (old ledger).lines
   claim book.has_same_setup(ledger, old ledger)
     and (not entries.is_empty() or identical(ledger, old ledger))
   claim ledger.lines.size == before.size + entries.size
     and identical(ledger.lines[..before.size], before)
   claim every entry: Entry {
-    copies(ledger.lines, entry) == copies(before, entry) + entries.count_of(entry)
+    copies(ledger.lines, card, entry) == copies(before, card, entry) + entries.count_of(entry)
   }
 
   claim every line in ledger.lines[before.size..] {
-    line.choice is :unmade and line.month == (month else line.entry.date.year_month())
+    line.choice is :unmade
+      and line.card == card
+      and line.month == (month else line.entry.date.year_month())
   }
 
   claim if month is some(given) {
     every entry: Entry {
-      copies_in(ledger.lines, given, entry)
-        == copies_in(before, given, entry) + entries.count_of(entry)
+      copies_in(ledger.lines, card, given, entry)
+        == copies_in(before, card, given, entry) + entries.count_of(entry)
     }
   }
 
-  for entry in entries { ledger.add_line(month else entry.date.year_month(), entry) }
+  for entry in entries {
+    ledger.add_line(month else entry.date.year_month(), entry, card)
+  }
 }
 
 // Each line accounts for one entry, so two identical coffees are both kept.
-fn missing_from(lines: [Frozen<Line>], entries: [Entry]) -> List<Entry> {
+fn missing_from(lines: [Frozen<Line>], card: CardName, entries: [Entry]) -> List<Entry> {
   claim every entry: Entry {
-    result.count_of(entry) == max(entries.count_of(entry) - copies(lines, entry), 0)
+    result.count_of(entry) == max(entries.count_of(entry) - copies(lines, card, entry), 0)
   }
 
   var unmatched = Map<Entry, Int>(), missing = List<Entry>()
   for at, line in lines {
-    invariant every each: Entry { (unmatched.get(each) else 0) == copies(lines[..at], each) }
+    invariant every each: Entry {
+      (unmatched.get(each) else 0) == copies(lines[..at], card, each)
+    }
 
-    unmatched.increment(line.entry)
+    if line.card == card { unmatched.increment(line.entry) }
   }
 
   for at, entry in entries {
     invariant every each: Entry {
-      (unmatched.get(each) else 0) == max(copies(lines, each) - entries[..at].count_of(each), 0)
+      (unmatched.get(each) else 0)
+        == max(copies(lines, card, each) - entries[..at].count_of(each), 0)
     }
 
     invariant every each: Entry {
-      missing.count_of(each) == max(entries[..at].count_of(each) - copies(lines, each), 0)
+      missing.count_of(each) == max(entries[..at].count_of(each) - copies(lines, card, each), 0)
     }
 
     edit count = unmatched.get_or_insert(entry, 0)
@@ -325,23 +383,33 @@ fn missing_from(lines: [Frozen<Line>], entries: [Entry]) -> List<Entry> {
 
 // Returns the new entries that share a date and a description with a line that the file lacks. An
 // earlier download may have had that line before its tip, or been read with the wrong signs.
-fn repriced_in(lines: [Frozen<Line>], entries: [Entry]) -> List<Entry> {
+fn repriced_in(lines: [Frozen<Line>], card: CardName, entries: [Entry]) -> List<Entry> {
   var spare = Map<Entry, Int>(), suspects = Set<(Date, Text)>()
-  for line in lines { spare.increment(line.entry) }
+  for line in lines {
+    if line.card == card { spare.increment(line.entry) }
+  }
+
   for entry in entries { spare.get_or_insert(entry, 0) -= 1 }
   for entry, count in spare {
     if count > 0 { _ = suspects.add((entry.date, entry.description)) }
   }
 
-  missing_from(lines, entries).filter(entry => suspects.has((entry.date, entry.description)))
+  missing_from(lines, card, entries).filter(entry => suspects.has((entry.date, entry.description)))
 }
 
 // Matches entries, one for one, with lines of other months, taking those that were loaded last.
-fn matches_outside(month: YearMonth, lines: [Frozen<Line>], entries: [Entry]) -> List<LineId> {
-  claim can_move(lines, result, month)
+fn matches_outside(
+  month: YearMonth,
+  lines: [Frozen<Line>],
+  card: CardName,
+  entries: [Entry],
+) -> List<LineId> {
+  claim can_move(lines, card, result, month)
   claim every entry: Entry {
-    copies_among(lines, result, entry)
-      == min(entries.count_of(entry), copies(lines, entry) - copies_in(lines, month, entry))
+    copies_among(lines, result, entry) == min(
+      entries.count_of(entry),
+      copies(lines, card, entry) - copies_in(lines, card, month, entry),
+    )
   }
 
   var unmatched = Map<Entry, Int>(), matches = List<LineId>()
@@ -352,7 +420,7 @@ fn matches_outside(month: YearMonth, lines: [Frozen<Line>], entries: [Entry]) ->
   }
 
   for id, line in reverse lines {
-    invariant can_move(lines, matches, month) and every each in matches { each >= id }
+    invariant can_move(lines, card, matches, month) and every each in matches { each >= id }
     invariant every each: Entry {
       (unmatched.get(each) else 0) == entries.count_of(each) - copies_among(lines, matches, each)
     }
@@ -360,12 +428,12 @@ fn matches_outside(month: YearMonth, lines: [Frozen<Line>], entries: [Entry]) ->
     invariant every each: Entry {
       copies_among(lines, matches, each) == min(
         entries.count_of(each),
-        copies(lines[id..], each) - copies_in(lines[id..], month, each),
+        copies(lines[id..], card, each) - copies_in(lines[id..], card, month, each),
       )
     }
 
     edit count = unmatched.get(line.entry) else continue
-    if count > 0 and line.month != month {
+    if count > 0 and line.card == card and line.month != month {
       count -= 1
       matches.push(id)
     }

@@ -1,4 +1,4 @@
-import ./samples { clothing, december, entry, groceries, home, november, part }
+import ./samples { amex, clothing, december, entry, groceries, home, november, part, visa }
 import ./totals
 import ./wording
 
@@ -137,4 +137,13 @@ test "earlier lines are counted in the guessed month alone, and only if a line i
   expect add(edit ledger, [shoes, bread]).guess is none
   expect add(edit ledger, [bread, bread, shoes]).guess == :earlier_lines(1)
   expect add(edit ledger, [shoes, shoes, bread], december).guess is none
+}
+
+test "another card's lines aren't skipped, moved or warned of" {
+  var ledger = Book.new()
+  ledger.add_line(november, fare, visa)
+  ledger.add_line(december, entry("2026-11-01", "RENT", 900), visa)
+  ledger.add_line(december, Entry { ..shoes, amount: 70 }, visa)
+  expect add(edit ledger, [fare, shoes, bread], card: amex)
+    == Receipt { month: december, added: 3, known: 0, lookalikes: 0 }
 }

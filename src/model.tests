@@ -340,7 +340,7 @@ fn Trial.take_step(edit self, step: Step) {
       var file: List<Entry> = [entry(new.day.date, new.shop.words, new.price.amount)]
       file += repeated.filter_map(pick => @model.lines.get(pick)?.entry)
       @restart((edit ledger) => { _ = intake.add(edit ledger, file) })
-      downloads.model_load(edit @model.lines, file, none)
+      downloads.model_load(edit @model.lines, file, none, cards.main)
     }
     :remove_line(pick) => if @select_any(pick) is some(id) {
       @state.remove_line()
