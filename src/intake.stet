@@ -11,6 +11,7 @@ const longest_statement_days = 45
 // `moved_from` has the months that the `moved` lines were in, earliest first.
 // `repriced` has the added lines that the book seems to have already, with another amount.
 // `guess` is what the user should know about how the added lines' months were chosen.
+// `also_on` has the other cards that have most of the file, if it added lines.
 pub data Receipt {
   month: YearMonth,
   added: Size,
@@ -20,6 +21,7 @@ pub data Receipt {
   moved_from: List<YearMonth> = [],
   repriced: List<Entry> = [],
   guess: Guess? = none,
+  also_on: List<CardName> = [],
 }
 
 // `earlier_lines` counts the month's lines from before the file, which may be another statement's.
@@ -117,6 +119,12 @@ pub fn add(
   moved_from = Set.of(moving.map(id => ledger.lines[id].month)).keys().sorted()
   repriced = repriced_in(ledger.lines, card, by_date)
   guess = if fresh.is_empty() { none } else { guess_for(kind, ledger.lines, card, month, first) }
+  also_on = if fresh.is_empty() {
+    List<CardName>()
+  } else {
+    others_with_most(ledger, card, entries)
+  }
+
   move_lines(edit ledger, card, moving, month)
   add_lines(edit ledger, card, fresh, if kind is :history { none } else { month })
 
@@ -129,6 +137,7 @@ pub fn add(
     moved_from,
     repriced,
     guess,
+    also_on,
   }
 }
 
@@ -152,6 +161,13 @@ fn guess_for(
       if earlier > 0 { :earlier_lines(earlier) } else { none }
     }
   }
+}
+
+// Returns the other cards that have more than half of the entries, matched one for one.
+fn others_with_most(ledger: Book, card: CardName, entries: [Entry]) -> List<CardName> {
+  ledger.cards().filter(other => {
+    other != card and missing_from(ledger.lines, other, entries).size * 2 < entries.size
+  })
 }
 
 // The entries to add, and the lines to move to the statement's month.

@@ -147,3 +147,15 @@ test "another card's lines aren't skipped, moved or warned of" {
   expect add(edit ledger, [fare, shoes, bread], card: amex)
     == Receipt { month: december, added: 3, known: 0, lookalikes: 0 }
 }
+
+test "the notice names the cards that have more than half of the file, one for one" {
+  var ledger = Book.new()
+  for card in [visa, amex, "Diners"] { _ = add(edit ledger, [fare, shoes], card: card) }
+  expect add(edit ledger, [fare, shoes], december, visa).also_on == []
+  expect wording.receipt(add(edit ledger, [fare, shoes, bread], card: "Store"))
+    == "Added 3 lines. Check the card: most of this file is also on Amex, Diners and Visa."
+  expect add(edit ledger, [fare, fare, fare, shoes], card: "Travel").also_on == []
+
+  // The lines that were skipped count too.
+  expect add(edit ledger, [fare, fare, fare, bread], card: "Store").also_on == ["Travel"]
+}

@@ -13,6 +13,7 @@ import extra/term_ui as ui
 import ./app { App }
 import ./book { Book }
 import ./book_file
+import ./cards { CardName }
 import ./dates
 import ./intake
 import ./signs
@@ -25,6 +26,7 @@ import ./wording
 data Options {
   statement: cli.File?,
   folder: cli.File?,         // where the book is kept, instead of ~/.local/share/spending
+  card: CardName?,           // the statement's card
   month: YearMonth?,         // the statement's month, or the one to show, as in 2026-12
   prints_table: Bool,        // print the spending table, and exit
   date_order: dates.Order?,  // how to read a date such as 03/04/2026
@@ -34,6 +36,7 @@ data Options {
 Options is cli.Cli {
   statement as "STATEMENT"
   folder as "--book FOLDER"
+  card as "--card NAME"
   month as "--month YYYY-MM"
   prints_table as "--table"
   date_order as "--dates"
@@ -93,7 +96,25 @@ fn save(folder: Path, ledger: Book) {
   }
 }
 
-fn add_statement(edit ledger: Book, path: Path, options: Options) -> intake.Receipt {
+// Returns the card that a statement is for, as the book spells it.
+fn card_to_load(known: [CardName], given: CardName?) -> CardName {
+  // A statement never goes to one of several cards by guesswork.
+  claim fails == (given is none and known.size > 1)
+
+  if given is some(name) { return cards.named(known, name) else name }
+  if known.size > 1 {
+    fail Failure { message: "the book has {wording.card_list(known)}, so name a card with --card" }
+  }
+
+  known.first() else cards.main
+}
+
+fn add_statement(
+  edit ledger: Book,
+  path: Path,
+  card: CardName,
+  options: Options,
+) -> intake.Receipt {
   claim if succeeds { statement.read returned _ }
 
   file = io.read(path) catch e { fail Failure { message: "can't read the statement: {e}" } }
@@ -102,7 +123,7 @@ fn add_statement(edit ledger: Book, path: Path, options: Options) -> intake.Rece
     fail Failure { message: "can't read the statement: {e.reason}" }
   }
 
-  intake.add(edit ledger, entries, options.month)
+  intake.add(edit ledger, entries, options.month, card)
 }
 
 // Loads the book, adds the statement if there is one, and chooses the month to show.
@@ -111,13 +132,16 @@ fn open_book(folder: Path, options: Options) -> App {
   claim before save(_, _) { add_statement returned _ }
 
   var ledger = load(folder), wanted = options.month, notice = ""
+  known = ledger.cards()
   if options.statement is some(file) {
-    receipt = add_statement(edit ledger, file.path(), options)
+    card = card_to_load(known, options.card)
+    receipt = add_statement(edit ledger, file.path(), card, options)
 
     // Even if no line is new, the run that added them may have failed to sync the file.
     save(folder, ledger)
     wanted = if ledger.months().has(receipt.month) { receipt.month } else { none }
-    notice = wording.receipt(receipt)
+    if options.card is not none and not known.has(card) { notice = "{card} is a new card. " }
+    notice += wording.receipt(receipt)
   }
 
   months = ledger.months()

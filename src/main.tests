@@ -329,3 +329,45 @@ test "two copies that load statements at once act as if they took turns" with sc
     ])
   })
 }
+
+const visa_rows: List<Str> = [
+  "11-03,SHOP,60.00", "11-05,BUS,2.50", "11-09,BUS,2.50", "11-20,CAFE,10.00",
+]
+
+const amex_rows: List<Str> = [
+  "11-05,BUS,2.50", "11-09,BUS,2.50", "11-12,SHOP,40.00", "11-20,CAFE,12.00",
+]
+
+fn with_two_cards(scene: fn()) {
+  with_machine(() => {
+    expect load_rows(visa_rows, "--card Visa") == "Visa is a new card. Added 4 lines."
+    expect load_rows(amex_rows, "--card Amex") == "Amex is a new card. Added 4 lines."
+    scene()
+  })
+}
+
+test "the same fare counts on both cards, and a card's name is known in any case" with scenarios {
+  with_two_cards(() => {
+    expect saved_months() == ["2026-11: 8 for 132.00"]
+    before = scenarios.read_file("book/book.json")
+    expect load_rows(amex_rows, "--card AMEX") == "Added 0 lines. 4 lines were already in the book."
+    expect scenarios.read_file("book/book.json") == before
+  })
+}
+
+test "a file with no --card goes to the book's only card" with scenarios {
+  with_machine(() => {
+    _ = load_rows(visa_rows, "--card Visa")
+    expect load_rows(visa_rows) == "Added 0 lines. 4 lines were already in the book."
+  })
+}
+
+test "a missing or bad card is refused, and the book stays as it was" with scenarios {
+  with_two_cards(() => {
+    before = scenarios.read_file("book/book.json")
+    expect refusal("december.csv") == "the book has Amex and Visa, so name a card with --card"
+    spaced = run_command(`--book book december.csv --card "My card"`)
+    expect spaced.exit_code == 2 and spaced.stderr.contains("1 to 12 letters, digits or hyphens")
+    expect scenarios.read_file("book/book.json") == before
+  })
+}

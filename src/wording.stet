@@ -1,6 +1,7 @@
 // How the book's contents are put into words.
 import time { Date, YearMonth }
 import ./book { Book, Line }
+import ./cards { CardName }
 import ./dates
 import ./intake { Receipt }
 import ./merchant { Merchant }
@@ -49,6 +50,12 @@ pub fn proportions(ledger: Book, like: [Part]) -> Text {
 
 pub fn lines(count: Size) -> Text { count.with_noun("line", "lines") }
 
+// Returns "Visa", or "Amex and Visa", or "Amex, Diners and Visa".
+pub fn card_list(names: [CardName]) -> Text {
+  if names.size < 2 { return names.join("") }
+  "{names[..names.size - 1].join(", ")} and {names[names.size - 1]}"
+}
+
 pub fn receipt(loaded: Receipt) -> Text {
   var text = "Added {lines(loaded.added)}."
   if loaded.moved > 0 {
@@ -58,6 +65,10 @@ pub fn receipt(loaded: Receipt) -> Text {
 
   if loaded.known > 0 {
     text += " {loaded.known.with_noun("line was", "lines were")} already in the book."
+  }
+
+  if not loaded.also_on.is_empty() {
+    text += " Check the card: most of this file is also on {card_list(loaded.also_on)}."
   }
 
   if loaded.lookalikes > 0 {
