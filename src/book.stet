@@ -1,7 +1,7 @@
 // Everything that the household has loaded and decided.
 import time { YearMonth }
 import unicode
-import ./cards { CardName }
+import ./cards { CardName, CardView }
 import ./merchant { Merchant }
 import ./money { Amount, Money }
 import ./parts { Category, Part }
@@ -143,6 +143,12 @@ pub spec fn has_same_setup(one: Book, other: Book) -> Bool {
   identical(one.categories, other.categories) and identical(one.rules, other.rules)
 }
 
+pub fn Line.is_in(self, month: YearMonth, view: CardView) -> Bool {
+  claim result == (@month == month and (view is :household or view == :only(@card)))
+
+  @month == month and view.shows(@card)
+}
+
 // Returns how much this line gives back on that purchase.
 fn Line.refund_on(self, purchase: LineId) -> Amount {
   if @choice == :refund_of(purchase) { -@entry.amount } else { 0 }
@@ -202,6 +208,10 @@ pub fn Book.cards(self) -> List<CardName> {
   }
 
   found.sorted_by(card => cards.sort_key(card))
+}
+
+pub fn Book.cards_in(self, view: CardView) -> List<CardName> {
+  @cards().filter(card => view.shows(card))
 }
 
 pub fn Book.category_named(self, name: Str) -> Category? {

@@ -1,10 +1,19 @@
-// The names of the household's cards.
+// The names of the household's cards, and which of them are shown.
 import unicode
 
 pub type CardName = Text where is_name(it), "needs 1 to 12 letters, digits or hyphens"
 
 // The card that lines are on until the user names one.
 pub const main: CardName = "Main"
+
+pub type CardView = household | only(CardName)
+
+pub fn CardView.shows(self, card: CardName) -> Bool {
+  match self {
+    :household => true
+    :only(shown) => shown == card
+  }
+}
 
 fn is_name(text: Str) -> Bool {
   1 <= text.char_count() <= 12

@@ -158,6 +158,7 @@ fn Model.cell(self, placed: [List<Part>], month: YearMonth, heading: spending.He
     :spending => parts_total(placed[id], each => each != book.card_payment)
     :undecided => if placed[id].is_empty() { Money(@lines[id].entry.amount) } else { 0 }
     :statement => Money(@lines[id].entry.amount)
+    :card(card) => if @lines[id].card == card { Money(@lines[id].entry.amount) } else { 0 }
   })
 }
 

@@ -26,3 +26,28 @@ test "a category is printed even if its months cancel out" {
   ledger.link_refund(0, 1)
   expect as_text(ledger, [november, december]).contains("Home                 80.00   -80.00\n")
 }
+
+test "the household's table gives each card's total, and a card's has just its own lines" {
+  var ledger = samples.two_cards()
+  ledger.add_line(december, entry("2026-12-04", "SHOP", -30), samples.amex)
+  file_under(edit ledger, 0, home)
+  ledger.link_refund(8, 0)
+  expect as_text(ledger, [november, december]) == """
+    Category           2026-11  2026-12
+    Home                 60.00   -30.00
+    = Spending           60.00   -30.00
+    Undecided            72.00     0.00
+    = Statement total   132.00   -30.00
+    on Amex              57.00   -30.00
+    on Visa              75.00     0.00
+
+    """
+  expect as_text(ledger, [november, december], :only(samples.visa)) == """
+    Category           2026-11  2026-12
+    Home                 60.00     0.00
+    = Spending           60.00     0.00
+    Undecided            15.00     0.00
+    = Statement total    75.00     0.00
+
+    """
+}

@@ -54,7 +54,7 @@ pub fn show(edit state: App) {
 
 fn style_of(row: Row) -> Style {
   match row.heading {
-    :category(_) => styles.plain
+    :category(_) | :card(_) => styles.plain
     :undecided => styles.undecided
     :spending | :statement => styles.strong
   }

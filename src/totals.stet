@@ -1,6 +1,7 @@
-// Adds up a month.
+// Adds up a month, for one card or for the household.
 import time { YearMonth }
 import ./book { Book }
+import ./cards { CardName, CardView }
 import ./money { Money }
 import ./parts { Part }
 import ./standing
@@ -13,23 +14,23 @@ pub data Totals {
   statement: Money = 0,
 }
 
-pub fn of(ledger: Book, month: YearMonth) -> Totals {
+pub fn of(ledger: Book, month: YearMonth, view: CardView = :household) -> Totals {
   // Category totals plus undecided lines equal the statement total, to the cent.
   claim result.by_category.sum() + result.undecided == result.statement
-  claim result.statement == statement_total(ledger, month)
+  claim result.statement == statement_total(ledger, month, view)
 
   // Each category has just the parts that the month's lines have under it.
   claim result.by_category.size == ledger.categories.size
   claim every category, total in result.by_category {
-    total == filed_under(ledger, month, category)
+    total == filed_under(ledger, month, view, category)
   }
 
-  claim result.undecided == undecided_total(ledger, month)
-  claim result.undecided_lines == ids(ledger).count(id => is_undecided_in(ledger, month, id))
+  claim result.undecided == undecided_total(ledger, month, view)
+  claim result.undecided_lines == ids(ledger).count(id => is_undecided_in(ledger, month, view, id))
 
   var totals = Totals { by_category: List.filled(ledger.categories.size, Money(0)) }
   for id, line in ledger.lines {
-    if line.month != month { continue }
+    if not line.is_in(month, view) { continue }
     now = standing.in_book(ledger, id)
     totals.statement += line.entry.amount
     if now.is_undecided() {
@@ -43,26 +44,40 @@ pub fn of(ledger: Book, month: YearMonth) -> Totals {
   totals
 }
 
-pub spec fn statement_total(ledger: Book, month: YearMonth) -> Money {
-  ledger.lines.sum(line => if line.month == month { line.entry.amount } else { 0 })
+// Returns just a card's statement total, which needs none of its lines to be filed.
+pub fn on_card(ledger: Book, month: YearMonth, card: CardName) -> Money {
+  claim result == statement_total(ledger, month, :only(card))
+
+  ledger.lines.sum(line => if line.month == month and line.card == card {
+    line.entry.amount
+  } else {
+    0
+  })
 }
 
-pub spec fn filed_under(ledger: Book, month: YearMonth, category: Int) -> Money {
-  ids(ledger).sum(id => if ledger.lines[id].month == month {
+pub spec fn statement_total(ledger: Book, month: YearMonth, view: CardView) -> Money {
+  ledger.lines.sum(line => if line.is_in(month, view) { line.entry.amount } else { 0 })
+}
+
+pub spec fn filed_under(ledger: Book, month: YearMonth, view: CardView, category: Int) -> Money {
+  ids(ledger).sum(id => if ledger.lines[id].is_in(month, view) {
     parts.amount_under(standing.in_book(ledger, id).parts, category)
   } else {
     0
   })
 }
 
-pub spec fn undecided_total(ledger: Book, month: YearMonth) -> Money {
-  ids(ledger)
-    .sum(id => if is_undecided_in(ledger, month, id) { ledger.lines[id].entry.amount } else { 0 })
+pub spec fn undecided_total(ledger: Book, month: YearMonth, view: CardView) -> Money {
+  ids(ledger).sum(id => if is_undecided_in(ledger, month, view, id) {
+    ledger.lines[id].entry.amount
+  } else {
+    0
+  })
 }
 
-spec fn is_undecided_in(ledger: Book, month: YearMonth, id: Int) -> Bool {
+spec fn is_undecided_in(ledger: Book, month: YearMonth, view: CardView, id: Int) -> Bool {
   0 <= id < ledger.lines.size
-    and ledger.lines[id].month == month
+    and ledger.lines[id].is_in(month, view)
     and standing.in_book(ledger, id).parts.is_empty()
 }
 
