@@ -1,6 +1,7 @@
 // The state of the interface, and what the user can do to it. This knows nothing about the screen.
 import time { YearMonth }
 import ./book { Book, LineId }
+import ./cards { CardName, CardView }
 import ./parts { Category, Part }
 import ./preview
 import ./refunds
@@ -27,11 +28,12 @@ pub type Dialog =
   | rule(RuleDraft)
 
 // Where the user was before a change, for undo.
-data Version { book: Frozen<Book>, month: YearMonth, selected: Size }
+data Version { book: Frozen<Book>, month: YearMonth, view: CardView, selected: Size }
 
 pub type App {
   pub readonly book: Frozen<Book>,
   pub readonly month: YearMonth,
+  pub readonly view: CardView,
   // A position in `rows()`.
   pub selected: Size = 0,
   pub readonly page: Page = :lines,
@@ -65,23 +67,25 @@ spec fn Dialog.is_current(self, ledger: Book) -> Bool {
   if self is :rule(draft) { identical(draft.previewed_book, ledger) }
 }
 
-pub fn App.new(take ledger: Book, month: YearMonth) -> App {
-  var app = App { book: Frozen.of(ledger), month }
+pub fn App.new(take ledger: Book, month: YearMonth, view: CardView = :household) -> App {
+  var app = App { book: Frozen.of(ledger), month, view }
   app.show_month(month)
   app
 }
 
-// Returns the month's lines in date order.
+// Returns the month's lines on the cards that are shown, in date order.
 pub fn App.rows(self) -> List<LineId> {
   var ids = List<LineId>()
   for id, line in @book.lines {
-    if line.month == @month { ids.push(id) }
+    if line.is_in(@month, @view) { ids.push(id) }
   }
 
   ids.sorted_by(id => @book.lines[id].entry.date)
 }
 
 pub fn App.selected_line(self) -> LineId? { @rows().get(@selected) }
+
+pub fn App.shown_cards(self) -> List<CardName> { @book.cards_in(@view) }
 
 pub fn App.turn_page(edit self) {
   (@page, @page_row) = (Page.all[(Int(@page) + 1) % Page.all.size], 0)
@@ -93,6 +97,17 @@ pub fn App.show_earlier_month(edit self) {
 
 pub fn App.show_later_month(edit self) {
   if @book.months().first_where(month => month > @month) is some(month) { @show_month(month) }
+}
+
+// Steps from all cards through each one, and back to all.
+pub fn App.show_next_card(edit self) {
+  // The view changes nothing in the book, and keeps the month.
+  claim identical(self, App { ..old self, view: @view, selected: @selected })
+
+  views = [CardView.household] + @book.cards().map(card => CardView.only(card))
+  at = views.find(@view) else panic("the card that's shown is in the book")
+  @view = views[(at + 1) % views.size]
+  @show_month(@month)
 }
 
 fn App.show_month(edit self, month: YearMonth) {
@@ -117,7 +132,8 @@ pub fn App.go_to_next_undecided(edit self) {
   if @undecided_row(@selected + 1) is some(row) {
     @selected = row
   } else {
-    @notice = "Every line of this month is decided."
+    whose = if @view is :only(card) and @book.cards().size > 1 { " on {card}" } else { "" }
+    @notice = "Every line of this month is decided{whose}."
   }
 }
 
@@ -280,11 +296,25 @@ pub fn App.undo(edit self) {
 
   if @past.pop() is some(version) {
     @close_preview()
-    (@book, @month, @selected) = (version.book, version.month, version.selected)
+    shows_all = @view is :household
+    (@book, @month, @view, @selected) =
+      (version.book, version.month, version.view, version.selected)
+    if shows_all { @widen_view() }
     @has_unsaved_changes = true
     @notice = "Undone."
   } else {
     @notice = "There's nothing to undo."
+  }
+}
+
+// Shows all cards, with the same line selected.
+fn App.widen_view(edit self) {
+  claim identical(self, App { ..old self, view: :household, selected: @selected })
+
+  line = @selected_line()
+  @view = :household
+  if line is some(id) {
+    @selected = @rows().find(id) else panic("every card's lines are shown")
   }
 }
 
@@ -301,7 +331,7 @@ fn App.change(edit self, apply: fn(edit Book) fails book.Refusal) -> Bool {
   }
 
   @close_preview()
-  @past.push(Version { book: @book, month: @month, selected: @selected })
+  @past.push(Version { book: @book, month: @month, view: @view, selected: @selected })
   @book = Frozen.of(changed)
   @has_unsaved_changes = true
   true

@@ -32,6 +32,7 @@ pub fn show(edit state: App) {
     (row, column) => cell(state.book, rows[row], column),
   )
 
+  if rows.is_empty() and state.view is :only(card) { ui.text("{card} has no lines this month.") }
   id = rows.get(state.selected) else return
   ui.separator()
   details(state.book, id)

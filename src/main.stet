@@ -13,7 +13,7 @@ import extra/term_ui as ui
 import ./app { App }
 import ./book { Book }
 import ./book_file
-import ./cards { CardName }
+import ./cards { CardName, CardView }
 import ./dates
 import ./intake
 import ./signs
@@ -26,7 +26,7 @@ import ./wording
 data Options {
   statement: cli.File?,
   folder: cli.File?,         // where the book is kept, instead of ~/.local/share/spending
-  card: CardName?,           // the statement's card
+  card: CardName?,           // the statement's card, or the one to show
   month: YearMonth?,         // the statement's month, or the one to show, as in 2026-12
   prints_table: Bool,        // print the spending table, and exit
   date_order: dates.Order?,  // how to read a date such as 03/04/2026
@@ -126,7 +126,13 @@ fn add_statement(
   intake.add(edit ledger, entries, options.month, card)
 }
 
-// Loads the book, adds the statement if there is one, and chooses the month to show.
+fn first_view(known: [CardName], given: CardName?) -> CardView {
+  name = given else return :household
+  if cards.named(known, name) is some(card) { return :only(card) }
+  fail Failure { message: "the book has no card named {name}, only {wording.card_list(known)}" }
+}
+
+// Loads the book, adds the statement if there is one, and chooses the month and the card to show.
 fn open_book(folder: Path, options: Options) -> App {
   // A refused file leaves the book as it was.
   claim before save(_, _) { add_statement returned _ }
@@ -139,7 +145,8 @@ fn open_book(folder: Path, options: Options) -> App {
 
     // Even if no line is new, the run that added them may have failed to sync the file.
     save(folder, ledger)
-    wanted = if ledger.months().has(receipt.month) { receipt.month } else { none }
+    own_months = ledger.lines.filter(line => line.card == card).map(line => line.month)
+    wanted = if own_months.has(receipt.month) { receipt.month } else { own_months.max() }
     if options.card is not none and not known.has(card) { notice = "{card} is a new card. " }
     notice += wording.receipt(receipt)
   }
@@ -147,12 +154,13 @@ fn open_book(folder: Path, options: Options) -> App {
   months = ledger.months()
   latest = months.last()
     else fail Failure { message: "the book is empty: name a statement's CSV file" }
+  shown = first_view(ledger.cards(), options.card)
   month = wanted else latest
   if not months.has(month) {
     fail Failure { message: "the book has no lines for {month}" }
   }
 
-  var app = App.new(ledger, month)
+  var app = App.new(ledger, month, shown)
   app.notice = notice
   app
 }
@@ -198,7 +206,7 @@ fn run_on_screen(folder: Path, edit app: App) -> ui.Ending {
 fn print_table(app: App, only: YearMonth?) -> u8 {
   if not app.notice.is_empty() { io.print_error(app.notice) }
   months: List<YearMonth> = if only is none { app.book.months() } else { [app.month] }
-  Console.print(spending.as_text(app.book, months).trim_end())
+  Console.print(spending.as_text(app.book, months, app.view).trim_end())
   0
 }
 

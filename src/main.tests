@@ -5,6 +5,7 @@ import server/scenarios {
   start_command,
 }
 import ./samples
+import ./screen { left }
 
 const statement_file = """
   Date,Description,Amount
@@ -346,9 +347,15 @@ fn with_two_cards(scene: fn()) {
   })
 }
 
+// Returns the table that's printed, on one line.
+fn printed(options: Str = "") -> Text {
+  run_command("--book book --table {options}").stdout.words().list().join(" ")
+}
+
 test "the same fare counts on both cards, and a card's name is known in any case" with scenarios {
   with_two_cards(() => {
-    expect saved_months() == ["2026-11: 8 for 132.00"]
+    expect printed().ends_with("= Statement total 132.00 on Amex 57.00 on Visa 75.00")
+    expect printed("--card visa").ends_with("= Statement total 75.00")
     before = scenarios.read_file("book/book.json")
     expect load_rows(amex_rows, "--card AMEX") == "Added 0 lines. 4 lines were already in the book."
     expect scenarios.read_file("book/book.json") == before
@@ -366,8 +373,48 @@ test "a missing or bad card is refused, and the book stays as it was" with scena
   with_two_cards(() => {
     before = scenarios.read_file("book/book.json")
     expect refusal("december.csv") == "the book has Amex and Visa, so name a card with --card"
+    expect refusal("--card Diners") == "the book has no card named Diners, only Amex and Visa"
     spaced = run_command(`--book book december.csv --card "My card"`)
     expect spaced.exit_code == 2 and spaced.stderr.contains("1 to 12 letters, digits or hyphens")
     expect scenarios.read_file("book/book.json") == before
+  })
+}
+
+test "each card's early download moves by itself" with scenarios {
+  with_machine(() => {
+    early: List<Str> = ["10-20,BUS,2.50", "10-25,CAFE,10.00"]
+    _ = load_rows(early, "--card Visa")
+    expect load_rows(early, "--card Amex")
+      == "Amex is a new card. Added 2 lines. Check the card: most of this file is also on Visa."
+    expect saved_months() == ["2026-10: 4 for 25.00"]
+    expect load_rows(early + ["11-10,SHOP,20.00"], "--card Visa")
+      == "Added 1 line. 2 lines moved from October 2026."
+        + " Check the card: most of this file is also on Amex."
+    expect printed().ends_with("total 12.50 32.50 on Amex 12.50 0.00 on Visa 0.00 32.50")
+
+    // The early file opens on a month of its own card's, though Amex still has an October.
+    _ = load_rows(early, "--card Visa")
+    expect quit(start("statement.csv --purchases positive --card Visa", "November 2026 · Visa"))
+      == 0
+
+    _ = load_rows(early, "--card Amex --month 2026-11")
+    expect saved_months() == ["2026-11: 5 for 45.00"]
+  })
+}
+
+test "a card that has nothing in a month still shows that month" with scenarios {
+  with_two_cards(() => {
+    scenarios.write_file("more.csv", "Date,Description,Amount\n2026-12-04,GARAGE,30.00\n")
+    program = start("more.csv --purchases positive --card Visa", "December 2026 · Visa")
+    before = scenarios.read_file("book/book.json")
+    press(program, "v", "December 2026 · All cards")
+    press(program, "", "statement 30.00")
+    press(program, "v", "Amex has no lines this month.")
+    press(program, "", "statement 0.00")
+    press(program, "1su", "There's nothing to undo.")
+    press(program, left, "November 2026 → · Amex")
+    press(program, "", "statement 57.00")
+    expect quit(program) == 0 and scenarios.read_file("book/book.json") == before
+    expect printed("--card Amex").ends_with("= Statement total 57.00 0.00")
   })
 }

@@ -2,7 +2,8 @@
 import extra/term_ui as ui
 import ./app { App }
 import ./book { Book }
-import ./samples { december }
+import ./cards { CardView }
+import ./samples { december, november }
 import ./view
 
 pub const up = "\x1b[A"
@@ -15,6 +16,10 @@ pub data Screen { state: App, session: ui.Session }
 
 pub fn Screen.new(take ledger: Book, size: (Int, Int) = (80, 24)) -> Screen {
   Screen { state: App.new(ledger, december), session: ui.Session.new(size) }
+}
+
+pub fn Screen.in_november(take ledger: Book, shown: CardView = :household) -> Screen {
+  Screen { state: App.new(ledger, november, shown), session: ui.Session.new((80, 24)) }
 }
 
 // Types the keys, and returns the screen's text with each run of spaces as one.

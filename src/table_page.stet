@@ -19,7 +19,7 @@ pub fn show(edit state: App) {
     so_far = state.book.months().filter(month => month < state.month) + [state.month]
     months = so_far.last_items(room)
     titles = months.map(month => "{month}")
-    rows = spending.rows(state.book, months)
+    rows = spending.rows(state.book, months, state.view)
     largest = rows.map(row => charted(row)).max() else panic("the table has its totals")
 
     columns = [ui.TableColumn { title: "Category", width: :fixed(title_width) }]

@@ -2,6 +2,7 @@
 import extra/term_ui as ui
 import extra/tui { Run }
 import ./app { App, Page }
+import ./cards { CardName, CardView }
 import ./category_dialog
 import ./lines_page
 import ./money
@@ -23,7 +24,8 @@ pub fn show(edit state: App) {
     false
   })
 
-  heading(state)
+  known = state.book.cards()
+  heading(state, known)
   ui.separator()
 
   // In a short window it's the page that's cut, and not a warning below it.
@@ -36,6 +38,7 @@ pub fn show(edit state: App) {
   if ui.is_pressed(:tab, help: "page") { state.turn_page() }
   if ui.is_pressed(:left) { state.show_earlier_month() }
   if ui.is_pressed(:right) { state.show_later_month() }
+  if known.size > 1 and ui.is_pressed(:char('v'), help: "card") { state.show_next_card() }
   if ui.is_pressed(:char('u'), help: "undo") { state.undo() }
   if ui.is_pressed(:char('q'), help: "quit") { ui.quit() }
   if not state.notice.is_empty() { ui.text(state.notice, style: styles.notice) }
@@ -57,13 +60,17 @@ pub fn show(edit state: App) {
   }
 }
 
-fn heading(state: App) {
+fn heading(state: App, known: [CardName]) {
   months = state.book.months()
   earlier = if months.any(month => month < state.month) { "← " } else { "" }
   later = if months.any(month => month > state.month) { " →" } else { "" }
   title = if months.is_empty() { "The book is empty" } else { wording.month(state.month) }
   ui.row(() => {
-    ui.label("{earlier}{title}{later}", style: styles.strong, width: :fill)
+    ui.label(
+      "{earlier}{title}{later}{whose(state.view, known)}",
+      style: styles.strong,
+      width: :fill,
+    )
     for page in Page.all {
       ui.label(
         " {page.title} ",
@@ -75,7 +82,7 @@ fn heading(state: App) {
     if state.save_problem is not none { ui.label(" ".repeat(not_saved.size)) }
   })
 
-  sums = totals.of(state.book, state.month)
+  sums = totals.of(state.book, state.month, state.view)
   undecided = "undecided {money.show(sums.undecided)} ({wording.lines(sums.undecided_lines)})"
   ui.styled_text([
     Run { text: "Filed {money.show(sums.by_category.sum())} + " },
@@ -85,6 +92,13 @@ fn heading(state: App) {
     },
     Run { text: " = statement {money.show(sums.statement)}" },
   ])
+}
+
+// Says which cards are shown, unless the user has never named one.
+fn whose(shown: CardView, known: [CardName]) -> Text {
+  if known.all(card => card == cards.main) { return "" }
+  if shown is :only(card) { return " · {card}" }
+  if known is [only] { " · {only}" } else { " · All cards" }
 }
 
 fn ask_to_remove_line(edit state: App) {

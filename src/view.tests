@@ -1,8 +1,8 @@
 // These tests explore the whole interface, by pressing whatever keys it listens for.
 import ./book { Book, Line }
 import ./book_file
-import ./samples { book_of, entry, home, november, rule, transport }
-import ./screen { Screen }
+import ./samples { book_of, entry, home, november, rule, transport, two_cards, visa }
+import ./screen { Screen, down }
 
 fn awkward_book() -> Book {
   var ledger = book_of([
@@ -77,4 +77,43 @@ test "a short window still has the notice, and why a save failed" {
   screen.state.notice = "Check for an overlap."
   screen.state.mark_save_failed("the disk is full")
   expect screen.press("").contains("Check for an overlap.\nthe disk is full")
+}
+
+test "v steps through the cards, and the heading, the lines and the table keep to the view" {
+  var screen = Screen.in_november(two_cards())
+  for (name, total, cafes) in [
+    ("Amex", "57.00", 1),
+    ("Visa", "75.00", 1),
+    ("All cards", "132.00", 2),
+  ] {
+    shown = screen.press("v")
+    expect shown.starts_with("November 2026 · {name} Lines") and shown.count("Nov CAFE") == cafes
+    expect shown.contains("= statement {total}") and shown.contains("q quit")
+    sums = screen.press("\t")
+    expect sums.contains("= Statement total {total}")
+    expect sums.contains("\non Amex 57.00\non Visa 75.00\n") == (name == "All cards")
+    _ = screen.press("\t\t")
+  }
+
+  expect not screen.state.has_unsaved_changes
+}
+
+test "a book with one card has no other view" {
+  var screen = Screen.new(awkward_book())
+  expect screen.press("") == screen.press("v") and screen.state.view is :household
+}
+
+test "n keeps to the card that's shown" {
+  var screen = Screen.in_november(two_cards(), :only(visa))
+  expect screen.press("nnn").contains("2026-11-20 10.00 CAFE")
+  for _ in 0..4 { _ = screen.file("1") }
+  expect screen.press("n").contains("Every line of this month is decided on Visa.")
+}
+
+test "undo goes back to the line of the change, and to its card unless all are shown" {
+  var screen = Screen.in_november(two_cards(), :only(visa))
+  _ = screen.file("{down}{down}{down}1")
+  (keys, name) = each(("u", "Visa"), ("vu", "All cards"), ("vvu", "Visa"))
+  shown = screen.press(keys)
+  expect shown.starts_with("November 2026 · {name}") and shown.contains("2026-11-20 10.00 CAFE")
 }
