@@ -3,6 +3,7 @@ import extra/term_ui as ui
 import extra/tui { Run }
 import ./app { App }
 import ./book { Book, LineId }
+import ./card_column
 import ./money
 import ./refunds
 import ./rules
@@ -10,7 +11,7 @@ import ./standing { Reason }
 import ./styles
 import ./wording
 
-const columns = [
+const usual_columns = [
   ui.TableColumn { title: "Date", width: :fixed(6) },
   ui.TableColumn { title: "Merchant" },
   ui.TableColumn { title: "Amount", width: :fixed(13), align: :right },
@@ -23,13 +24,14 @@ const category_keys = "1234567890"
 
 pub fn show(edit state: App) {
   rows = state.rows()
+  columns = usual_columns + card_column.of(state.shown_cards())
   state.selected = ui.table_list(
     "lines",
     columns,
     rows.size,
     state.selected,
     takes_focus: false,
-    (row, column) => cell(state.book, rows[row], column),
+    (row, column) => cell(state.book, rows[row], column, columns[column].align),
   )
 
   if rows.is_empty() and state.view is :only(card) { ui.text("{card} has no lines this month.") }
@@ -56,7 +58,7 @@ table decided_by(reason: Reason) -> Str {
   :as_refund(_)   => "refund"
 }
 
-fn cell(ledger: Book, id: LineId, column: Size) {
+fn cell(ledger: Book, id: LineId, column: Size, align: ui.Align) {
   line = ledger.lines[id]
   now = standing.in_book(ledger, id)
   style = if now.is_undecided() { styles.undecided } else { styles.plain }
@@ -65,10 +67,11 @@ fn cell(ledger: Book, id: LineId, column: Size) {
     1 => line.merchant.text()
     2 => money.show(line.entry.amount)
     3 => wording.filing(ledger, now.parts)
-    else => decided_by(now.reason)
+    4 => decided_by(now.reason)
+    else => line.card
   }
 
-  ui.label(text, style: style, align: columns[column].align)
+  ui.label(text, style: style, align: align)
 }
 
 fn details(ledger: Book, id: LineId) {
@@ -83,7 +86,7 @@ fn explanation(ledger: Book, id: LineId) -> Text {
   now = standing.in_book(ledger, id)
   match now.reason {
     :unexplained => match refunds.offers(ledger, id).first() {
-      some(offer) => "Is it a refund of {wording.line(ledger.lines[offer.purchase])}? Press r."
+      some(offer) => "Is it a refund of {wording.line(ledger, offer.purchase)}? Press r."
       none => "What was this for?"
     }
     :rules_disagree => {
@@ -100,7 +103,7 @@ fn explanation(ledger: Book, id: LineId) -> Text {
         ""
       }
 
-      "A refund of {wording.line(ledger.lines[purchase])}.{waiting}"
+      "A refund of {wording.line(ledger, purchase)}.{waiting}"
     }
     :by_hand => "You chose {wording.filing(ledger, now.parts)}."
   }

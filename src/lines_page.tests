@@ -112,7 +112,19 @@ test "removing lines around a purchase's refunds" {
 }
 
 test "every key is listed in a window of the usual width" {
-  var screen = Screen.new(book_of([("GAP", -5)]))
+  var ledger = book_of([("GAP", -5)])
+  if each(true, false) {
+    ledger.add_line(november, entry("2026-11-05", "BUS", 3), samples.visa)
+  }
+
+  var screen = Screen.new(ledger)
   shown = screen.file("1")
   expect shown.contains("shift+x remove") and shown.contains("q quit")
+}
+
+test "each line says which card it's on, if several are shown" {
+  var screen = Screen.in_november(samples.two_cards())
+  expect screen.press("")
+    .contains("By Card\n03 Nov SHOP 60.00 ? Visa\n05 Nov BUS 2.50 ? Visa\n05 Nov BUS 2.50 ? Amex")
+  expect screen.press("v").contains("By\n05 Nov BUS 2.50 ?\n")
 }

@@ -1,12 +1,13 @@
 // Offers the purchases that the selected credit may be a refund of.
 import extra/term_ui as ui
 import ./app { App }
+import ./card_column
 import ./money
 import ./refunds { Offer }
 import ./standing
 import ./wording
 
-const columns = [
+const usual_columns = [
   ui.TableColumn { title: "Date", width: :fixed(10) },
   ui.TableColumn { title: "Merchant", width: :weighted(3) },
   ui.TableColumn { title: "Amount", width: :fixed(10), align: :right },
@@ -17,7 +18,8 @@ const columns = [
 pub fn show(edit state: App) {
   credit = state.selected_line() else return
   offers = refunds.offers(state.book, credit)
-  title = "What does {wording.line(state.book.lines[credit])} refund?"
+  columns = usual_columns + card_column.of(state.book.cards())
+  title = "What does {wording.line(state.book, credit)} refund?"
   ui.dialog("refund", title, width: :percent(96), gap: 1, () => {
     height = ui.Length.fixed(min(offers.size, 12) + 1)
     state.dialog_row = ui.table_list(
@@ -47,7 +49,8 @@ fn cell(state: App, offer: Offer, column: Size) -> Text {
     1 => line.merchant.text()
     2 => money.show(line.entry.amount)
     3 => wording.filing(state.book, standing.in_book(state.book, offer.purchase).parts)
-    else => likeness(offer.shared_words > 0, offer.is_same_amount)
+    4 => likeness(offer.shared_words > 0, offer.is_same_amount)
+    else => line.card
   }
 }
 

@@ -3,13 +3,14 @@ import extra/term_ui as ui
 import extra/tui { Run, Style }
 import ./app { App }
 import ./book { Book }
+import ./card_column
 import ./money
 import ./preview { Effect, Outcome }
 import ./rule_draft { RuleDraft }
 import ./styles
 import ./wording
 
-const columns = [
+const usual_columns = [
   ui.TableColumn { title: "Date", width: :fixed(10) },
   ui.TableColumn { title: "Merchant", width: :weighted(3) },
   ui.TableColumn { title: "Amount", width: :fixed(10), align: :right },
@@ -17,6 +18,7 @@ const columns = [
 ]
 
 pub fn show(edit state: App) {
+  columns = usual_columns + card_column.of(state.book.cards())
   ui.dialog("rule", "Make it a rule?", width: :percent(96), height: :percent(80), () => {
     :rule(draft) = state.dialog else return
     ui.text(wording.rule(state.book, draft.rule), style: styles.strong)
@@ -101,7 +103,8 @@ fn cell(ledger: Book, outcome: Outcome, column: Size) -> Text {
     0 => "{line.entry.date}"
     1 => line.merchant.text()
     2 => money.show(line.entry.amount)
-    else => describe(ledger, outcome)
+    3 => describe(ledger, outcome)
+    else => line.card
   }
 }
 

@@ -1,5 +1,5 @@
 import ./samples { book_of, eating_out, file_under, groceries, home, rule }
-import ./screen { Screen, escape, left, right, up }
+import ./screen { Screen, down, escape, left, right, up }
 
 fn fuel() -> Screen {
   Screen.new(book_of([
@@ -92,4 +92,35 @@ test "every effect of a rule is counted and listed" {
       "2026-12-01 SHELL OIL 40.00 already Transport",
     )
   )
+}
+
+test "a rule is previewed and adopted for every card, whatever the view" {
+  var screen = Screen.in_november(samples.two_cards())
+  _ = screen.file("v{down}{down}9")
+  listed = screen.press("v{down}3")
+  for row in [
+    "05 BUS 2.50 already Transport Visa",
+    "09 BUS 2.50 goes to Transport Visa",
+    "05 BUS 2.50 goes to Transport Amex",
+    "09 BUS 2.50 goes to Transport Amex",
+  ] {
+    expect listed.contains(row)
+  }
+
+  for (keys, fares, undecided) in [
+    ("\r\t", "5.00", "70.00"),
+    ("v", "10.00", "82.00"),
+    ("v", "5.00", "12.00"),
+  ] {
+    shown = screen.press(keys)
+    expect shown.contains("Transport {fares}") and shown.contains("Undecided {undecided}")
+  }
+
+  expect screen.press("\t").contains("2026-11-05 BUS 2.50 on Visa → Transport")
+}
+
+test "a proposal weighs a choice on a card that isn't shown" {
+  var screen = Screen.in_november(samples.two_cards())
+  _ = screen.file("v{down}{down}9")
+  expect screen.press("v4").contains("SHOP, from 50.00 to 120.00 → Home")
 }

@@ -36,7 +36,7 @@ fn matches(ledger: Book, rule: Rule) {
     ui.label("It matches {wording.lines(ids.size)}.", style: styles.strong)
     for id in ids.first_items(examples_shown) {
       filed = wording.filing(ledger, standing.in_book(ledger, id).parts)
-      ui.label("{wording.line(ledger.lines[id])} → {filed}")
+      ui.label("{wording.line(ledger, id)} → {filed}")
     }
   })
 }

@@ -10,7 +10,7 @@ import ./wording
 pub fn show(edit state: App) {
   id = state.selected_line() else return
   order = state.book.category_order()
-  ui.dialog("split", "Split {wording.line(state.book.lines[id])}", width: :fixed(64), () => {
+  ui.dialog("split", "Split {wording.line(state.book, id)}", width: :fixed(64), () => {
     :split(draft) = state.dialog else return
     height = ui.Length.fixed(min(order.size, 12))
     state.dialog_row = ui.list("parts", order.size, state.dialog_row, height: height, row => {

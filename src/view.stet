@@ -106,7 +106,7 @@ fn ask_to_remove_line(edit state: App) {
   ask_to_remove(
     edit state,
     "this line",
-    wording.line(state.book.lines[id]),
+    wording.line(state.book, id),
     (edit asked) => asked.remove_line(),
   )
 }

@@ -1,6 +1,6 @@
 // How the book's contents are put into words.
 import time { Date, YearMonth }
-import ./book { Book, Line }
+import ./book { Book, LineId }
 import ./cards { CardName }
 import ./dates
 import ./intake { Receipt }
@@ -15,8 +15,11 @@ pub fn day(date: Date) -> Text {
   "{date.day.zero_pad(2)} {dates.month_name(date.month).first_bytes(3)}"
 }
 
-pub fn line(shown: Line) -> Text {
-  "{shown.entry.date} {shown.merchant.text()} {money.show(shown.entry.amount)}"
+// Gives the line's card too, if the book has others.
+pub fn line(ledger: Book, id: LineId) -> Text {
+  shown = ledger.lines[id]
+  card = if ledger.lines.all(other => other.card == shown.card) { "" } else { " on {shown.card}" }
+  "{shown.entry.date} {shown.merchant.text()} {money.show(shown.entry.amount)}{card}"
 }
 
 // Returns "Groceries" for one part, or "Groceries 30.00 + Home 20.00" for a split, or "?".
