@@ -1,5 +1,5 @@
 import ./book { Book }
-import ./samples { book_of, entry, file_under, home, november }
+import ./samples { amex, book_of, entry, file_under, groceries, home, november, part, visa }
 import ./screen { Screen, down, escape }
 
 // The credit is December's first line, and the likeliest purchase is November's.
@@ -29,4 +29,26 @@ test "another purchase can be picked, or none" {
 test "it says so if there's nothing to offer" {
   var screen = Screen.new(book_of([("PAYMENT THANK YOU", -500)]))
   expect screen.press("r").contains("No earlier purchase looks like this credit's.")
+}
+
+test "a refund counts on its own card, under its purchase's categories" {
+  var ledger = samples.two_cards()
+  ledger.file(0, [part(groceries, 45), part(home, 15)])
+  ledger.add_line(november, entry("2026-11-25", "SHOP", -15), amex)
+  ledger.add_line(november, entry("2026-11-27", "SHOP", -15), visa)
+  var screen = Screen.in_november(ledger, :only(amex))
+  expect screen.press("nnnn").contains("Is it a refund of 2026-11-12 SHOP 40.00 on Amex?")
+  offered = screen.press("r")
+  expect offered.cut_text("name Amex").1?.contains("name Visa") == true
+  expect screen.press("{down}\rvnnn").contains("Is it a refund of 2026-11-03 SHOP 60.00 on Visa?")
+  expect screen.press("r").cut_text("name Visa").1?.contains("name Amex") == true
+  for (keys, groceries_row, home_row, total) in [
+    ("\r\t", "30.00", "15.00", "60.00"),
+    ("v", "30.00", "–", "102.00"),
+    ("v", "–", "-15.00", "42.00"),
+  ] {
+    shown = screen.press(keys)
+    expect shown.contains("Groceries {groceries_row}") and shown.contains("Home {home_row}")
+    expect shown.contains("= Statement total {total}")
+  }
 }

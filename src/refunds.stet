@@ -5,8 +5,9 @@ import ./money { Money }
 // `shared_words` counts the words of the purchase's name that the credit has too.
 pub data Offer { purchase: LineId, shared_words: Size, is_same_amount: Bool }
 
-// Returns the likely purchases, the likeliest first. Each is no later than the credit, has enough
-// left to refund, and has the same merchant or the same amount.
+// Returns the likely purchases, on the credit's own card and then on the rest, the likeliest first.
+// Each is no later than the credit, has enough left to refund, and has the same merchant or the
+// same amount.
 pub fn offers(ledger: Book, credit: LineId) -> List<Offer> {
   refund = ledger.lines[credit]
   var found = List<Offer>()
@@ -26,8 +27,9 @@ pub fn offers(ledger: Book, credit: LineId) -> List<Offer> {
   }
 
   found.sort_by(offer => {
-    date = ledger.lines[offer.purchase].entry.date
-    (offer.shared_words > 0, offer.is_same_amount, offer.shared_words, date)
+    line = ledger.lines[offer.purchase]
+    likeness = (offer.shared_words > 0, offer.is_same_amount, offer.shared_words)
+    (line.card == refund.card, likeness, line.entry.date)
   })
 
   found.reversed()

@@ -37,3 +37,17 @@ test "a purchase on the credit's own day is offered" {
   ledger.add_line(samples.december, samples.entry("2026-12-01", "GAP", 20))
   expect offered(ledger, 0) == [1]
 }
+
+test "the credit's own card comes first, even if another's purchase is likelier" {
+  var ledger = book_of([("GAP", 20), ("GAP", 50), ("CAFE", 20)])
+  for line in copy ledger.lines { ledger.add_line(line.month, line.entry, samples.visa) }
+  ledger.add_line(samples.december, samples.entry("2026-12-09", "GAP", -20))
+  expect offered(ledger, 6) == [0, 1, 2, 3, 4, 5]
+}
+
+test "what's left of a purchase depends on its refunds on all cards" {
+  var ledger = book_of([("GAP", 50), ("GAP", -20.01)])
+  ledger.add_line(samples.december, samples.entry("2026-12-09", "GAP", -30), samples.visa)
+  ledger.link_refund(2, 0)
+  expect offered(ledger, 1) == []
+}
