@@ -87,6 +87,11 @@ pub fn App.selected_line(self) -> LineId? { @rows().get(@selected) }
 
 pub fn App.shown_cards(self) -> List<CardName> { @book.cards_in(@view) }
 
+// Returns words such as " on Visa" for a notice, if there are other cards that it isn't about.
+fn App.whose_lines(self) -> Text {
+  if @view is :only(card) and @book.cards().size > 1 { " on {card}" } else { "" }
+}
+
 pub fn App.turn_page(edit self) {
   (@page, @page_row) = (Page.all[(Int(@page) + 1) % Page.all.size], 0)
 }
@@ -132,8 +137,7 @@ pub fn App.go_to_next_undecided(edit self) {
   if @undecided_row(@selected + 1) is some(row) {
     @selected = row
   } else {
-    whose = if @view is :only(card) and @book.cards().size > 1 { " on {card}" } else { "" }
-    @notice = "Every line of this month is decided{whose}."
+    @notice = "Every line of this month is decided{@whose_lines()}."
   }
 }
 
@@ -241,18 +245,25 @@ pub fn App.remove_line(edit self) {
   if Size.of(@rows().size - 1) is some(last_row) {
     @selected = min(@selected, last_row)
   } else {
-    @show_month(@book.months().last() else @month)
+    @show_what_is_left()
   }
 
   @notice = "The line is removed. Press u to undo."
 }
 
 pub fn App.remove_month(edit self) {
-  month = @month
+  (month, view, whose) = (@month, copy @view, @whose_lines())
   @close_dialog()
-  if not @change(ledger => ledger.remove_month(month)) { return }
-  @show_month(@book.months().last() else month)
-  @notice = "The lines of {month} are removed. Press u to undo."
+  if not @change(ledger => ledger.remove_month(month, view)) { return }
+  @show_what_is_left()
+  @notice = "The lines of {month}{whose} are removed. Press u to undo."
+}
+
+// A removal may have taken the last line of the card or the month that was shown.
+fn App.show_what_is_left(edit self) {
+  if @shown_cards().is_empty() { @view = :household }
+  months = @book.months()
+  @show_month(if months.has(@month) { @month } else { months.last() else @month })
 }
 
 pub fn App.offer_refunds(edit self) {

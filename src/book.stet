@@ -354,13 +354,13 @@ spec fn shifted(id: Int, removed: Int) -> Int {
   if id > removed { id - 1 } else { id }
 }
 
-// Takes out a month that was loaded by mistake.
-pub fn Book.remove_month(edit self, month: YearMonth) {
+// Takes out a month that was loaded by mistake, from the cards that are shown.
+pub fn Book.remove_month(edit self, month: YearMonth, view: CardView) {
   claim succeeds and has_same_setup(self, old self)
-  claim keeps_the_rest(old @lines, (old @lines).map(line => line.month == month), @lines)
-  claim every line in @lines { line.month != month }
+  claim keeps_the_rest(old @lines, (old @lines).map(line => line.is_in(month, view)), @lines)
+  claim every line in @lines { not line.is_in(month, view) }
 
-  @remove_lines(@lines.map(line => line.month == month))
+  @remove_lines(@lines.map(line => line.is_in(month, view)))
 }
 
 // Takes out each line whose place in `removed` is true. A refund of one of them loses its link.
@@ -370,7 +370,7 @@ fn Book.remove_lines(edit self, removed: [Bool]) {
   spec before = (old self).lines
   claim succeeds and has_same_setup(self, old self)
   claim keeps_the_rest(before, removed, @lines)
-  claim every line in @lines { keeps_month(before, removed, line.month) }
+  claim every line in @lines { keeps_month(before, removed, line.card, line.month) }
 
   var rest = Book { categories: @categories, rules: @rules }, new_ids = List<LineId?>()
   for id, line in @lines {
@@ -383,7 +383,7 @@ fn Book.remove_lines(edit self, removed: [Bool]) {
     }
 
     invariant every each in rest.lines {
-      each.choice is :unmade and keeps_month(before, removed, each.month)
+      each.choice is :unmade and keeps_month(before, removed, each.card, each.month)
     }
 
     new_ids.push(if removed[id] { none } else { rest.lines.size })
@@ -393,7 +393,7 @@ fn Book.remove_lines(edit self, removed: [Bool]) {
   for id, line in @lines {
     invariant has_same_setup(rest, self) and rest.lines.size == kept_before(removed, before.size)
     invariant are_renumbered(before, removed, new_ids, rest.lines)
-    invariant every each in rest.lines { keeps_month(before, removed, each.month) }
+    invariant every each in rest.lines { keeps_month(before, removed, each.card, each.month) }
     invariant every at, each in new_ids {
       if each is some(number) {
         if at < id {
@@ -435,8 +435,15 @@ spec fn keeps_the_rest(before: [Frozen<Line>], removed: [Bool], after: [Frozen<L
   }
 }
 
-spec fn keeps_month(before: [Frozen<Line>], removed: [Bool], month: YearMonth) -> Bool {
-  any id, line in before { removed.get(id) == false and line.month == month }
+spec fn keeps_month(
+  before: [Frozen<Line>],
+  removed: [Bool],
+  card: CardName,
+  month: YearMonth,
+) -> Bool {
+  any id, line in before {
+    removed.get(id) == false and line.card == card and line.month == month
+  }
 }
 
 // Counts the earlier lines that stay when others are removed. That's a line's new id.

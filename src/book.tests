@@ -53,7 +53,7 @@ test "removing a month keeps the other months' choices and refunds" {
   ledger.file(2, [part(home, 70)])
   ledger.link_refund(3, 2)
   ledger.link_refund(4, 0)
-  ledger.remove_month(december)
+  ledger.remove_month(december, :household)
   expect ledger.lines.map(line => line.choice) == [:filed([part(home, 70)]), :refund_of(0), :unmade]
 }
 

@@ -128,3 +128,12 @@ test "each line says which card it's on, if several are shown" {
     .contains("By Card\n03 Nov SHOP 60.00 ? Visa\n05 Nov BUS 2.50 ? Visa\n05 Nov BUS 2.50 ? Amex")
   expect screen.press("v").contains("By\n05 Nov BUS 2.50 ?\n")
 }
+
+test "a card goes with its last line, and then all cards are shown" {
+  var ledger = samples.two_cards()
+  ledger.add_line(november, entry("2026-11-05", "BUS", 2.50), "Diners")
+  var screen = Screen.in_november(ledger, :only("Diners"))
+  expect screen.press("X").contains("2026-11-05 BUS 2.50 on Diners")
+  expect screen.press("y").starts_with("November 2026 · All cards")
+  expect screen.state.book.value == samples.two_cards()
+}

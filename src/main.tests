@@ -411,10 +411,26 @@ test "a card that has nothing in a month still shows that month" with scenarios 
     press(program, "", "statement 30.00")
     press(program, "v", "Amex has no lines this month.")
     press(program, "", "statement 0.00")
-    press(program, "1su", "There's nothing to undo.")
+    press(program, "1sXy\tXy\t\tu", "There's nothing to undo.")
     press(program, left, "November 2026 → · Amex")
     press(program, "", "statement 57.00")
     expect quit(program) == 0 and scenarios.read_file("book/book.json") == before
     expect printed("--card Amex").ends_with("= Statement total 57.00 0.00")
+  })
+}
+
+test "a file that went to a misspelled card is pointed out, and can be taken out" with scenarios {
+  with_two_cards(() => {
+    expect load_rows(visa_rows, "--card Vsia")
+      == "Vsia is a new card. Added 4 lines. Check the card: most of this file is also on Visa."
+    program = start("--card Vsia", "November 2026 · Vsia")
+    press(program, "", "statement 75.00")
+    press(program, "\tX", "4 lines on Vsia")
+    press(program, "y", "November 2026 · All cards")
+    press(program, "", "statement 132.00")
+    expect printed().ends_with("total 132.00 on Amex 57.00 on Visa 75.00")
+    press(program, "u", "statement 207.00")
+    expect printed().ends_with("total 207.00 on Amex 57.00 on Visa 75.00 on Vsia 75.00")
+    expect quit(program) == 0
   })
 }

@@ -51,4 +51,7 @@ test "a refund counts on its own card, under its purchase's categories" {
     expect shown.contains("Groceries {groceries_row}") and shown.contains("Home {home_row}")
     expect shown.contains("= Statement total {total}")
   }
+
+  expect screen.press("vXy").contains("Filed 0.00 + undecided 42.00 (5 lines) = statement 42.00")
+  expect screen.state.book.cards() == [amex]
 }

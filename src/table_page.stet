@@ -48,7 +48,8 @@ pub fn show(edit state: App) {
       state.open(:rename(category))
     }
 
-    if ui.is_pressed(:char('X'), help: "remove month") { state.open(:remove_month) }
+    has_lines = not state.rows().is_empty()
+    if has_lines and ui.is_pressed(:char('X'), help: "remove month") { state.open(:remove_month) }
   })
 }
 

@@ -47,3 +47,15 @@ test "if the months don't all fit, the latest are shown" {
   expect shown.contains("Category 2026-10 2026-11 2026-12\n")
   expect shown.contains("= Statement total 10.00 11.00 12.00")
 }
+
+test "a month is removed from just the cards that are shown, and stays while another has it" {
+  var ledger = samples.two_cards()
+  ledger.add_line(samples.december, entry("2026-12-04", "GARAGE", 30), samples.visa)
+  var screen = Screen.in_november(ledger, :only(samples.visa))
+  expect screen.press("\tX").contains("That's 4 lines on Visa,")
+  shown = screen.press("y")
+  expect shown.starts_with("November 2026 → · Visa") and shown.contains("statement 0.00")
+  expect screen.press("v").contains("statement 57.00")
+  expect screen.press("uX").contains("That's 8 lines on Amex and Visa,")
+  expect screen.press("y").starts_with("December 2026 · Visa")
+}

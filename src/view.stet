@@ -112,7 +112,8 @@ fn ask_to_remove_line(edit state: App) {
 }
 
 fn ask_to_remove_month(edit state: App) {
-  detail = "That's {wording.lines(state.rows().size)}, and your choices for them. The rules stay."
+  lines = "{wording.lines(state.rows().size)} on {wording.card_list(state.shown_cards())}"
+  detail = "That's {lines}, and your choices for them. The rules stay."
   ask_to_remove(
     edit state,
     wording.month(state.month),
