@@ -21,6 +21,7 @@ pub type Dialog =
   | closed
   | pick_category
   | rename(Category)
+  | rename_card(CardName)
   | remove_line
   | remove_month
   | refund
@@ -159,6 +160,14 @@ pub fn App.file_under_new(edit self, name: Str) {
 pub fn App.rename_category(edit self, category: Category) {
   name = copy @typed
   if @change(ledger => ledger.rename_category(category, name)) { @close_dialog() }
+}
+
+pub fn App.rename_card(edit self, card: CardName) {
+  typed = copy @typed
+  var name = copy card
+  if not @change(ledger => name = ledger.rename_card(card, typed)) { return }
+  if @view == :only(card) { @view = :only(name) }
+  @close_dialog()
 }
 
 pub fn App.start_split(edit self) {

@@ -158,6 +158,8 @@ pub table Refusal  | message: Str {
   no_such_category | "There's no such category."
   bad_name         | "A name needs some ordinary characters."
   name_taken       | "Another category has that name."
+  bad_card_name    | "A card's name has 1 to 12 letters, digits or hyphens."
+  card_name_taken  | "Another card has that name."
   wrong_total      | "The parts don't add up to the line."
   known_rule       | "You already have that rule."
   not_a_refund     | "A refund is a credit that's set against a purchase."
@@ -212,6 +214,33 @@ pub fn Book.cards(self) -> List<CardName> {
 
 pub fn Book.cards_in(self, view: CardView) -> List<CardName> {
   @cards().filter(card => view.shows(card))
+}
+
+// Returns the card's new name.
+pub fn Book.rename_card(edit self, card: CardName, typed: Str) -> CardName {
+  spec before = (old self).lines
+  claim if succeeds {
+    @lines.size == before.size and every id, line in before {
+      @lines[id].value
+        == Line { ..line.value, card: if line.card == card { result } else { line.card } }
+    }
+  }
+
+  // Two cards never become one.
+  claim if succeeds {
+    every line in before { line.card == card or line.card != result }
+  }
+
+  claim has_same_setup(self, old self)
+  claim if fails { identical(self, old self) }
+
+  name = CardName.of(copy unicode.trim(typed)) else fail Refusal.bad_card_name
+  if cards.named(@cards(), name) is some(holder) and holder != card { fail Refusal.card_name_taken }
+  for id in 0..@lines.size {
+    if @lines[id].card == card { @lines[id].edit_value(line => line.card = name) }
+  }
+
+  name
 }
 
 pub fn Book.category_named(self, name: Str) -> Category? {

@@ -25,7 +25,8 @@ pub fn sort_key(card: CardName) -> Text { unicode.nfd(unicode.name_key(card)) }
 
 // Returns the known card that has this name, in any case.
 pub fn named(known: [CardName], name: CardName) -> CardName? {
-  claim if result is some(card) { known.has(card) } else { not known.has(name) }
+  claim if result is some(card) { known.has(card) }
+  claim if known.has(name) { result == name }
 
   if known.has(name) { return name }
   known.first_where(card => unicode.name_key(card) == unicode.name_key(name))

@@ -1,4 +1,4 @@
-// Finds a category by typing, makes a new one, or renames one.
+// Finds a category by typing, or makes a new one.
 import unicode
 import extra/term_ui as ui
 import ./app { App }
@@ -49,15 +49,4 @@ fn matching(ledger: Book, text: Str) -> List<Category> {
   ledger.category_order()
     .filter(category => unicode.name_key(ledger.categories[category]).contains(key))
     .sorted_by(category => exact != category)
-}
-
-pub fn show_rename(edit state: App, category: Category) {
-  ui.dialog("rename", "Rename {state.book.categories[category]}", () => {
-    if ui.text_input("name", edit state.typed, placeholder: "Its new name") {
-      state.rename_category(category)
-    }
-
-    if ui.is_pressed(:escape, help: "cancel") { state.close_dialog() }
-    ui.key_help()
-  })
 }

@@ -434,3 +434,27 @@ test "a file that went to a misspelled card is pointed out, and can be taken out
     expect quit(program) == 0
   })
 }
+
+// The Visa file, with SHOP under Home, as it was saved before there were cards.
+const old_book = """
+  \{"categories": ["Card payment", "Home"], "rules": [], "lines": [
+    \{"month": "2026-11", "date": "2026-11-03", "description": "SHOP", "amount": 60.00,
+      "parts": [\{"category": 1, "amount": 60.00}]},
+    \{"month": "2026-11", "date": "2026-11-05", "description": "BUS", "amount": 2.50},
+    \{"month": "2026-11", "date": "2026-11-09", "description": "BUS", "amount": 2.50},
+    \{"month": "2026-11", "date": "2026-11-20", "description": "CAFE", "amount": 10.00}]}
+  """
+
+test "an old book is on Main, which can be renamed and joined by another card" with scenarios {
+  with_machine(() => {
+    scenarios.write_file("book/book.json", old_book)
+    expect printed()
+      == "Category 2026-11 Home 60.00 = Spending 60.00 Undecided 15.00 = Statement total 75.00"
+    _ = load_rows(["11-25,GARAGE,30.00"])
+    expect printed("--card Main").ends_with("= Statement total 105.00")
+    expect quit(start("", "GARAGE"), "\tRVisa\rq") == 0
+    expect quit(start("", "November 2026 · Visa")) == 0
+    _ = load_rows(amex_rows, "--card Amex")
+    expect printed().ends_with("total 162.00 on Amex 57.00 on Visa 105.00")
+  })
+}

@@ -48,6 +48,10 @@ pub fn show(edit state: App) {
       state.open(:rename(category))
     }
 
+    if state.shown_cards() is [only] and ui.is_pressed(:char('R'), help: "rename card") {
+      state.open(:rename_card(only))
+    }
+
     has_lines = not state.rows().is_empty()
     if has_lines and ui.is_pressed(:char('X'), help: "remove month") { state.open(:remove_month) }
   })

@@ -59,3 +59,22 @@ test "a month is removed from just the cards that are shown, and stays while ano
   expect screen.press("uX").contains("That's 8 lines on Amex and Visa,")
   expect screen.press("y").starts_with("December 2026 · Visa")
 }
+
+test "R renames the card that's shown, as one step for undo" {
+  var screen = Screen.in_november(samples.two_cards())
+  expect not screen.press("\tR").contains("Rename")
+  expect screen.press("vvR").contains("Rename the card Visa")
+  name = each("Joint", "VISA")
+  shown = screen.press("{name}\r")
+  expect shown.starts_with("November 2026 · {name}") and shown.contains("statement 75.00")
+  expect screen.press("u").starts_with("November 2026 · Visa")
+  expect screen.state.book.value == samples.two_cards()
+}
+
+test "a card can't be given another's name, or a bad one" {
+  var screen = Screen.in_november(samples.two_cards(), :only(samples.visa))
+  (name, reason) =
+    each(("amex", "Another card has that name."), ("My card", "1 to 12"), ("", "1 to 12"))
+  expect screen.press("\tR{name}\r").contains(reason)
+  expect screen.state.book.value == samples.two_cards() and not screen.state.has_unsaved_changes
+}

@@ -46,7 +46,14 @@ pub fn show(edit state: App) {
   match state.dialog {
     :closed => ui.key_help()
     :pick_category => category_dialog.show_picker(edit state)
-    :rename(category) => category_dialog.show_rename(edit state, category)
+    :rename(category) => {
+      name = copy state.book.categories[category]
+      ask_to_rename(edit state, name, (edit asked) => asked.rename_category(category))
+    }
+    :rename_card(shown) => {
+      card = copy shown
+      ask_to_rename(edit state, "the card {card}", (edit asked) => asked.rename_card(card))
+    }
     :remove_line => ask_to_remove_line(edit state)
     :remove_month => ask_to_remove_month(edit state)
     :refund => refund_dialog.show(edit state)
@@ -99,6 +106,14 @@ fn whose(shown: CardView, known: [CardName]) -> Text {
   if known.all(card => card == cards.main) { return "" }
   if shown is :only(card) { return " · {card}" }
   if known is [only] { " · {only}" } else { " · All cards" }
+}
+
+fn ask_to_rename(edit state: App, what: Str, rename: fn(edit App)) {
+  ui.dialog("rename", "Rename {what}", () => {
+    if ui.text_input("name", edit state.typed, placeholder: "Its new name") { rename(edit state) }
+    if ui.is_pressed(:escape, help: "cancel") { state.close_dialog() }
+    ui.key_help()
+  })
 }
 
 fn ask_to_remove_line(edit state: App) {
