@@ -5,7 +5,7 @@ import time { YearMonth }
 import ./app { App }
 import ./book { Book, Choice, Line, LineId }
 import ./book_file
-import ./cards
+import ./cards { CardName, CardView }
 import ./downloads
 import ./intake
 import ./merchant { Merchant }
@@ -15,7 +15,7 @@ import ./preview { Outcome }
 import ./returns
 import ./rule_draft { Adjustment }
 import ./rules { Amounts, Rule }
-import ./samples { december, entry, november, part }
+import ./samples { amex, december, entry, november, part, visa }
 import ./spending
 import ./standing
 import ./statement { Entry }
@@ -43,6 +43,12 @@ table Day | date: Str {
   closing | "2026-12-01"
 }
 
+table Card | title: CardName {
+  first    | amex
+  second   | visa
+  third    | "Diners"
+}
+
 type Kind = Int where 0 <= it <= 3
 type Test = any_purchase | any_credit | range | exact(Price)
 type Share = whole(Kind) | thirds | halves | mostly
@@ -60,9 +66,11 @@ type Step =
   | adopt(Shop, Test, Share)
   | adopt_proposed(Pick, Kind, adjustment: Pick)
   | remove_rule(Pick)
-  | load(new: Charge, repeated: [Pick; 2])
+  | load(Card, new: Charge, repeated: [Pick; 2])
   | remove_line(Pick)
   | remove_month(Pick)
+  | next_card
+  | rename_card(Pick, Card)
   | undo
 
 // The model's lines leave `refunds` empty.
@@ -136,6 +144,14 @@ fn Model.all_parts(self) -> List<List<Part>> { List.filled_by(@lines.size, id =>
 
 fn Model.months(self) -> List<YearMonth> { Set.of(@lines.map(line => line.month)).keys().sorted() }
 
+fn Model.cards(self) -> List<CardName> {
+  Set.of(@lines.map(line => copy line.card)).keys().sorted()
+}
+
+fn is_shown(line: Line, month: YearMonth, view: CardView) -> Bool {
+  line.month == month and (view is :household or view == :only(line.card))
+}
+
 fn Model.can_refund(self, id: LineId, purchase: LineId) -> Bool {
   credit = @lines[id].entry.amount
   others = @refunds_of(purchase).filter(each => each != id).sum(each => @lines[each].entry.amount)
@@ -152,8 +168,14 @@ fn Model.keep_only(edit self, kept: [LineId]) {
 }
 
 // `placed` has each line's parts.
-fn Model.cell(self, placed: [List<Part>], month: YearMonth, heading: spending.Heading) -> Money {
-  @ids(line => line.month == month).sum(id => match heading {
+fn Model.cell(
+  self,
+  placed: [List<Part>],
+  month: YearMonth,
+  view: CardView,
+  heading: spending.Heading,
+) -> Money {
+  @ids(line => is_shown(line, month, view)).sum(id => match heading {
     :category(category) => parts_total(placed[id], each => each == category)
     :spending => parts_total(placed[id], each => each != book.card_payment)
     :undecided => if placed[id].is_empty() { Money(@lines[id].entry.amount) } else { 0 }
@@ -170,6 +192,7 @@ fn parts_total(split: [Part], is_counted: fn(Size) -> Bool) -> Money {
 data Trial { state: App, model: Model, past: List<Model> = [] }
 
 // December has every kind of line. November has a purchase and a credit, on either side of them.
+// Every third line is on Amex, and the rest are on Visa.
 fn Trial.new() -> Trial {
   var lines: List<(YearMonth, Entry)> = [(november, entry("2026-11-20", "UBER", 20.01))]
   for shop in Shop.all {
@@ -180,14 +203,10 @@ fn Trial.new() -> Trial {
 
   lines.push((november, entry("2026-11-28", "EATS", -5)))
   var ledger = Book.new(), model = Model {}
-  for (month, each) in lines {
-    ledger.add_line(month, each)
-    model.lines.push(Line {
-      card: cards.main,
-      month,
-      entry: each,
-      merchant: Merchant.of(each.description),
-    })
+  for id, (month, each) in lines {
+    card = if id % 3 == 0 { amex } else { visa }
+    ledger.add_line(month, each, card)
+    model.lines.push(Line { card, month, entry: each, merchant: Merchant.of(each.description) })
   }
 
   Trial { state: App.new(ledger, december), model }
@@ -203,9 +222,16 @@ fn Trial.check(self) {
 
   months = @model.months()
   expect ledger.months() == months
-  for row in spending.rows(ledger, months) {
-    expect row.amounts == months.map(month => @model.cell(placed, month, row.heading))
+  expect ledger.cards() == @model.cards()
+  views = [CardView.household] + @model.cards().map(card => CardView.only(card))
+  for view in views {
+    for row in spending.rows(ledger, months, view) {
+      expect row.amounts == months.map(month => @model.cell(placed, month, view, row.heading))
+    }
   }
+
+  expect views.has(@state.view)
+  expect @state.rows().sorted() == @model.ids(line => is_shown(line, @state.month, @state.view))
 }
 
 // Quits, changes the saved book as a new statement or an editor would, and starts again.
@@ -228,6 +254,7 @@ fn Trial.select(edit self, ids: [LineId], pick: Pick) -> LineId? {
   if ids.is_empty() { return none }
   id = ids[pick % ids.size]
   @show_month(@model.lines[id].month)
+  while not is_shown(@model.lines[id], @state.month, @state.view) { @state.show_next_card() }
   @state.selected = @state.rows().find(id) else panic("a line is listed under its month")
   id
 }
@@ -271,6 +298,18 @@ fn Trial.refund(edit self, credits: [LineId], credit: Pick, purchases: [LineId],
   purchase = purchases[pick % purchases.size]
   @state.link_refund(purchase)
   if @model.can_refund(id, purchase) { @expect_choice(id, :refund_of(purchase)) }
+}
+
+fn Trial.rename_card(edit self, pick: Pick, name: CardName) {
+  id = @select_any(pick) else return
+  card = copy @model.lines[id].card
+  @state.typed = name
+  @state.rename_card(card)
+  if name != card and @model.cards().has(name) { return }
+  @past.push(@model)
+  for edit line in @model.lines {
+    if line.card == card { line.card = name }
+  }
 }
 
 // Adopts the rule in the model, and checks that this does what the preview said.
@@ -337,11 +376,11 @@ fn Trial.take_step(edit self, step: Step) {
       @past.push(@model)
       _ = @model.rules.remove(id)
     }
-    :load(new, repeated) => {
+    :load(card, new, repeated) => {
       var file: List<Entry> = [entry(new.day.date, new.shop.words, new.price.amount)]
       file += repeated.filter_map(pick => @model.lines.get(pick)?.entry)
-      @restart((edit ledger) => { _ = intake.add(edit ledger, file) })
-      downloads.model_load(edit @model.lines, file, none, cards.main)
+      @restart((edit ledger) => { _ = intake.add(edit ledger, file, none, card.title) })
+      downloads.model_load(edit @model.lines, file, none, card.title)
     }
     :remove_line(pick) => if @select_any(pick) is some(id) {
       @state.remove_line()
@@ -349,10 +388,13 @@ fn Trial.take_step(edit self, step: Step) {
       @model.keep_only(everything.filter(other => other != id))
     }
     :remove_month(pick) => if @select_any(pick) is some(id) {
+      kept = @model.ids(line => not is_shown(line, @model.lines[id].month, @state.view))
       @state.remove_month()
       @past.push(@model)
-      @model.keep_only(@model.ids(line => line.month != @model.lines[id].month))
+      @model.keep_only(kept)
     }
+    :next_card => @state.show_next_card()
+    :rename_card(pick, card) => @rename_card(pick, card.title)
     :undo => {
       @state.undo()
       if @past.pop() is some(earlier) { @model = earlier }

@@ -4,7 +4,7 @@ import ./book_file
 import ./samples { book_of, entry, home, november, rule, transport, two_cards, visa }
 import ./screen { Screen, down }
 
-fn awkward_book() -> Book {
+fn awkward_book(has_two_cards: Bool = false) -> Book {
   var ledger = book_of([
     ("UBER EATS 12/01", 20),
     ("UBER TRIP", -20),
@@ -13,15 +13,20 @@ fn awkward_book() -> Book {
     ("UBER", -9_999_999_999.99),
   ])
   ledger.add_line(november, entry("2026-11-05", "UBER TRIP", 20.01))
+  if has_two_cards {
+    ledger.add_line(samples.december, entry("2026-12-09", "UBER", 0), "楽天".repeat(6))
+  }
+
   ledger.adopt(rule("UBER", transport))
   ledger.adopt(rule("EATS", home))
   ledger
 }
 
 test "whatever is pressed, the totals hold, the book can be saved, and undo takes it all back" (
+  has_two_cards: Bool,
   choices: List<u16>,
 ) {
-  var screen = Screen.new(awkward_book()), removed = List<Line>()
+  var screen = Screen.new(awkward_book(has_two_cards)), removed = List<Line>()
   _ = screen.press("")
   for choice in choices {
     events = screen.session.active_events().filter(event => event != :key(:char('q'), :plain))
@@ -47,12 +52,12 @@ test "whatever is pressed, the totals hold, the book can be saved, and undo take
 
   expect book_file.decode(book_file.encode(screen.state.book)) == screen.state.book.value
   for _ in choices { screen.state.undo() }
-  expect screen.state.book.value == awkward_book()
+  expect screen.state.book.value == awkward_book(has_two_cards)
 }
 
 test "every page and dialog can be drawn at any size" {
   (columns, rows) = (each(0, 1, 20, 80, 300), each(0, 1, 8, 24, 100))
-  var screen = Screen.new(awkward_book(), (columns, rows))
+  var screen = Screen.new(awkward_book(each(false, true)), (columns, rows))
   shown = screen.press(each("", "1", "c", "s", "nr", "X", "\t", "\tr", "\tR", "\tX", "\t\t"))
   expect columns < 80 or rows < 24 or shown.contains("= statement 0.00")
 }
