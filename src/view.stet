@@ -38,7 +38,7 @@ pub fn show(edit state: App) {
   if ui.is_pressed(:tab, help: "page") { state.turn_page() }
   if ui.is_pressed(:left) { state.show_earlier_month() }
   if ui.is_pressed(:right) { state.show_later_month() }
-  if known.size > 1 and ui.is_pressed(:char('v'), help: "card") { state.show_next_card() }
+  if known.size > 1 and ui.is_pressed(:char('v'), help: "show next card") { state.show_next_card() }
   if ui.is_pressed(:char('u'), help: "undo") { state.undo() }
   if ui.is_pressed(:char('q'), help: "quit") { ui.quit() }
   if not state.notice.is_empty() { ui.text(state.notice, style: styles.notice) }
