@@ -8,6 +8,21 @@ import subprocess
 from collections import Counter
 from decimal import Decimal
 
+
+def read_table(command):
+    """Runs the program, and returns its table's amounts by title and month."""
+    table = subprocess.run(command, stdout=subprocess.PIPE, text=True, check=True).stdout
+    heading, *rows = table.splitlines()
+    columns = heading.split()[1:]
+    printed = {}
+    for row in rows:
+        title, *cells = row.rsplit(maxsplit=len(columns))
+        for month, cell in zip(columns, cells):
+            printed[title, month] = Decimal(cell.replace(",", ""))
+
+    return printed
+
+
 random.seed(1)
 shops = sorted({"".join(random.choices(string.ascii_uppercase, k=12)) for _ in range(1200)})
 category_of = {shop: 1 + index % 9 for index, shop in enumerate(shops[:1000])}
@@ -47,13 +62,7 @@ with open("history.csv", "w") as history:
 # The second time, every line is already in the book.
 for _ in range(2):
     command = [os.environ["PROGRAM"], "history.csv", "--book", "book", "--table"]
-    table = subprocess.run(command, stdout=subprocess.PIPE, text=True, check=True).stdout
-    printed = {}
-    for row in table.splitlines()[1:]:
-        title, *cells = row.rsplit(maxsplit=len(months))
-        for month, cell in zip(months, cells):
-            printed[title, month] = Decimal(cell.replace(",", ""))
-
+    printed = read_table(command)
     for key, amount in expected.items():
         assert printed[key] == amount, (key, printed[key], amount)
 
@@ -63,3 +72,14 @@ with open("book/book.json") as book:
     saved = Counter(line["month"] for line in json.load(book)["lines"])
 
 assert saved == Counter(line["month"] for line in lines) + Counter({"2027-01": 250 * len(months)})
+
+# On a second card, every line is added again, and the first card's stay where they are.
+second = subprocess.run(command + ["--card", "Amex"], capture_output=True, text=True, check=True)
+assert "also on Main" in second.stderr, second.stderr
+household = read_table([os.environ["PROGRAM"], "--book", "book", "--table"])
+for month in months:
+    total = expected["= Statement total", month]
+    assert household["= Statement total", month] == household["on Amex", month] == total
+    assert household["on Main", month] == 0
+
+assert household["on Main", "2027-01"] == sum(household["on Amex", month] for month in months)
