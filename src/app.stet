@@ -1,5 +1,6 @@
 // The state of the interface, and what the user can do to it. This knows nothing about the screen.
 import time { YearMonth }
+import unicode
 import ./book { Book, LineId }
 import ./cards { CardName, CardView }
 import ./parts { Category, Part }
@@ -163,9 +164,12 @@ pub fn App.rename_category(edit self, category: Category) {
 }
 
 pub fn App.rename_card(edit self, card: CardName) {
-  typed = copy @typed
-  var name = copy card
-  if not @change(ledger => name = ledger.rename_card(card, typed)) { return }
+  name = CardName.of(copy unicode.trim(@typed)) else {
+    @notice = "A card's name has 1 to 12 letters, digits or hyphens."
+    return
+  }
+
+  if not @change(ledger => ledger.rename_card(card, name)) { return }
   if @view == :only(card) { @view = :only(name) }
   @close_dialog()
 }
@@ -261,6 +265,13 @@ pub fn App.remove_line(edit self) {
 }
 
 pub fn App.remove_month(edit self) {
+  // Just the lines that were shown are taken out.
+  claim book.keeps_the_rest(
+    old @book.lines,
+    (old @book.lines).map(line => line.is_in(old @month, old @view)),
+    @book.lines,
+  )
+
   (month, view, whose) = (@month, copy @view, @whose_lines())
   @close_dialog()
   if not @change(ledger => ledger.remove_month(month, view)) { return }

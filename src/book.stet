@@ -158,7 +158,6 @@ pub table Refusal  | message: Str {
   no_such_category | "There's no such category."
   bad_name         | "A name needs some ordinary characters."
   name_taken       | "Another category has that name."
-  bad_card_name    | "A card's name has 1 to 12 letters, digits or hyphens."
   card_name_taken  | "Another card has that name."
   wrong_total      | "The parts don't add up to the line."
   known_rule       | "You already have that rule."
@@ -213,34 +212,32 @@ pub fn Book.cards(self) -> List<CardName> {
 }
 
 pub fn Book.cards_in(self, view: CardView) -> List<CardName> {
+  claim if view is :household { result == @cards() }
+
   @cards().filter(card => view.shows(card))
 }
 
-// Returns the card's new name.
-pub fn Book.rename_card(edit self, card: CardName, typed: Str) -> CardName {
+pub fn Book.rename_card(edit self, card: CardName, name: CardName) {
   spec before = (old self).lines
   claim if succeeds {
     @lines.size == before.size and every id, line in before {
       @lines[id].value
-        == Line { ..line.value, card: if line.card == card { result } else { line.card } }
+        == Line { ..line.value, card: if line.card == card { name } else { line.card } }
     }
   }
 
   // Two cards never become one.
   claim if succeeds {
-    every line in before { line.card == card or line.card != result }
+    every line in before { line.card == card or line.card != name }
   }
 
   claim has_same_setup(self, old self)
   claim if fails { identical(self, old self) }
 
-  name = CardName.of(copy unicode.trim(typed)) else fail Refusal.bad_card_name
   if cards.named(@cards(), name) is some(holder) and holder != card { fail Refusal.card_name_taken }
   for id in 0..@lines.size {
     if @lines[id].card == card { @lines[id].edit_value(line => line.card = name) }
   }
-
-  name
 }
 
 pub fn Book.category_named(self, name: Str) -> Category? {
@@ -288,6 +285,7 @@ pub fn Book.file(edit self, id: LineId, take split: List<Part>) {
   }
 
   claim if succeeds and is_in_order(split) { @lines[id].choice == :filed(split) }
+  claim every at in 0..@lines.size { refunded(@lines, at) <= refunded(old @lines, at) }
 
   claim differ_only_in_choice(old @lines, @lines, id) and has_same_setup(self, old self)
   claim if fails { identical(self, old self) }
@@ -304,6 +302,12 @@ pub fn Book.link_refund(edit self, id: LineId, purchase: LineId) {
   // A credit is only refused if the purchase hasn't that much left to refund.
   claim succeeds == can_refund(old @lines, id, purchase)
   claim if succeeds { @lines[id].choice == :refund_of(purchase) }
+  claim every at in 0..@lines.size {
+    refunded(@lines, at)
+      <= refunded(old @lines, at)
+        - if at == purchase and succeeds { @lines[id].entry.amount } else { 0 }
+  }
+
   claim differ_only_in_choice(old @lines, @lines, id) and has_same_setup(self, old self)
   claim if fails { identical(self, old self) }
 
@@ -452,7 +456,7 @@ fn Book.remove_lines(edit self, removed: [Bool]) {
 }
 
 // Just the lines that weren't removed are left, in order, with their months, choices and links.
-spec fn keeps_the_rest(before: [Frozen<Line>], removed: [Bool], after: [Frozen<Line>]) -> Bool {
+pub spec fn keeps_the_rest(before: [Frozen<Line>], removed: [Bool], after: [Frozen<Line>]) -> Bool {
   after.size == kept_before(removed, before.size) and every id, line in before {
     if removed.get(id) == false {
       after.get(kept_before(removed, id)) is some(kept)

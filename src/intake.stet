@@ -116,6 +116,12 @@ pub fn add(
   prove (kind is :history) == not is_statement(entries, given_month)
 
   Plan { fresh, moving, lookalikes } = plan(ledger.lines, card, by_date, month, kind)
+  prove if moving.first() is some(id) {
+    copies_among(ledger.lines, moving, ledger.lines[id].entry) > 0
+      and entries.has(ledger.lines[id].entry)
+  }
+
+  prove if is_loaded(ledger.lines, card, entries, given_month) { moving.is_empty() }
   moved_from = Set.of(moving.map(id => ledger.lines[id].month)).keys().sorted()
   repriced = repriced_in(ledger.lines, card, by_date)
   guess = if fresh.is_empty() { none } else { guess_for(kind, ledger.lines, card, month, first) }

@@ -1,4 +1,6 @@
 // Adds up a month, for one card or for the household.
+part proofs/totals
+
 import time { YearMonth }
 import ./book { Book }
 import ./cards { CardName, CardView }
@@ -50,6 +52,50 @@ pub fn on_card(ledger: Book, month: YearMonth, card: CardName) -> Money {
 
   ledger.lines.sum(line => if line.month == month and line.card == card {
     line.entry.amount
+  } else {
+    0
+  })
+}
+
+// Each of the household's figures is the sum of the cards' figures, to the cent.
+pub proof fn cards_add_up(ledger: Book, month: YearMonth, category: Int) {
+  require ledger.cards() returns _
+  require every id in 0..ledger.lines.size { standing.in_book(ledger, id) returns _ }
+
+  spec names = ledger.cards()
+  claim statement_total(ledger, month, :household)
+    == names.sum(card => statement_total(ledger, month, :only(card)))
+  claim undecided_total(ledger, month, :household)
+    == names.sum(card => undecided_total(ledger, month, :only(card)))
+  claim filed_under(ledger, month, :household, category)
+    == names.sum(card => filed_under(ledger, month, :only(card), category))
+
+  prove every view: CardView {
+    undecided_total(ledger, month, view).units == sum_in(
+      ledger.lines,
+      month,
+      view,
+      ledger.lines.size,
+      id => undecided_amount(ledger, id).units,
+    )
+  }
+
+  sum_by_card(
+    ledger.lines,
+    names,
+    month,
+    ledger.lines.size,
+    id => (ledger.lines.get(id)?.entry.amount else 0).units,
+  )
+  sum_by_card(
+    ledger.lines,
+    names,
+    month,
+    ledger.lines.size,
+    id => undecided_amount(ledger, id).units,
+  )
+  sum_by_card(ledger.lines, names, month, ledger.lines.size, id => if 0 <= id < ledger.lines.size {
+    parts.amount_under(standing.in_book(ledger, id).parts, category).units
   } else {
     0
   })
