@@ -1,6 +1,6 @@
 # Sort the Month's Spending
 
-A full-screen terminal program that works out what the lines on a card statement were for. It strips dates and reference numbers from merchant names, and presents each unexplained line for a category or a split. From each choice it proposes a rule, and shows what that would catch and which of your earlier choices disagree. Refunds are offered against likely purchases. The result is a monthly spending table.
+A full-screen terminal program that works out what the lines on a card statement were for. It strips dates and reference numbers from merchant names, and presents each unexplained line for a category or a split. From each choice it proposes a rule, and shows what that would catch and which of your earlier choices disagree. Refunds are offered against likely purchases. The result is a monthly spending table for the household, with each card's own total.
 
 ## Running it
 Build it with `stet release -o out/spending`, and give it the CSV file that your bank exports. To try it on the samples:
@@ -18,12 +18,16 @@ You can load a download from mid-cycle, and the full statement later. Lines that
 
 If a statement went under the wrong month, load it again with `--month`. Its lines move there, and nothing is added. Without `--month`, a file that's wholly in the book changes nothing. The notice tells you when a file of more than 45 days went under calendar months, and when a statement joined a month that has earlier lines.
 
+One book holds all of your cards, which share their categories and rules. Say which card a file is for with `--card Visa`. A name has 1 to 12 letters, digits or hyphens, in any case, and a new one makes a card. You can leave it out while the book has just one, which is Main until you name it. A file is only matched with its own card's lines, so the same fare on two cards counts twice. If it adds lines and another card has most of them, the notice says so. To take them off the wrong card, view that card and press `X` on Spending. A card with no lines disappears.
+
+The program starts on the card given by `--card`, or else on all cards, and `--table` prints that view. A refund can be matched to a purchase on any card, and counts on its own.
+
 | Where | Keys |
 |-|-|
-| Any page | Tab turns the page, ↑ ↓ select, ← → change the month, `u` undoes and `q` quits |
+| Any page | Tab turns the page, ↑ ↓ select, ← → change the month, `v` steps through the cards, `u` undoes and `q` quits |
 | Lines | `1` to `9` file the line, and `0` marks a card payment. `c` finds or makes a category, `s` splits, `r` matches a refund, `x` clears your choice, `X` removes the line, `p` proposes its rule again and `n` goes to the next undecided line |
 | A proposed rule | Enter adopts it and Esc skips it. ← → and Space pick its words, and `a` changes its amounts |
-| Spending | `r` renames a category, and `X` removes a month that was loaded by mistake |
+| Spending | `r` renames a category, `R` renames the card if just one is shown, and `X` removes the month from the cards that are shown |
 | Rules | `x` removes a rule |
 
 A rule matches a line that has all of its words and one of its amounts. The rule with the most words wins. After that an exact amount beats a range, and a range beats any amount. If the winners disagree, the line is marked as a tie, and you decide.
@@ -33,13 +37,16 @@ A rule matches a line that has all of its words and one of its amounts. The rule
 - **An unmarked file whose credits lead by three** or more is read with every sign reversed. Load it with `--purchases`.
 - **A returned payment that's a file's only Payment** is read as a credit, if the file's purchases are positive.
 - **A two-digit year that comes first** is taken for the day, so `26-12-03` is 26 December 2003.
+- **An older version of the program** refuses a book that this one has saved, since its lines have cards.
 
 ## What's proved
 The proofs start from the lines that were read from a file, and from each line's cleaned-up words. They stop at the rows of the table, at a preview's list, and at the book that's handed over to be written.
 
-**The table**
+**The table**, for one card or for all
 - Each category has one row, under its own name. Its amount for a month is the sum of the parts that the month's lines have under that category, and the undecided amount is the sum of the lines that have none.
 - In each column, the categories other than card payments add up to the spending. That, card payments and the undecided amount equal the sum of the month's lines, to the cent.
+- The household's amount for each category, its undecided amount and its statement total are each the sum of the cards'. With several cards, its table has one row for each, with the sum of that card's lines.
+- Changing the view changes nothing in the book, and a line counts under the same categories in every view.
 
 **Choices and rules**
 - A line that you filed by hand goes where you put it, whatever the rules are. Adopting or removing a rule changes no choice, and making a choice changes no other.
@@ -52,13 +59,14 @@ The proofs start from the lines that were read from a file, and from each line's
 - A refund is undecided just when its purchase is. A purchase's refunds count by date, and then as they were loaded.
 - Together, the lines that are matched to a purchase take no more from a category than the purchase put there, unless the book was edited to give it a negative part. A full return takes it all, even then.
 
-**Statements**, where two lines are the same only if their dates, descriptions and amounts all are
+**Statements**, where two lines are the same only if their cards, dates, descriptions and amounts all are
 - After a file is loaded, the book has each of its lines, at least as many times as the file does. Doing the same load twice in a row is the same as doing it once, and a file that's wholly in the book adds no line, even with `--month`.
 - No line is added that the book already had, unless the load counts lines to warn you of. Any such lines share one date.
 - A statement that has anything new, or any file with `--month`, ends up whole under its month, which gains no other line. A history's new lines go under their calendar months, and it moves none.
-- Loading removes no line, and changes no line's date, description, amount, choice or refund link.
-- Removing a month takes out just its lines, and is never refused. The others keep their order, months, choices and links, except that a refund of a removed purchase is unlinked.
+- Loading removes no line, and changes no line's card, date, description, amount, choice or refund link. It adds and moves lines only on the file's card. With several cards, a file needs `--card`.
+- Removing a month takes out just its lines on the cards that are shown, and is never refused. The others keep their order, cards, months, choices and links, except that a refund of a removed purchase is unlinked.
 - Removing the selected line takes out just that line, and keeps the others in the same way.
+- Renaming a card changes just that name on its lines, and never gives it exactly another card's name.
 - A load only writes the book once its file has been read without a refusal.
 
 **Saving and undo**
@@ -71,12 +79,13 @@ The proofs start from the lines that were read from a file, and from each line's
 
 ## What's only tested
 - Reading a statement, including which columns it uses, which lines are credits, and when its signs or quotes get it refused. This is tried on random files, in many layouts.
-- Cleaning up names, that a history is more than 45 days, and the warnings about a changed amount or a guessed month.
+- Cleaning up names, that a history is more than 45 days, and the warnings about a changed amount, a guessed month or a wrong card.
+- Which card `--card` picks, that a card's name is the same in any case, and the order of the cards.
 - Adding and renaming a category, which months get a column, and which lines a month lists.
 - Which of several equal lines moves, and that a new statement's matches on one date are added and not moved. This is tried on random downloads, beside a plain model.
-- Which rule is proposed, and which purchases are offered for a refund.
+- Which rule is proposed, and which purchases are offered for a refund, in what order.
 - Which parts of a split each refund goes back to. This is tried on random returns, beside a plain model.
-- That each other command changes the line, rule or month that's selected. Random steps file, split, refund, adopt, load, remove a line or a month, undo and restart, and every line and cell is then compared with a plain model.
+- That each other command changes the line, rule or month that's selected. Random steps file, split, refund, adopt, load, remove a line or a month, change the view, rename a card, undo and restart, and every line and each view's cells are then compared with a plain model.
 - The keys, the screen, the notices and the printed table.
-- That a saved book reads back the same, and that it's saved before the screen shows a change. This includes a kill, a power loss, a full disk and two copies at once.
-- A book of 30,000 lines over ten years, with 1,000 rules.
+- That a saved book reads back the same, that an older one opens on Main, and that the book is saved before the screen shows a change. This includes a kill, a power loss, a full disk and two copies at once.
+- A book of 30,000 lines over ten years, with 1,000 rules, and as many lines again on a second card.
