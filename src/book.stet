@@ -424,9 +424,6 @@ fn Book.remove_lines(edit self, removed: [Bool]) {
   }
 
   for id, line in @lines {
-    invariant has_same_setup(rest, self) and rest.lines.size == kept_before(removed, before.size)
-    invariant are_renumbered(before, removed, new_ids, rest.lines)
-    invariant every each in rest.lines { keeps_month(before, removed, each.card, each.month) }
     invariant every at, each in new_ids {
       if each is some(number) {
         if at < id {

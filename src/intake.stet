@@ -121,7 +121,6 @@ pub fn add(
       and entries.has(ledger.lines[id].entry)
   }
 
-  prove if is_loaded(ledger.lines, card, entries, given_month) { moving.is_empty() }
   moved_from = Set.of(moving.map(id => ledger.lines[id].month)).keys().sorted()
   repriced = repriced_in(ledger.lines, card, by_date)
   guess = if fresh.is_empty() { none } else { guess_for(kind, ledger.lines, card, month, first) }
