@@ -1,7 +1,7 @@
 # Notes
 
 ## Open questions
-None.
+- **Should a file that has a corrected line at its old amount put that amount back?** Here it doesn't. The line counts once, by rule 6, and keeps what you typed, and the notice says so. The program can't tell the early download from a full statement that disagrees with your receipt.
 
 ## What must always hold
 1. My category totals plus the undecided lines equal the statement total, to the cent.
@@ -19,8 +19,19 @@ None.
 13. Nothing that I load or remove on one card adds, removes or moves a line of another, or changes my choice for it, except that a refund of a removed purchase is unlinked.
 14. Each card's category totals plus its undecided lines equal the sum of its own lines, in every month. Each of the household's figures is the sum of the cards' figures, to the cent.
 15. The view never changes where a line is filed, or what a rule or a refund does.
+16. Correcting a line changes no other line's amount, card or month, no choice of mine for another line, and no rule.
+17. Undoing a correction brings back the line exactly as it was, with its split.
 
 ## Other rules
+**Corrections**
+- A correction is refused if a purchase's refunds would then come to more than it cost, by rule 5. That goes for lowering the purchase and for raising a refund.
+- A typed amount may have commas as a file's does, so `1,234` is a whole number and `47,5` is 47.50. It has no currency sign.
+- A line of 0.00 becomes a purchase.
+- A split is scaled from what it is now, so a part that was left out only comes back by undo. Odd cents go to the parts that lost most by rounding, and then to the earlier category. Card payment is the earliest, though it's listed last.
+- If a book was edited to give a split both positive and negative parts, its line has to be filed again before it can be corrected.
+- The book remembers every amount that a line has had, and a file's line matches it at any of them. As many of the file's lines are matched as can be, one for one. The lines of the statement's month go first, then those whose present amount is in the file, then those loaded last.
+- If a file has both a line's present amount and an old one, and only one can be matched, the old one is added. An amount that the line never had is added with the usual warning.
+
 **Cards**
 - A name's letters and digits may be of any script. Accents count, so `Credit` and `Crédit` are two cards.
 - The notice only calls a card new if `--card` named it. It names every other card that has more than half of the file's lines.
