@@ -3,7 +3,7 @@ import time { YearMonth }
 import unicode
 import ./cards { CardName, CardView }
 import ./merchant { Merchant }
-import ./money { Amount, Money }
+import ./money { Amount, Magnitude, Money }
 import ./parts { Category, Part }
 import ./rules { Rule, RuleId }
 import ./statement { Entry }
@@ -163,6 +163,7 @@ pub table Refusal  | message: Str {
   known_rule       | "You already have that rule."
   not_a_refund     | "A refund is a credit that's set against a purchase."
   over_refunded    | "That would refund more than the purchase cost."
+  mixed_split      | "This split has both positive and negative parts, so file the line again first."
 }
 
 pub fn Book.new(take categories: Categories = first_categories) -> Book { Book { categories } }
@@ -327,6 +328,30 @@ pub fn Book.clear_choice(edit self, id: LineId) {
   claim differ_only_in_choice(old @lines, @lines, id) and has_same_setup(self, old self)
 
   set_choice(edit @lines, id, :unmade)
+}
+
+// Gives a line another amount. A credit stays a credit, and a split keeps its proportions.
+pub fn Book.correct(edit self, id: LineId, size: Magnitude) {
+  require id < @lines.size
+
+  var line = copy @lines[id].value
+  amount: Amount = if line.entry.amount < 0 { -size } else { size }
+  if not refunds_allow(@lines, id, amount) { fail Refusal.over_refunded }
+  if line.choice is :filed(split) {
+    if parts.has_both_signs(split) { fail Refusal.mixed_split }
+    line.choice = :filed(parts.divide(amount, split))
+  }
+
+  line.entry.amount = amount
+  @lines[id] = Frozen.of(line)
+}
+
+// Says whether every purchase would still cover its refunds, if the line had this amount.
+fn refunds_allow(lines: [Frozen<Line>], id: LineId, amount: Amount) -> Bool {
+  if amount > 0 { return lines.sum(line => line.refund_on(id)) <= amount }
+  :refund_of(purchase) = lines[id].choice else return true
+  others = lines.sum(line => line.refund_on(purchase)) - lines[id].refund_on(purchase)
+  others - amount <= lines[purchase].entry.amount
 }
 
 pub spec fn Book.would_adopt(self, rule: Rule) -> Bool {

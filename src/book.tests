@@ -93,3 +93,43 @@ test "cards are in alphabetical order, and one goes with its last line" {
   ledger.remove_line(1)
   expect ledger.cards() == ["amex", "Diners", "Visa"]
 }
+
+test "a corrected credit stays a credit, and any other line is a purchase" {
+  (before, after) = each((Amount(-15), Amount(-20)), (0, 20), (15, 20))
+  var ledger = book_of([("SHOP", before)])
+  samples.file_under(edit ledger, 0, home)
+  ledger.correct(0, 20)
+  expect ledger.lines[0].entry.amount == after
+  expect ledger.lines[0].choice == :filed([part(home, after)])
+}
+
+test "a corrected split's odd cent goes to the part that lost most, and then to the earlier" {
+  var ledger = book_of([("SHOP", 60)])
+  ledger.file(0, [part(home, 15), part(groceries, 45)])
+  split = each<List<Part>>(
+    [part(groceries, 52.52), part(home, 17.50)],
+    [part(groceries, 52.52), part(home, 17.51)],
+    [part(groceries, 0.01)],
+    [part(groceries, 7_499_999_999.99), part(home, 2_500_000_000)],
+  )
+  ledger.correct(0, parts.total(split))
+  expect ledger.lines[0].choice == :filed(split)
+}
+
+test "no correction leaves a purchase refunded for more than it cost" {
+  var ledger = book_of([("GAP", 60), ("GAP", -15), ("GAP", -5)])
+  for refund in [1, 2] { ledger.link_refund(refund, 0) }
+  before = copy ledger
+  (id, refused, limit) = each((0, Money(19.99), Money(20)), (1, 55.01, 55))
+  expect ledger.correct(id, refused) fails :over_refunded
+  expect ledger == before
+
+  ledger.correct(id, limit)
+  expect ledger.lines.sum(line => line.entry.amount) == 0 and ledger.lines[0].refunds == [1, 2]
+}
+
+test "an edited split with a negative part isn't scaled" {
+  var ledger = book_of([("SHOP", 50)])
+  ledger.file(0, [part(groceries, 60), part(home, -10)])
+  expect ledger.correct(0, 55) fails :mixed_split
+}

@@ -8,6 +8,9 @@ pub const largest: Money = 9_999_999_999.99
 // range leaves room to add up millions of the largest lines.
 pub type Amount = Money where -largest <= it <= largest
 
+// How large a purchase or a credit is.
+pub type Magnitude = Money where 0 < it <= largest
+
 const currency_signs = ["$", "€", "£", "¥", "₹"]
 
 pub fn show(amount: Money) -> Text { amount.text().with_commas() }

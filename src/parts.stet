@@ -8,6 +8,11 @@ pub data Part { category: Category, amount: Amount }
 
 pub fn total(parts: [Part]) -> Money { parts.sum(part => part.amount) }
 
+// Only a book that was edited by hand can have such a split.
+pub fn has_both_signs(split: [Part]) -> Bool {
+  split.any(part => part.amount < 0) and split.any(part => part.amount > 0)
+}
+
 pub spec fn amount_under(split: [Part], category: Int) -> Money {
   split.sum(part => if part.category == category { part.amount } else { 0 })
 }
