@@ -44,6 +44,8 @@ pub data Line {
   choice: Choice = :unmade,
   // The credits that are set against this line, so that a frame needn't search the book for them.
   refunds: List<LineId> = [],
+  // What it was for before each correction, oldest first. A file may still have it at any of these.
+  old_amounts: List<Amount> = [],
 }
 
 // The lines are frozen so that copies of the book share them.
@@ -134,6 +136,7 @@ spec fn differ_only_in_choice(before: [Frozen<Line>], after: [Frozen<Line>], id:
     after[at].entry == before[at].entry
       and after[at].card == before[at].card
       and after[at].month == before[at].month
+      and after[at].old_amounts == before[at].old_amounts
       and after[at].merchant == before[at].merchant
       and (at == id or after[at].choice == before[at].choice)
   }
@@ -168,16 +171,24 @@ pub table Refusal  | message: Str {
 
 pub fn Book.new(take categories: Categories = first_categories) -> Book { Book { categories } }
 
-pub fn Book.add_line(edit self, month: YearMonth, take entry: Entry, card: CardName = cards.main) {
+pub fn Book.add_line(
+  edit self,
+  month: YearMonth,
+  take entry: Entry,
+  card: CardName = cards.main,
+  take old_amounts: List<Amount> = [],
+) {
   claim @lines.size == (old @lines).size + 1 and identical(@lines[..@lines.size - 1], old @lines)
   claim @lines.last() is some(line)
     and line.card == card
     and line.month == month
     and line.entry == entry
+    and line.old_amounts == old_amounts
     and line.choice is :unmade
   claim has_same_setup(self, old self)
 
-  @lines.push(Frozen.of(Line { card, month, merchant: Merchant.of(entry.description), entry }))
+  line = Line { card, month, merchant: Merchant.of(entry.description), entry, old_amounts }
+  @lines.push(Frozen.of(line))
 }
 
 pub fn Book.move_line(edit self, id: LineId, month: YearMonth) {
@@ -342,6 +353,7 @@ pub fn Book.correct(edit self, id: LineId, size: Magnitude) {
     line.choice = :filed(parts.divide(amount, split))
   }
 
+  line.old_amounts.push_unique(line.entry.amount)
   line.entry.amount = amount
   @lines[id] = Frozen.of(line)
 }
@@ -398,6 +410,7 @@ pub spec fn lacks_only(before: [Frozen<Line>], removed: Int, after: [Frozen<Line
         and kept.card == line.card
         and kept.month == line.month
         and kept.entry == line.entry
+        and kept.old_amounts == line.old_amounts
         and match line.choice {
           :refund_of(purchase) if purchase == removed => kept.choice is :unmade
           :refund_of(purchase) =>
@@ -445,7 +458,9 @@ fn Book.remove_lines(edit self, removed: [Bool]) {
     }
 
     new_ids.push(if removed[id] { none } else { rest.lines.size })
-    if not removed[id] { rest.add_line(line.month, line.entry, line.card) }
+    if not removed[id] {
+      rest.add_line(line.month, line.entry, line.card, line.old_amounts)
+    }
   }
 
   for id, line in @lines {
@@ -485,6 +500,7 @@ pub spec fn keeps_the_rest(before: [Frozen<Line>], removed: [Bool], after: [Froz
         and kept.card == line.card
         and kept.month == line.month
         and kept.entry == line.entry
+        and kept.old_amounts == line.old_amounts
         and is_kept(removed, line.choice, kept.choice)
     }
   }
@@ -526,6 +542,7 @@ spec fn are_renumbered(
         and after[number].card == line.card
         and after[number].month == line.month
         and after[number].entry == line.entry
+        and after[number].old_amounts == line.old_amounts
         and every earlier in 0..id {
           if new_ids[earlier] is some(other) { other < number }
         }

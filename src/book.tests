@@ -133,3 +133,11 @@ test "an edited split with a negative part isn't scaled" {
   ledger.file(0, [part(groceries, 60), part(home, -10)])
   expect ledger.correct(0, 55) fails :mixed_split
 }
+
+test "a line remembers its old amounts, even when another is removed" {
+  var ledger = book_of([("CAFE", 5), ("BISTRO", 40)])
+  ledger.correct(1, 45)
+  ledger.correct(1, 47.50)
+  ledger.remove_line(0)
+  expect ledger.lines[0].old_amounts == [40, 45]
+}

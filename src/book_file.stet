@@ -12,7 +12,8 @@ import ./statement { Entry }
 data SavedBook { categories: Categories, rules: List<Rule>, lines: List<SavedLine> }
 SavedBook is Json { is_saved = true }
 
-// A line has `parts` only if it was filed by hand. `refund_of` is a position in `lines`.
+// A line has `parts` only if it was filed by hand, and `old_amounts` only if it was corrected.
+// `refund_of` is a position in `lines`.
 data SavedLine {
   card: CardName = cards.main,
   month: YearMonth,
@@ -21,6 +22,7 @@ data SavedLine {
   amount: Amount,
   parts: List<Part>?,
   refund_of: LineId?,
+  old_amounts: List<Amount>?,
 }
 
 pub data Damaged { reason: Text }
@@ -45,6 +47,7 @@ fn saved_line(line: Line) -> SavedLine {
     amount,
     parts: if line.choice is :filed(split) { split } else { none },
     refund_of: if line.choice is :refund_of(purchase) { purchase } else { none },
+    old_amounts: if line.old_amounts.is_empty() { none } else { line.old_amounts },
   }
 }
 
@@ -60,7 +63,7 @@ pub fn decode(bytes: [u8]) -> Book {
     card = cards.named(known, line.card) else line.card
     known.push_unique(card)
     entry = Entry { date: line.date, description: line.description, amount: line.amount }
-    ledger.add_line(line.month, entry, card)
+    ledger.add_line(line.month, entry, card, line.old_amounts else [])
   }
 
   for id, line in saved.lines {

@@ -65,3 +65,10 @@ test "an edited book can't give a card a bad name, or two spellings" {
   respelled = encode(samples.two_cards()).replace("Amex", "VISA")
   expect decode(respelled).cards() == ["Visa"]
 }
+
+test "a corrected line reads back with its old amounts" {
+  var ledger = sample()
+  expect not encode(ledger).contains("old_amounts")
+  ledger.correct(each(0..3), 7.01)
+  expect decode(encode(ledger)) == ledger
+}
