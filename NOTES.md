@@ -29,7 +29,7 @@
 - A line of 0.00 becomes a purchase.
 - A split is scaled from what it is now, so a part that was left out only comes back by undo. Odd cents go to the parts that lost most by rounding, and then to the earlier category. Card payment is the earliest, though it's listed last.
 - If a book was edited to give a split both positive and negative parts, its line has to be filed again before it can be corrected.
-- The book remembers every amount that a line has had, and a file's line matches it at any of them. As many of the file's lines are matched as can be, one for one. The lines of the statement's month go first, then those whose present amount is in the file, then those loaded last.
+- The book remembers every amount that a line has had, and a file's line matches it at any of them. As many of the file's lines are matched as can be, one for one. The lines of the statement's month go first, then those that the file has at their present amount, then those loaded last.
 - If a file has both a line's present amount and an old one, and only one can be matched, the old one is added. An amount that the line never had is added with the usual warning.
 
 **Cards**

@@ -2,6 +2,7 @@
 import time { Date, YearMonth }
 import ./book { Book, Line, LineId }
 import ./cards { CardName }
+import ./corrections
 import ./statement { Entry }
 
 // A file that covers more days than this is a history, and not one month's statement.
@@ -12,6 +13,7 @@ const longest_statement_days = 45
 // `repriced` has the added lines that the book seems to have already, with another amount.
 // `guess` is what the user should know about how the added lines' months were chosen.
 // `also_on` has the other cards that have most of the file, if it added lines.
+// `outdated` counts the corrected lines that the file has at an old amount.
 pub data Receipt {
   month: YearMonth,
   added: Size,
@@ -22,6 +24,7 @@ pub data Receipt {
   repriced: List<Entry> = [],
   guess: Guess? = none,
   also_on: List<CardName> = [],
+  outdated: Size = 0,
 }
 
 // `earlier_lines` counts the month's lines from before the file, which may be another statement's.
@@ -115,19 +118,20 @@ pub fn add(
 
   prove (kind is :history) == not is_statement(entries, given_month)
 
-  Plan { fresh, moving, lookalikes } = plan(ledger.lines, card, by_date, month, kind)
+  seen = corrections.as_in_file(ledger.lines, card, entries, month)
+  Plan { fresh, moving, lookalikes } = plan(seen, card, by_date, month, kind)
   prove if moving.first() is some(id) {
-    copies_among(ledger.lines, moving, ledger.lines[id].entry) > 0
-      and entries.has(ledger.lines[id].entry)
+    copies_among(seen, moving, seen[id].entry) > 0 and entries.has(seen[id].entry)
   }
 
   moved_from = Set.of(moving.map(id => ledger.lines[id].month)).keys().sorted()
-  repriced = repriced_in(ledger.lines, card, by_date)
+  repriced = repriced_in(seen, card, by_date)
+  outdated = count_outdated(ledger.lines, seen, if lookalikes > 0 { month } else { none })
   guess = if fresh.is_empty() { none } else { guess_for(kind, ledger.lines, card, month, first) }
   also_on = if fresh.is_empty() {
     List<CardName>()
   } else {
-    others_with_most(ledger, card, entries)
+    others_with_most(ledger, card, entries, month)
   }
 
   move_lines(edit ledger, card, moving, month)
@@ -143,6 +147,7 @@ pub fn add(
     repriced,
     guess,
     also_on,
+    outdated,
   }
 }
 
@@ -169,10 +174,29 @@ fn guess_for(
 }
 
 // Returns the other cards that have more than half of the entries, matched one for one.
-fn others_with_most(ledger: Book, card: CardName, entries: [Entry]) -> List<CardName> {
+fn others_with_most(
+  ledger: Book,
+  card: CardName,
+  entries: [Entry],
+  month: YearMonth,
+) -> List<CardName> {
   ledger.cards().filter(other => {
-    other != card and missing_from(ledger.lines, other, entries).size * 2 < entries.size
+    if other == card { return false }
+    seen = corrections.as_in_file(ledger.lines, other, entries, month)
+    missing_from(seen, other, entries).size * 2 < entries.size
   })
+}
+
+// Counts the lines that were seen at an old amount. If other months' lines only look like the
+// file's, just those of `only_month` count.
+fn count_outdated(lines: [Frozen<Line>], seen: [Frozen<Line>], only_month: YearMonth?) -> Size {
+  var count: Size = 0
+  for id, line in lines {
+    is_matched = only_month is none or only_month == line.month
+    if is_matched and seen[id].entry.amount != line.entry.amount { count += 1 }
+  }
+
+  count
 }
 
 // The entries to add, and the lines to move to the statement's month.

@@ -70,6 +70,11 @@ pub fn receipt(loaded: Receipt) -> Text {
     text += " {loaded.known.with_noun("line was", "lines were")} already in the book."
   }
 
+  if loaded.outdated > 0 {
+    text += " Your correction stands for {lines(loaded.outdated)}"
+    text += " that the file has at an old amount."
+  }
+
   if not loaded.also_on.is_empty() {
     text += " Check the card: most of this file is also on {card_list(loaded.also_on)}."
   }
