@@ -3,6 +3,7 @@ import time { YearMonth }
 import unicode
 import ./book { Book, LineId }
 import ./cards { CardName, CardView }
+import ./money
 import ./parts { Category, Part }
 import ./preview
 import ./refunds
@@ -21,6 +22,7 @@ pub table Page | title: Str {
 pub type Dialog =
   | closed
   | pick_category
+  | correct
   | rename(Category)
   | rename_card(CardName)
   | remove_line
@@ -172,6 +174,22 @@ pub fn App.rename_card(edit self, card: CardName) {
   if not @change(ledger => ledger.rename_card(card, name)) { return }
   if @view == :only(card) { @view = :only(name) }
   @close_dialog()
+}
+
+// Gives the selected line the amount that was typed. If that's refused, the question stays open.
+pub fn App.correct_amount(edit self) {
+  id = @selected_line() else return
+  size = money.parse_magnitude(@typed) catch mistyped {
+    @notice = mistyped.message
+    return
+  }
+
+  was = @book.lines[id].entry.amount
+  if size == was.abs() { return @close_dialog() }
+  if not @change(ledger => ledger.correct(id, size)) { return }
+  @close_dialog()
+  now = @book.lines[id].entry.amount
+  @notice = "Corrected from {money.show(was)} to {money.show(now)}. Press u to undo."
 }
 
 pub fn App.start_split(edit self) {

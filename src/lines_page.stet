@@ -41,6 +41,7 @@ pub fn show(edit state: App) {
   category_shortcuts(edit state)
   if ui.is_pressed(:char('c'), help: "category") { state.open(:pick_category) }
   if ui.is_pressed(:char('s'), help: "split") { state.start_split() }
+  if ui.is_pressed(:char('e'), help: "change amount") { state.open(:correct) }
   is_credit = state.book.lines[id].entry.amount < 0
   if is_credit and ui.is_pressed(:char('r'), help: "refund") { state.offer_refunds() }
   is_filed = state.book.lines[id].choice is :filed(_)

@@ -5,7 +5,7 @@ import server/scenarios {
   start_command,
 }
 import ./samples
-import ./screen { left }
+import ./screen { escape, left, up }
 
 const statement_file = """
   Date,Description,Amount
@@ -456,5 +456,27 @@ test "an old book is on Main, which can be renamed and joined by another card" w
     expect quit(start("", "November 2026 · Visa")) == 0
     _ = load_rows(amex_rows, "--card Amex")
     expect printed().ends_with("total 162.00 on Amex 57.00 on Visa 105.00")
+  })
+}
+
+test "a correction is saved, and neither the full statement nor the early one repeats its line"
+    with scenarios {
+  with_machine(() => {
+    others: List<Str> = ["11-03,SHOP,60.00", "11-09,FUEL,1.00", "11-12,SHOP,-15.00"]
+    early = others + ["11-05,BISTRO,40.00"]
+    _ = load_rows(early)
+    program = start("", "statement 86.00")
+    press(program, "n2", "Make it a rule?")
+    press(program, escape, "1.00  FUEL")
+    press(program, "{up}e47.5\r", "Corrected from 40.00 to 47.50.")
+    program.signal(:kill)
+    _ = program.wait_for_exit(1s)
+    expect quit(start("", "Filed 47.50 + undecided 46.00 (3 lines) = statement 93.50")) == 0
+
+    expect load_rows(others + ["11-05,BISTRO,47.50", "11-20,CAFE,10.00"])
+      == "Added 1 line. 4 lines were already in the book."
+    expect load_rows(early).starts_with("Added 0 lines.")
+    expect printed()
+      == "Category 2026-11 Eating out 47.50 = Spending 47.50 Undecided 56.00 = Statement total 103.50"
   })
 }

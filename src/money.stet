@@ -25,6 +25,22 @@ pub fn parse(written: Str) -> Amount? {
   Amount.of(if is_negative { -size } else { size })
 }
 
+pub table Mistyped | message: Str {
+  not_an_amount    | "Type an amount such as 47.50, with no sign and at most two places."
+  out_of_range     | "An amount must be more than zero, and less than ten billion."
+}
+
+// Reads an amount that the user typed with no sign.
+pub fn parse_magnitude(typed: Str) -> Magnitude {
+  text = typed.trim()
+  size = parse_unsigned(text) else {
+    is_huge = not text.is_empty() and are_digits(text)
+    fail if is_huge { Mistyped.out_of_range } else { Mistyped.not_an_amount }
+  }
+
+  Magnitude.of(size) else fail Mistyped.out_of_range
+}
+
 fn without_sign(text: Str) -> (Bool, Text) {
   if text.strip_prefix("(")?.strip_suffix(")") is some(inside) { return (true, inside) }
   if (text.strip_prefix("-") else text.strip_suffix("-")) is some(rest) { return (true, rest) }

@@ -18,3 +18,13 @@ test "an amount has to be less than ten billion" {
 test "an amount that's shown reads back the same" (amount: Amount) {
   expect parse(show(amount)) == amount
 }
+
+test "a typed amount has no sign, and is from a cent to under ten billion" {
+  expect parse_magnitude(each("47.5", "47.50", "47,5", " 047.5 ")) == 47.50
+  expect parse_magnitude(each("0.01", ".01")) == 0.01
+  expect parse_magnitude(each("9999999999.99", "9,999,999,999.99")) == largest
+  expect parse_magnitude(
+    each("", ".", "-5", "+5", "5-", "(5)", "$5", "1.234", "1.500", "1e3")
+  ) fails :not_an_amount
+  expect parse_magnitude(each("0", "0.00", "10000000000", "9".repeat(40))) fails :out_of_range
+}

@@ -46,6 +46,7 @@ pub fn show(edit state: App) {
   match state.dialog {
     :closed => ui.key_help()
     :pick_category => category_dialog.show_picker(edit state)
+    :correct => ask_for_amount(edit state)
     :rename(category) => {
       name = copy state.book.categories[category]
       ask_to_rename(edit state, name, (edit asked) => asked.rename_category(category))
@@ -111,6 +112,19 @@ fn whose(shown: CardView, known: [CardName]) -> Text {
 fn ask_to_rename(edit state: App, what: Str, rename: fn(edit App)) {
   ui.dialog("rename", "Rename {what}", () => {
     if ui.text_input("name", edit state.typed, placeholder: "Its new name") { rename(edit state) }
+    if ui.is_pressed(:escape, help: "cancel") { state.close_dialog() }
+    ui.key_help()
+  })
+}
+
+fn ask_for_amount(edit state: App) {
+  id = state.selected_line() else panic("the question is about the selected line")
+  ui.dialog("correct", "Correct the amount", () => {
+    ui.text(wording.line(state.book, id))
+    if ui.text_input("amount", edit state.typed, placeholder: "Its new amount, with no sign") {
+      state.correct_amount()
+    }
+
     if ui.is_pressed(:escape, help: "cancel") { state.close_dialog() }
     ui.key_help()
   })

@@ -58,7 +58,7 @@ test "whatever is pressed, the totals hold, the book can be saved, and undo take
 test "every page and dialog can be drawn at any size" {
   (columns, rows) = (each(0, 1, 20, 80, 300), each(0, 1, 8, 24, 100))
   var screen = Screen.new(awkward_book(each(false, true)), (columns, rows))
-  shown = screen.press(each("", "1", "c", "s", "nr", "X", "\t", "\tr", "\tR", "\tX", "\t\t"))
+  shown = screen.press(each("", "1", "c", "s", "e", "nr", "X", "\t", "\tr", "\tR", "\tX", "\t\t"))
   expect columns < 80 or rows < 24 or shown.contains("= statement 0.00")
 }
 
@@ -73,7 +73,7 @@ test "a failed save is shown on every page, beside every dialog, at any size" {
   var screen = Screen.new(awkward_book(), (columns, rows))
   screen.state.notice = "A long notice. ".repeat(10)
   screen.state.mark_save_failed("can't save the book: a/long/path/".repeat(each(1, 9)))
-  shown = screen.press(each("", "1", "c", "s", "nr", "X", "\t", "\tr", "\tR", "\tX", "\t\t"))
+  shown = screen.press(each("", "1", "c", "s", "e", "nr", "X", "\t", "\tr", "\tR", "\tX", "\t\t"))
   expect shown.contains("NOT SAVED")
 }
 
