@@ -167,3 +167,89 @@ test "any files load as a plain model says" (files: Files) {
     }
   }
 }
+
+fn can_stand_for(line: Line, entry: Entry) -> Bool {
+  line.entry == entry
+    or (Entry { ..entry, amount: line.entry.amount } == line.entry
+      and line.old_amounts.has(entry.amount))
+}
+
+pub fn has_old_amount(lines: [Line], card: CardName, file: [Entry]) -> Bool {
+  lines.any(line => {
+    line.card == card and file.any(entry => entry != line.entry and can_stand_for(line, entry))
+  })
+}
+
+// Returns how many of the entries can have a line of their own, by trying every way to pair them.
+fn most_pairs(lines: [Line], entries: [Entry]) -> Int {
+  entry = entries.first() else return 0
+  var best = most_pairs(lines, entries[1..])
+  for id, line in lines {
+    if best < entries.size and can_stand_for(line, entry) {
+      best = max(best, 1 + most_pairs(lines[..id] + lines[id + 1..], entries[1..]))
+    }
+  }
+
+  best
+}
+
+// Checks a load that may have corrected lines' old amounts. Lines can then be paired in many ways,
+// so this checks what has to be true of any of them.
+pub fn check_corrected_load(edit ledger: Book, file: [Entry], given: YearMonth?, card: CardName) {
+  before = ledger.lines.map(line => line.value)
+  unknown = file.size - most_pairs(before.filter(line => line.card == card), file)
+  receipt = intake.add(edit ledger, file, given, card)
+  after = ledger.lines.map(line => line.value)
+  expect after.size == before.size + unknown + receipt.lookalikes
+  expect after[before.size..].all(line => line.card == card and file.has(line.entry))
+  expect most_pairs(after.filter(line => line.card == card), file) == file.size
+  for id, line in before {
+    may_move = line.card == card and file.any(entry => can_stand_for(line, entry))
+    expect after[id] == line or (may_move and after[id] == Line { ..line, month: receipt.month })
+  }
+
+  dates = file.map(entry => entry.date).sorted()
+  if given is none and (unknown == 0 or time.days_between(dates[0], dates[dates.size - 1]) > 45) {
+    expect after[..before.size] == before and receipt.lookalikes == 0
+  } else {
+    // The statement ends up whole under its month, which gains just the lines that it lacked.
+    had = before.filter(line => line.is_in(receipt.month, :only(card)))
+    has = after.filter(line => line.is_in(receipt.month, :only(card)))
+    expect most_pairs(has, file) == file.size
+    expect has.size == had.size + file.size - most_pairs(had, file)
+  }
+
+  _ = intake.add(edit ledger, file, given, card)
+  expect ledger.lines.map(line => line.value) == after
+}
+
+// A round of drinks. There are few dates and prices, so that corrections often cross.
+type Price = Int where 1 <= it <= 4
+data Round { is_late: Bool, price: Price }
+type Rounds = List<Round> where 1 <= it.size <= 4
+data Correction { pick: u8, price: Price }
+data Visit { rounds: Rounds, month: Month?, corrections: [Correction; 3] }
+type Visits = List<Visit> where it.size <= 4
+
+test "no line is counted twice, however the lines are corrected" (visits: Visits) {
+  var ledger = Book.new(), files = List<List<Entry>>()
+  for visit in visits {
+    files.push(visit.rounds.map(round => {
+      date = if round.is_late { "2026-12-02" } else { "2026-11-14" }
+      samples.entry(date, "BAR", Amount(round.price))
+    }))
+
+    given = visit.month.map(month => YearMonth { year: 2026, month })
+    check_corrected_load(edit ledger, files[files.size - 1], given, visa)
+    for correction in visit.corrections {
+      ledger.correct(correction.pick % ledger.lines.size, Amount(correction.price))
+    }
+
+    // No earlier file has anything new, and nor does one that has the amounts that were typed.
+    before = copy ledger
+    for file in files { _ = intake.add(edit ledger, file, none, visa) }
+    notice =
+      wording.receipt(intake.add(edit ledger, before.lines.map(line => line.entry), none, visa))
+    expect ledger == before and notice.ends_with("already in the book.")
+  }
+}

@@ -63,6 +63,7 @@ type Step =
   | refund(Pick, Pick)
   | likely_refund(Pick, Pick)
   | clear(Pick)
+  | correct(Pick, Price)
   | adopt(Shop, Test, Share)
   | adopt_proposed(Pick, Kind, adjustment: Pick)
   | remove_rule(Pick)
@@ -100,10 +101,10 @@ fn model_parts(amount: Amount, like: [Part], cents: [Int]) -> List<Part> {
     .filter(each => each.amount != 0 or amount == 0)
 }
 
-fn model_division(rule: Rule, amount: Amount) -> List<Part> {
-  weights = rule.like.map(each => each.amount.units.abs())
-  if weights.sum() == 0 { return [part(rule.like[0].category, amount)] }
-  model_parts(amount, rule.like, returns.model_proportions(amount.units.abs(), weights))
+fn model_division(like: [Part], amount: Amount) -> List<Part> {
+  weights = like.map(each => each.amount.units.abs())
+  if weights.sum() == 0 { return [part(like[0].category, amount)] }
+  model_parts(amount, like, returns.model_proportions(amount.units.abs(), weights))
 }
 
 // Returns where a line's money goes, which is nowhere if it's undecided.
@@ -114,7 +115,7 @@ fn Model.parts_of(self, id: LineId) -> List<Part> {
     :unmade => {
       best = @rules.filter_map(rule => model_rank(rule, line)).max() else return []
       leaders = @rules.filter(rule => model_rank(rule, line) == best)
-      said = leaders.map(rule => model_division(rule, line.entry.amount))
+      said = leaders.map(rule => model_division(rule.like, line.entry.amount))
       if said.all(each => each == said[0]) { said[0] } else { [] }
     }
     :refund_of(purchase) => {
@@ -156,6 +157,24 @@ fn Model.can_refund(self, id: LineId, purchase: LineId) -> Bool {
   credit = @lines[id].entry.amount
   others = @refunds_of(purchase).filter(each => each != id).sum(each => @lines[each].entry.amount)
   credit < 0 and @lines[purchase].entry.amount + others + credit >= 0
+}
+
+// It's none if the correction is refused, or changes nothing.
+fn Model.corrected(self, id: LineId, size: Amount) -> Model? {
+  was = @lines[id].entry.amount
+  amount = if was < 0 { -size } else { size }
+  if size == 0 or amount == was { return none }
+
+  var model = copy self
+  edit line = model.lines[id]
+  line.entry.amount = amount
+  if not line.old_amounts.has(was) { line.old_amounts.push(was) }
+  if line.choice is :filed(split) { line.choice = :filed(model_division(split, amount)) }
+  for other, each in model.lines {
+    if each.choice is :refund_of(purchase) and not model.can_refund(other, purchase) { return none }
+  }
+
+  model
 }
 
 fn Model.keep_only(edit self, kept: [LineId]) {
@@ -292,12 +311,32 @@ fn Trial.clear(edit self, selected: LineId) {
   if @model.lines[selected].choice is not :unmade { @expect_choice(selected, :unmade) }
 }
 
+// Types the price without its sign.
+fn Trial.correct(edit self, pick: Pick, price: Price) {
+  id = @select_any(pick) else return
+  size = price.amount.abs()
+  @state.typed = size.text()
+  @state.correct_amount()
+  expect @state.selected_line() == id
+  if @model.corrected(id, size) is some(corrected) { @past.push(replace(edit @model, corrected)) }
+}
+
 fn Trial.refund(edit self, credits: [LineId], credit: Pick, purchases: [LineId], pick: Pick) {
   id = @select(credits, credit) else return
   if purchases.is_empty() { return }
   purchase = purchases[pick % purchases.size]
   @state.link_refund(purchase)
   if @model.can_refund(id, purchase) { @expect_choice(id, :refund_of(purchase)) }
+}
+
+fn Trial.load(edit self, file: [Entry], card: CardName) {
+  if downloads.has_old_amount(@model.lines, card, file) {
+    @restart((edit ledger) => downloads.check_corrected_load(edit ledger, file, none, card))
+    @model.lines = @state.book.lines.map(line => Line { ..line.value, refunds: [] })
+  } else {
+    @restart((edit ledger) => { _ = intake.add(edit ledger, file, none, card) })
+    downloads.model_load(edit @model.lines, file, none, card)
+  }
 }
 
 fn Trial.rename_card(edit self, pick: Pick, name: CardName) {
@@ -357,6 +396,7 @@ fn Trial.take_step(edit self, step: Step) {
       @refund(credits, credit, @model.ids(line => line.entry.amount > 5), purchase)
     }
     :clear(pick) => if @select_any(pick) is some(id) { @clear(id) }
+    :correct(pick, price) => @correct(pick, price)
     :adopt(shop, kind, share) => {
       rule = rule_for(shop, kind, share)
       @expect_rule(rule, preview.of(@state.book, rule))
@@ -379,8 +419,7 @@ fn Trial.take_step(edit self, step: Step) {
     :load(card, new, repeated) => {
       var file: List<Entry> = [entry(new.day.date, new.shop.words, new.price.amount)]
       file += repeated.filter_map(pick => @model.lines.get(pick)?.entry)
-      @restart((edit ledger) => { _ = intake.add(edit ledger, file, none, card.title) })
-      downloads.model_load(edit @model.lines, file, none, card.title)
+      @load(file, card.title)
     }
     :remove_line(pick) => if @select_any(pick) is some(id) {
       @state.remove_line()
