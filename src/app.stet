@@ -178,6 +178,18 @@ pub fn App.rename_card(edit self, card: CardName) {
 
 // Gives the selected line the amount that was typed. If that's refused, the question stays open.
 pub fn App.correct_amount(edit self) {
+  // No other line changes, and no rule.
+  claim if (old self).selected_line() is some(selected) {
+    book.changes_only(old @book, selected, @book)
+  }
+
+  // An amount that the book can take is the one that the line then has.
+  claim if (old self).selected_line() is some(selected)
+      and money.parse_magnitude(old @typed) returns typed
+      and book.can_correct(old @book.lines, selected, typed) {
+    @book.lines[selected].entry.amount.abs() == typed and @dialog is :closed
+  }
+
   id = @selected_line() else return
   size = money.parse_magnitude(@typed) catch mistyped {
     @notice = mistyped.message

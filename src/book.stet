@@ -56,7 +56,9 @@ pub type Book {
 }
   // A split adds up to its line, and is in the order of its categories.
   claim every line in @lines {
-    if line.choice is :filed(split) { adds_up(split, line.entry.amount) and is_in_order(split) }
+    if line.choice is :filed(split) {
+      adds_up(split, line.entry.amount) and parts.is_in_order(split)
+    }
   }
 
   // Choices and rules only name categories that exist, so no money can fall outside the table.
@@ -106,12 +108,6 @@ spec fn counts_before(lines: [Frozen<Line>], one: Int, other: Int) -> Bool {
 
 pub spec fn adds_up(split: [Part], amount: Amount) -> Bool {
   split.size > 0 and split.sum(part => part.amount) == amount
-}
-
-spec fn is_in_order(split: [Part]) -> Bool {
-  every at, part in split {
-    every earlier in 0..at { split[earlier].category <= part.category }
-  }
 }
 
 // Returns how much of the purchase has been given back.
@@ -296,7 +292,7 @@ pub fn Book.file(edit self, id: LineId, take split: List<Part>) {
     @lines[id].choice is :filed(kept) and is_permutation(kept, split)
   }
 
-  claim if succeeds and is_in_order(split) { @lines[id].choice == :filed(split) }
+  claim if succeeds and parts.is_in_order(split) { @lines[id].choice == :filed(split) }
   claim every at in 0..@lines.size { refunded(@lines, at) <= refunded(old @lines, at) }
 
   claim differ_only_in_choice(old @lines, @lines, id) and has_same_setup(self, old self)
@@ -345,6 +341,35 @@ pub fn Book.clear_choice(edit self, id: LineId) {
 pub fn Book.correct(edit self, id: LineId, size: Magnitude) {
   require id < @lines.size
 
+  spec was = (old self).lines[id]
+  claim changes_only(old self, id, self)
+  claim if fails { identical(self, old self) }
+  claim succeeds == can_correct((old self).lines, id, size)
+
+  // The line keeps all but its amount and the sizes of its parts.
+  claim if succeeds {
+    now = @lines[id]
+    now.entry == Entry { ..was.entry, amount: if was.entry.amount < 0 { -size } else { size } }
+      and now.card == was.card
+      and now.month == was.month
+      and now.merchant == was.merchant
+      and now.refunds == was.refunds
+      and (was.choice is :filed(_) or now.choice == was.choice)
+  }
+
+  claim if succeeds and was.choice is :filed(split) {
+    shares = parts.share_out(@lines[id].entry.amount, split)
+    @lines[id].choice == :filed(shares.filter(share => share.amount != 0))
+  }
+
+  // It forgets no amount that it has had.
+  claim if succeeds {
+    every amount: Amount {
+      @lines[id].old_amounts.has(amount)
+        == (amount == was.entry.amount or was.old_amounts.has(amount))
+    }
+  }
+
   var line = copy @lines[id].value
   amount: Amount = if line.entry.amount < 0 { -size } else { size }
   if not refunds_allow(@lines, id, amount) { fail Refusal.over_refunded }
@@ -356,6 +381,24 @@ pub fn Book.correct(edit self, id: LineId, size: Magnitude) {
   line.old_amounts.push_unique(line.entry.amount)
   line.entry.amount = amount
   @lines[id] = Frozen.of(line)
+}
+
+// Every other line is just as it was, and so are the categories and the rules.
+pub spec fn changes_only(before: Book, id: Int, after: Book) -> Bool {
+  has_same_setup(before, after)
+    and after.lines.size == before.lines.size
+    and every at, line in before.lines { at == id or after.lines[at].value == line.value }
+}
+
+pub spec fn can_correct(lines: [Frozen<Line>], id: LineId, size: Magnitude) -> Bool {
+  line = lines.get(id) else return false
+  match line.choice {
+    :refund_of(purchase) => lines.get(purchase) is some(bought)
+      and refunded(lines, purchase) + line.entry.amount + size <= bought.entry.amount
+    :filed(split) => refunded(lines, id) <= size
+      and (split.all(part => part.amount >= 0) or split.all(part => part.amount <= 0))
+    :unmade => refunded(lines, id) <= size
+  }
 }
 
 // Says whether every purchase would still cover its refunds, if the line had this amount.

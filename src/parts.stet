@@ -21,6 +21,12 @@ pub spec fn are_under(split: [Part], category_count: Int) -> Bool {
   every part in split { part.category < category_count }
 }
 
+pub spec fn is_in_order(split: [Part]) -> Bool {
+  every at, part in split {
+    every earlier in 0..at { split[earlier].category <= part.category }
+  }
+}
+
 // Divides an amount among the same categories as `like`, in the same proportions.
 pub fn share_out(amount: Amount, like: [Part]) -> List<Part> {
   require not like.is_empty()
@@ -52,6 +58,10 @@ pub fn share_out(amount: Amount, like: [Part]) -> List<Part> {
 // Shares an amount out, and leaves out the categories that get none of it.
 pub fn divide(amount: Amount, like: [Part]) -> List<Part> {
   require not like.is_empty()
+
+  claim result == share_out(amount, like).filter(share => share.amount != 0 or amount == 0)
+  claim result.size > 0 and result.sum(part => part.amount) == amount
+  claim if is_in_order(like) { is_in_order(result) }
 
   var shares = share_out(amount, like)
   shares.retain(share => share.amount != 0 or amount == 0)
