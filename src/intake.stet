@@ -44,7 +44,7 @@ pub fn add(
   // No line is lost, and each keeps its choice. Its id stays too, so refunds keep their purchases.
   claim ledger.lines.size == (old ledger.lines).size + result.added
   claim every id, line in old ledger.lines {
-    ledger.lines[id].entry == line.entry and ledger.lines[id].choice == line.choice
+    ledger.lines[id].value == Line { ..line.value, month: ledger.lines[id].month }
   }
 
   claim book.has_same_setup(ledger, old ledger)
@@ -55,24 +55,35 @@ pub fn add(
       and (line.card == card or ledger.lines[id].value == line.value)
   }
 
+  // The claims that follow count a corrected line at the amount that the file has it at.
+  spec before =
+    corrections.as_in_file((old ledger).lines, card, entries, month_for(entries, given_month))
+
+  // If the file has no line's old amount, those are just the book's lines.
+  claim if has_no_old_amount(old ledger.lines, card, entries) {
+    before == old ledger.lines
+      and as_seen(ledger.lines, before) == ledger.lines
+      and has_no_old_amount(ledger.lines, card, entries)
+  }
+
   // Afterward the card has every line of the file, so the same load again changes nothing.
-  claim is_loaded(ledger.lines, card, entries, given_month)
-  claim if is_loaded(old ledger.lines, card, entries, given_month) { identical(ledger, old ledger) }
+  claim is_loaded(as_seen(ledger.lines, before), card, entries, given_month)
+  claim if is_loaded(before, card, entries, given_month) { identical(ledger, old ledger) }
 
   // A file that's wholly on the card adds nothing, whatever month is given.
-  claim if has_all(old ledger.lines, card, entries) { result.added == 0 }
+  claim if has_all(before, card, entries) { result.added == 0 }
 
   // No line is added that the card already had, unless there's a warning. Such lines share a date.
   claim if result.lookalikes == 0 {
     every entry: Entry {
-      extra_copies(old ledger.lines, card, entries, ledger.lines, entry) == 0
+      extra_copies(before, card, entries, as_seen(ledger.lines, before), entry) == 0
     }
   }
 
   claim every one: Entry {
     every other: Entry {
-      if extra_copies(old ledger.lines, card, entries, ledger.lines, one) > 0
-          and extra_copies(old ledger.lines, card, entries, ledger.lines, other) > 0 {
+      if extra_copies(before, card, entries, as_seen(ledger.lines, before), one) > 0
+          and extra_copies(before, card, entries, as_seen(ledger.lines, before), other) > 0 {
         one.date == other.date
       }
     }
@@ -81,10 +92,10 @@ pub fn add(
   // A statement's month has each of its lines once, whether that line was there, moved or is new.
   claim result.month == (given_month else entries.map(entry => entry.date).max()?.year_month())
   claim if given_month is not none
-      or (is_statement(entries, given_month) and not has_all(old ledger.lines, card, entries)) {
+      or (is_statement(entries, given_month) and not has_all(before, card, entries)) {
     every entry: Entry {
-      copies_in(ledger.lines, card, result.month, entry)
-        == max(copies_in(old ledger.lines, card, result.month, entry), entries.count_of(entry))
+      copies_in(as_seen(ledger.lines, before), card, result.month, entry)
+        == max(copies_in(before, card, result.month, entry), entries.count_of(entry))
     }
   }
 
@@ -107,7 +118,7 @@ pub fn add(
 
   by_date = entries.sorted_by(entry => entry.date)
   (first, last) = (by_date[0].date, by_date[by_date.size - 1].date)
-  month = given_month else last.year_month()
+  month = month_for(entries, given_month)
   kind: Kind = if given_month is not none {
     :month_given
   } else if time.days_between(first, last) > longest_statement_days {
@@ -124,6 +135,9 @@ pub fn add(
     copies_among(seen, moving, seen[id].entry) > 0 and entries.has(seen[id].entry)
   }
 
+  prove identical(seen, before)
+  prove if is_loaded(before, card, entries, given_month) { moving.is_empty() and fresh.is_empty() }
+
   moved_from = Set.of(moving.map(id => ledger.lines[id].month)).keys().sorted()
   repriced = repriced_in(seen, card, by_date)
   outdated = count_outdated(ledger.lines, seen, if lookalikes > 0 { month } else { none })
@@ -135,7 +149,24 @@ pub fn add(
   }
 
   move_lines(edit ledger, card, moving, month)
+  spec moved = with_months_of(ledger.lines, seen)
+  proof moves_keep_count(seen, moved, card, moving, month)
   add_lines(edit ledger, card, fresh, if kind is :history { none } else { month })
+  prove with_months_of(ledger.lines, seen) == moved
+  spec after = as_seen(ledger.lines, before)
+  prove after == moved + ledger.lines[seen.size..]
+  prove every entry: Entry {
+    copies(after, card, entry) == copies(before, card, entry) + fresh.count_of(entry)
+  }
+
+  prove if kind is not :history {
+    every entry: Entry {
+      copies_in(after, card, month, entry)
+        == copies_in(before, card, month, entry)
+          + copies_among(before, moving, entry)
+          + fresh.count_of(entry)
+    }
+  }
 
   Receipt {
     month,
@@ -149,6 +180,11 @@ pub fn add(
     also_on,
     outdated,
   }
+}
+
+fn month_for(entries: [Entry], given_month: YearMonth?) -> YearMonth {
+  last = entries.map(entry => entry.date).max() else panic("a file has lines")
+  given_month else last.year_month()
 }
 
 // A file is a history, or else a statement whose month was given or guessed.
@@ -278,6 +314,29 @@ spec fn is_statement(entries: [Entry], given_month: YearMonth?) -> Bool {
   }
 }
 
+spec fn has_no_old_amount(lines: [Frozen<Line>], card: CardName, entries: [Entry]) -> Bool {
+  every line in lines {
+    line.card != card or every entry in entries { not corrections.used_to_be(line, entry) }
+  }
+}
+
+// Returns the lines after a load, with the older ones at the amounts that they were `seen` at.
+spec fn as_seen(lines: [Frozen<Line>], seen: [Frozen<Line>]) -> [Frozen<Line>] {
+  with_months_of(lines, seen) + lines[min(seen.size, lines.size)..]
+}
+
+// Returns the lines as they were `seen`, in the months that they have now.
+spec fn with_months_of(lines: [Frozen<Line>], seen: [Frozen<Line>]) -> [Frozen<Line>] {
+  claim result.size == seen.size and every id, line in seen {
+    result[id].value == Line { ..line.value, month: lines.get(id)?.month else line.month }
+  }
+
+  range_list(0, seen.size).map(id => Frozen.of(Line {
+    ..seen[id].value,
+    month: lines.get(id)?.month else seen[id].month,
+  }))
+}
+
 spec fn copies(lines: [Frozen<Line>], card: CardName, entry: Entry) -> Int {
   lines.count(line => line.card == card and line.entry == entry)
 }
@@ -341,27 +400,44 @@ fn move_lines(edit ledger: Book, card: CardName, ids: [LineId], month: YearMonth
       == Line { ..line.value, month: if ids.has(id) { month } else { line.month } }
   }
 
-  claim every entry: Entry {
-    copies(ledger.lines, card, entry) == copies(before, card, entry)
-  }
-
-  claim every entry: Entry {
-    copies_in(ledger.lines, card, month, entry)
-      == copies_in(before, card, month, entry) + copies_among(before, ids, entry)
-  }
-
   for at, id in ids {
     invariant ledger.lines.size == before.size and every each, line in before {
       ledger.lines[each].value
         == Line { ..line.value, month: if ids[..at].has(each) { month } else { line.month } }
     }
 
-    invariant every entry: Entry {
-      copies_in(ledger.lines, card, month, entry)
-        == copies_in(before, card, month, entry) + copies_among(before, ids[..at], entry)
-    }
-
     ledger.move_line(id, month)
+  }
+}
+
+proof fn moves_keep_count(
+  before: [Frozen<Line>],
+  after: [Frozen<Line>],
+  card: CardName,
+  ids: [LineId],
+  month: YearMonth,
+) {
+  require can_move(before, card, ids, month)
+  require after.size == before.size and every id, line in before {
+    after[id].value == Line { ..line.value, month: if ids.has(id) { month } else { line.month } }
+  }
+
+  claim every entry: Entry { copies(after, card, entry) == copies(before, card, entry) }
+  claim every entry: Entry {
+    copies_in(after, card, month, entry)
+      == copies_in(before, card, month, entry) + copies_among(before, ids, entry)
+  }
+
+  if ids.last() is some(last) {
+    moves_keep_count(
+      before,
+      after.with_item_at(last, before[last]),
+      card,
+      ids[..ids.size - 1],
+      month,
+    )
+  } else {
+    prove after == before
   }
 }
 
@@ -373,19 +449,19 @@ fn add_lines(edit ledger: Book, card: CardName, entries: [Entry], month: YearMon
   claim ledger.lines.size == before.size + entries.size
     and identical(ledger.lines[..before.size], before)
   claim every entry: Entry {
-    copies(ledger.lines, card, entry) == copies(before, card, entry) + entries.count_of(entry)
+    copies(ledger.lines[before.size..], card, entry) == entries.count_of(entry)
   }
 
   claim every line in ledger.lines[before.size..] {
     line.choice is :unmade
+      and line.old_amounts.is_empty()
       and line.card == card
       and line.month == (month else line.entry.date.year_month())
   }
 
   claim if month is some(given) {
     every entry: Entry {
-      copies_in(ledger.lines, card, given, entry)
-        == copies_in(before, card, given, entry) + entries.count_of(entry)
+      copies_in(ledger.lines[before.size..], card, given, entry) == entries.count_of(entry)
     }
   }
 
