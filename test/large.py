@@ -83,3 +83,19 @@ for month in months:
     assert household["on Main", month] == 0
 
 assert household["on Main", "2027-01"] == sum(household["on Amex", month] for month in months)
+
+# Once every purchase on that card has been corrected, the file still adds nothing to it.
+with open("book/book.json") as book:
+    saved = json.load(book)
+
+tipped = [line for line in saved["lines"] if line["card"] == "Amex" and line["amount"] > 0]
+for line in tipped:
+    line["old_amounts"] = [line["amount"]]
+    line["amount"] = round(line["amount"] + 100, 2)
+
+with open("book/book.json", "w") as book:
+    json.dump(saved, book)
+
+again = subprocess.run(command + ["--card", "Amex"], capture_output=True, text=True, check=True)
+assert again.stderr.startswith("Added 0 lines."), again.stderr
+assert f"Your correction stands for {len(tipped):,} lines" in again.stderr, again.stderr
