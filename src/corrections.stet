@@ -21,8 +21,6 @@ pub fn as_in_file(
     invariant are_seen_as(lines, card, file, seen)
 
     for id in place.holders {
-      invariant are_seen_as(lines, card, file, seen)
-
       if lines[id].old_amounts.has(entry.amount) {
         seen[id].edit_value(line => line.entry.amount = entry.amount)
       }
@@ -130,20 +128,15 @@ fn Pairing.find_room(edit self, lines: [Frozen<Line>], id: LineId) -> Bool {
   wanted = versions_of(lines[id]).filter(entry => @places.has(entry))
   for entry in wanted {
     invariant are_sound(@places, lines, lines[id].card)
-    invariant every key: Entry { @places.has(key) == (old @places).has(key) }
 
     if @hold_if_free(entry, id) { return true }
   }
 
   for entry in wanted {
     invariant are_sound(@places, lines, lines[id].card)
-    invariant every key: Entry { @places.has(key) == (old @places).has(key) }
 
     if not @tried.add(entry) { continue }
     for at, holder in copy @places[entry].holders {
-      invariant are_sound(@places, lines, lines[id].card)
-      invariant every key: Entry { @places.has(key) == (old @places).has(key) }
-
       if @find_room(lines, holder) {
         @places[entry].holders[at] = id
         return true

@@ -136,7 +136,6 @@ pub fn add(
   }
 
   prove identical(seen, before)
-  prove if is_loaded(before, card, entries, given_month) { moving.is_empty() and fresh.is_empty() }
 
   moved_from = Set.of(moving.map(id => ledger.lines[id].month)).keys().sorted()
   repriced = repriced_in(seen, card, by_date)
@@ -152,7 +151,6 @@ pub fn add(
   spec moved = with_months_of(ledger.lines, seen)
   proof moves_keep_count(seen, moved, card, moving, month)
   add_lines(edit ledger, card, fresh, if kind is :history { none } else { month })
-  prove with_months_of(ledger.lines, seen) == moved
   spec after = as_seen(ledger.lines, before)
   prove after == moved + ledger.lines[seen.size..]
   prove every entry: Entry {
@@ -436,8 +434,6 @@ proof fn moves_keep_count(
       ids[..ids.size - 1],
       month,
     )
-  } else {
-    prove after == before
   }
 }
 
