@@ -16,6 +16,8 @@ The file needs a row of titles, with a date, a description, and either an amount
 
 You can load a download from mid-cycle, and the full statement later. Lines that went under another month move to the statement's, with your choices and refund links. If the lines that match all fall on one date, they may be separate fares on closing day, so they're added again, with a warning. So is a line whose amount has changed, as by a tip. Remove the extra line with `X`.
 
+If you have the receipt, press `e` on the line and type its right amount, with no sign. The line keeps your choice and its refund links, and a split keeps its proportions. A file that has the line at that amount, or at any that it had before, doesn't add it again, and your amount stands. A correction is refused if a purchase would then be refunded for more than it cost.
+
 If a statement went under the wrong month, load it again with `--month`. Its lines move there, and nothing is added. Without `--month`, a file that's wholly in the book changes nothing. The notice tells you when a file of more than 45 days went under calendar months, and when a statement joined a month that has earlier lines.
 
 One book holds all of your cards, which share their categories and rules. Say which card a file is for with `--card Visa`. A name has 1 to 12 letters, digits or hyphens, in any case, and a new one makes a card. You can leave it out while the book has just one, which is Main until you name it. A file is only matched with its own card's lines, so the same fare on two cards counts twice. If it adds lines and another card has most of them, the notice says so. To take them off the wrong card, view that card and press `X` on Spending. A card with no lines disappears.
@@ -25,7 +27,7 @@ The program starts on the card given by `--card`, or else on all cards, and `--t
 | Where | Keys |
 |-|-|
 | Any page | Tab turns the page, ↑ ↓ select, ← → change the month, `v` steps through the cards, `u` undoes and `q` quits |
-| Lines | `1` to `9` file the line, and `0` marks a card payment. `c` finds or makes a category, `s` splits, `r` matches a refund, `x` clears your choice, `X` removes the line, `p` proposes its rule again and `n` goes to the next undecided line |
+| Lines | `1` to `9` file the line, and `0` marks a card payment. `c` finds or makes a category, `s` splits, `e` corrects the amount, `r` matches a refund, `x` clears your choice, `X` removes the line, `p` proposes its rule again and `n` goes to the next undecided line |
 | A proposed rule | Enter adopts it and Esc skips it. ← → and Space pick its words, and `a` changes its amounts |
 | Spending | `r` renames a category, `R` renames the card if just one is shown, and `X` removes the month from the cards that are shown |
 | Rules | `x` removes a rule |
@@ -37,7 +39,7 @@ A rule matches a line that has all of its words and one of its amounts. The rule
 - **An unmarked file whose credits lead by three** or more is read with every sign reversed. Load it with `--purchases`.
 - **A returned payment that's a file's only Payment** is read as a credit, if the file's purchases are positive.
 - **A two-digit year that comes first** is taken for the day, so `26-12-03` is 26 December 2003.
-- **An older version of the program** refuses a book that this one has saved, since its lines have cards.
+- **An older version of the program** refuses a book that has a corrected line. One from before cards refuses any book that this one has saved.
 
 ## What's proved
 The proofs start from the lines that were read from a file, and from each line's cleaned-up words. They stop at the rows of the table, at a preview's list, and at the book that's handed over to be written.
@@ -59,8 +61,14 @@ The proofs start from the lines that were read from a file, and from each line's
 - A refund is undecided just when its purchase is. A purchase's refunds count by date, and then as they were loaded.
 - Together, the lines that are matched to a purchase take no more from a category than the purchase put there, unless the book was edited to give it a negative part. A full return takes it all, even then.
 
-**Statements**, where two lines are the same only if their cards, dates, descriptions and amounts all are
-- After a file is loaded, the book has each of its lines, at least as many times as the file does. Doing the same load twice in a row is the same as doing it once, and a file that's wholly in the book adds no line, even with `--month`.
+**Corrections**
+- Correcting the selected line changes no other line, no category and no rule.
+- Once an amount has been read from what you typed, the line gets it, as a credit just if it was one. It keeps its card, month, date, description and refund links, and remembers each amount that it had.
+- A split is shared out as a rule's is, without the parts that come to nothing. Any other choice stays as it was.
+- The book only refuses an amount if a purchase would be refunded for more than it cost, or if it was edited to give the split parts of both signs. A refusal changes nothing in it.
+
+**Statements**, where two lines are the same only if their cards, dates, descriptions and amounts all are. A corrected line counts at one amount, which is its own or else an old one that the file has. Finding it at an old one is only tested.
+- After a file is loaded, the book has each of its lines, at least as many times as the file does. A file that's wholly in the book adds no line, even with `--month`. If the file has no line's old amount, doing the same load twice in a row is the same as doing it once.
 - No line is added that the book already had, unless the load counts lines to warn you of. Any such lines share one date.
 - A statement that has anything new, or any file with `--month`, ends up whole under its month, which gains no other line. A history's new lines go under their calendar months, and it moves none.
 - Loading removes no line, and changes no line's card, date, description, amount, choice or refund link. It adds and moves lines only on the file's card. With several cards, a file needs `--card`.
@@ -83,9 +91,11 @@ The proofs start from the lines that were read from a file, and from each line's
 - Which card `--card` picks, that a card's name is the same in any case, and the order of the cards.
 - Adding and renaming a category, which months get a column, and which lines a month lists.
 - Which of several equal lines moves, and that a new statement's matches on one date are added and not moved. This is tried on random downloads, beside a plain model.
+- That a file with corrected lines' old amounts adds none of them again, and that a second load of it changes nothing. This is tried on random files and corrections, beside a search of every way to pair the lines.
+- Reading a typed amount, and that the one that the line already has changes nothing.
 - Which rule is proposed, and which purchases are offered for a refund, in what order.
 - Which parts of a split each refund goes back to. This is tried on random returns, beside a plain model.
-- That each other command changes the line, rule or month that's selected. Random steps file, split, refund, adopt, load, remove a line or a month, change the view, rename a card, undo and restart, and every line and each view's cells are then compared with a plain model.
+- That each other command changes the line, rule or month that's selected. Random steps file, split, refund, correct, adopt, load, remove a line or a month, change the view, rename a card, undo and restart, and every line and each view's cells are then compared with a plain model.
 - The keys, the screen, the notices and the printed table.
 - That a saved book reads back the same, that an older one opens on Main, and that the book is saved before the screen shows a change. This includes a kill, a power loss, a full disk and two copies at once.
-- A book of 30,000 lines over ten years, with 1,000 rules, and as many lines again on a second card.
+- A book of 30,000 lines over ten years, with 1,000 rules, and as many lines again on a second card, whose purchases are then all corrected.
