@@ -1,0 +1,71 @@
+# Reviews
+
+## 2027-01-07, at 1a43a52
+I ran the built program, on files and in a terminal. It has six bugs, worst first. Unless titles are shown, a file has Date, Description and Amount, and is loaded with `--purchases positive`.
+
+### Bugs
+**1. A credit's mark is ignored if the file also has a Type column, so a payment counts as a purchase.** Load this with no options:
+
+    Date,Description,Type,Amount,
+    2026-11-03,SHOP,Chip,10.00,
+    2026-11-04,CAFE,Online,20.00,
+    2026-11-05,FUEL,Chip,30.00,
+    2026-11-06,THANK YOU,Transfer,500.00,CR
+
+- Right: a total of -440.00, as the same file gives without its Type column. NOTES.md says that a word in an untitled column after the amount marks a line.
+- Seen: "Added 4 lines.", no warning, and a total of 560.00.
+- The same happens with the titles `Date,Description,Transaction Type,Type,Amount`, where Transaction Type has POS or ACH, and Type has Debit or Credit.
+
+**2. Two stray quotes lose a line, if one of the rows has a quoted comma.** Here the memos are ditto marks:
+
+    Date,Description,Amount,Memo
+    2026-11-02,SHOP,1.00,holiday
+    2026-11-03,"ACME, INC",10.00,"
+    2026-11-04,CAFE,12.00,"
+    2026-11-05,FUEL,13.00,
+
+- Right: a refusal, as with `ACME INC`, or else a total of 36.00. NOTES.md refuses quotes that join whole rows, and its rule 6 counts every line.
+- Seen: "Added 3 lines.", no warning, and a total of 24.00. CAFE is gone.
+- A row is lost in the same way if the comma is in a date, as in `"Nov 3, 2026"`, or if the first stray quote is in the titles, as in `Date,Description,Amount,"Memo`.
+
+**3. In a split, `1,200` is taken as 1.20.** Load 2026-11-03 SHOP 1500.00. Press `s`, type `1,200` or `1,200.00` for Groceries, move to Home and press Enter.
+
+- Right: Groceries 1,200.00 and Home 300.00, or a refusal. The dialog's own title writes `1,500.00`, and both `e` and a file read `1,200` as a whole number.
+- Seen: Groceries 1.20 and Home 1,498.80 are saved, and a rule is proposed from them. The field does show 1.20, but nothing says that keys were dropped.
+
+**4. A corrected line is added again by a full statement that has it at the amount that was typed.** Load 2026-11-28 BISTRO 40.00 and 2026-11-28 FUEL 1.00, and correct them to 47.50 and 52.30. Then load a file with both at those amounts, and 2026-12-05 CAFE 10.00.
+
+- Right: one line added, no warning, and 109.80 in all. The ticket says that such a line is "already in the book, and there's no warning", and README.md that the file "doesn't add it again".
+- Seen: "Added 3 lines. Check for an overlap: another month has 2 lines just the same." November has 99.80 and December 109.80.
+- It also happens if FUEL is on the 29th and only BISTRO is corrected. README.md does say that matches on one date are added again, so two rules meet here, and neither the ticket nor NOTES.md makes this an exception.
+
+**5. A load with no terminal changes the book, and its warning is never shown.** Load 2026-11-03 SHOP 60.00 and 2026-11-05 BISTRO 40.00. Then load the same file with BISTRO at 47.50, with no terminal and without `--table`, as `ssh` without `-t` or `setsid` would.
+
+- Right: the book is unchanged, or the warning of a repeat is printed. README.md says that a line whose amount has changed is added "with a warning".
+- Seen: only "can't use the terminal", and exit 1, but the line was saved. Loading it again says "Added 0 lines. 2 lines were already in the book.", and the total is 147.50 with both BISTROs.
+
+**6. Ordinary Hindi, Tamil and Thai words are refused as card names.** Try `--card वीज़ा`, `--card விசா` or `--card บัตร`.
+
+- Right: a new card, since NOTES.md allows letters "of any script".
+- Seen: "needs 1 to 12 letters, digits or hyphens". `R` refuses `บัตร` too, and `--card` refuses `Crédit` if its accent is a separate character.
+
+### For the owner to decide
+These follow README.md or NOTES.md, or neither rules them out. I saw each, and each could hurt.
+- **A bank that calls its purchases Payment, and makes them positive,** has every sign reversed, even with `--purchases positive`. Payments of 10, 20 and 30 and a Refund of -10 come to -50.00, with no warning. README.md's limits name only the case of one returned payment, where a 10.00 purchase and 500.00 returned come to -490.00.
+- **Debit and Credit under another title,** such as Direction or Transaction, are ignored. If the amounts have no signs, a 500.00 payment is then a purchase, with no warning.
+- **An unmarked file of just three credits** is read as three purchases, with no warning.
+- **A second fare on closing day is lost** if the two statements share a month, or the second was downloaded early. The notice calls it already in the book, or moved.
+- **A correction beats the bank.** If the full statement really has 40.00 and you typed 47.50, the month stays 7.50 over it. The notice says so once, without naming the line. This is the open question in NOTES.md.
+- **Correcting a split purchase can move its refund.** Split 60.00 into Groceries 45.00 and Home 15.00, and match a credit of 15.00, which goes to Home. Correct the purchase to 70.00, and the credit becomes Groceries -11.25 and Home -3.75. The notice doesn't mention it.
+- **A load can't be undone,** so a file with the wrong signs has to be removed by its month or line by line.
+- **`26-12-03`** goes under December 2003, with no question.
+- **A file that's cut inside its last amount** loads, with what's left of that amount.
+- **Typing `Car` and Enter after `c`** files the line under Card payment, which isn't spending. The new category is the second row.
+
+### Tried, and found nothing
+- 10,000 random loads over corrected lines, on two cards, with and without `--month`. A second load never changed the book, and a file that was wholly in it added nothing.
+- 138 sessions of random keys, pastes and clicks, in windows down to four rows. None panicked, and every book opened again.
+- Keys that arrive together, resizing, correcting twice and undoing, and a split, a rule and a refund at the largest amount.
+- A byte order mark, Latin-1, control characters, semicolons, unclosed quotes, the years 0000 and 9999, and the program's own table and book as statements.
+- An empty or cut book, and a book.json that's a link out of its folder, are refused and left alone. A second copy is refused through a link to the folder. Removing the folder shows NOT SAVED.
+- 400,000 lines load in about 4 s, the first time and the second.
