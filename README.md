@@ -42,7 +42,7 @@ A rule matches a line that has all of its words and one of its amounts. The rule
 - **An older version of the program** refuses a book that has a corrected line. One from before cards refuses any book that this one has saved.
 
 ## What's proved
-The proofs start from the lines that were read from a file, and from each line's cleaned-up words. They stop at the rows of the table, at a preview's list, and at the book that's handed over to be written.
+The proofs are about what the book does with the lines, choices and amounts that it's given. Reading those from a file or from your keys is only tested, and so are cleaning up names, drawing the screen and the saved file's contents. So a table can add up and still differ from your bank's total, if a line was missed or its sign was misread. REVIEWS.md has such cases.
 
 **The table**, for one card or for all
 - Each category has one row, under its own name. Its amount for a month is the sum of the parts that the month's lines have under that category, and the undecided amount is the sum of the lines that have none.
@@ -51,35 +51,37 @@ The proofs start from the lines that were read from a file, and from each line's
 - Changing the view changes nothing in the book, and a line counts under the same categories in every view.
 
 **Choices and rules**
-- A line that you filed by hand goes where you put it, whatever the rules are. Adopting or removing a rule changes no choice, and making a choice changes no other.
-- A line with no choice is filed if, and only if, some rule matches it and all of the most specific ones agree. It then goes where they say. A range includes both of its ends, and a rule for purchases matches no credit.
+- A line that you filed by hand goes where that choice says, whatever the rules are. Adopting or removing a rule changes no choice, and making a choice changes no other.
+- A line with no choice is filed if, and only if, some rule matches it and all of the most specific ones agree. It then goes where they say. A range includes both of its ends, and a rule for "any purchase" matches no credit.
 - A rule's shares add up to the line, and each is less than a cent from its exact proportion. Which shares get the odd cents is only tested.
 - Adopting a rule does just what its open preview lists: those lines go where it says, and no other line moves. A preview is never out of date. It lists each line that the rule matches, once, and marks each one whose choice by hand differs from the rule.
 
 **Refunds**
-- A split adds up to its line, and a purchase's refunds never come to more than it cost. The book accepts a credit against any purchase that has that much left.
+- A split adds up to its line, and a purchase's refunds never come to more than it cost. A credit that you match to a purchase is accepted if the purchase has that much left.
 - A refund is undecided just when its purchase is. A purchase's refunds count by date, and then as they were loaded.
 - Together, the lines that are matched to a purchase take no more from a category than the purchase put there, unless the book was edited to give it a negative part. A full return takes it all, even then.
 
 **Corrections**
-- Correcting the selected line changes no other line, no category and no rule.
-- Once an amount has been read from what you typed, the line gets it, as a credit just if it was one. It keeps its card, month, date, description and refund links, and remembers each amount that it had.
-- A split is shared out as a rule's is, without the parts that come to nothing. Any other choice stays as it was.
-- The book only refuses an amount if a purchase would be refunded for more than it cost, or if it was edited to give the split parts of both signs. A refusal changes nothing in it.
+- Correcting a line changes no rule, and no other line's amount, card, month or choice. Refunds go by the new amount, so the refunds of the same purchase may then count under other categories.
+- The line gets the new amount. A credit stays a credit, and any other line is a purchase. It keeps its card, month, date, description and refund links, and remembers each amount that it had.
+- A split keeps its proportions, to within a cent, and loses any part that comes to nothing. Any other choice stays as it was.
+- A valid amount is only refused if a purchase would be refunded for more than it cost, or if the book was edited to give the split parts of both signs. A refusal changes nothing in the book.
 
-**Statements**, where two lines are the same only if their cards, dates, descriptions and amounts all are. A corrected line counts at one amount, which is its own or else an old one that the file has. Finding it at an old one is only tested.
-- After a file is loaded, the book has each of its lines, at least as many times as the file does. A file that's wholly in the book adds no line, even with `--month`. If the file has no line's old amount, doing the same load twice in a row is the same as doing it once.
-- No line is added that the book already had, unless the load counts lines to warn you of. Any such lines share one date.
-- A statement that has anything new, or any file with `--month`, ends up whole under its month, which gains no other line. A history's new lines go under their calendar months, and it moves none.
+**Loading a statement.** Two lines are the same only if their cards, dates, descriptions and amounts all are. If a file has a corrected line at an old amount, the line can stand for that one instead. Pairing those up is only tested.
+- After a file is loaded, the book has each of its lines, at least as many times as the file does. A file that's wholly in the book adds no line, even with `--month`. Doing the same load twice in a row is the same as doing it once, though that's only tested for a file that has a corrected line's old amount.
+- A load only adds lines that the book already had if they all fall on one date, and it then raises a warning. That can happen to a corrected line too. That you see the warning is only tested.
+- A statement that has anything new, or any file with `--month`, ends up whole under its month, which gains no other line. A history, which is a long file loaded without `--month`, puts its new lines under their calendar months, and moves none.
 - Loading removes no line, and changes no line's card, date, description, amount, choice or refund link. It adds and moves lines only on the file's card. With several cards, a file needs `--card`.
+- A file that's refused leaves the book as it was.
+
+**Removing and renaming**
 - Removing a month takes out just its lines on the cards that are shown, and is never refused. The others keep their order, cards, months, choices and links, except that a refund of a removed purchase is unlinked.
 - Removing the selected line takes out just that line, and keeps the others in the same way.
 - Renaming a card changes just that name on its lines, and never gives it exactly another card's name.
-- A load only writes the book once its file has been read without a refusal.
 
 **Saving and undo**
-- Each change to the book is one step for undo, which brings back the book exactly as it was.
-- A change stays marked as unsaved until a write of the book that has it succeeds. After each autosave, the book is saved or there's a failure for the screen to show.
+- Each change that you make on the screen is one step for undo, which brings back the book exactly as it was. A load can't be undone, and nor can an earlier session's changes.
+- A change stays marked as unsaved until a write of the book that has it succeeds. Each time the program goes to save, the book ends up saved or there's a failure for the screen to show.
 
 ## What's checked as it runs
 - A choice, a rule or a saved book is refused if a split doesn't add up, a category doesn't exist, or a purchase would be refunded for more than it cost. It's proved that a book never holds any of those.
@@ -92,7 +94,7 @@ The proofs start from the lines that were read from a file, and from each line's
 - Adding and renaming a category, which months get a column, and which lines a month lists.
 - Which of several equal lines moves, and that a new statement's matches on one date are added and not moved. This is tried on random downloads, beside a plain model.
 - That a file with corrected lines' old amounts adds none of them again, and that a second load of it changes nothing. This is tried on random files and corrections, beside a search of every way to pair the lines.
-- Reading a typed amount, and that the one that the line already has changes nothing.
+- Reading an amount that you type for a split or a correction, and that correcting a line to the amount that it has changes nothing.
 - Which rule is proposed, and which purchases are offered for a refund, in what order.
 - Which parts of a split each refund goes back to. This is tried on random returns, beside a plain model.
 - That each other command changes the line, rule or month that's selected. Random steps file, split, refund, correct, adopt, load, remove a line or a month, change the view, rename a card, undo and restart, and every line and each view's cells are then compared with a plain model.
