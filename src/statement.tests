@@ -130,6 +130,22 @@ test "a payment or a refund that the file marks isn't read as a purchase" {
   expect amounts("Amount,", ["50,", "100,CR", "10,CR", "1,", "2,"]) == [50, -100, -10, 1, 2]
 }
 
+test "a credit's mark isn't hidden by another column" {
+  (titles, cells) = each(
+    ("Type,Amount,", ["Chip,10.00,", "Online,20.00,", "Chip,30.00,", "Transfer,500.00,CR"]),
+    ("Type,Amount,", ["Sale,10.00,", "Sale,20.00,", "Sale,30.00,", "Sale,500.00,CR"]),
+    (
+      "Transaction Type,Type,Amount",
+      ["POS,Debit,10.00", "POS,Debit,20.00", "POS,Debit,30.00", "ACH,Credit,500.00"],
+    ),
+    (
+      "Type,Debit/Credit,Amount",
+      ["Credit,Debit,10.00", "Credit,Debit,20.00", "Credit,Debit,30.00", "Credit,Credit,500.00"],
+    ),
+  )
+  expect amounts(titles, cells) == [10, 20, 30, -500]
+}
+
 test "a line that the bank reversed cancels the one that it reverses" {
   expect amounts("Debit,Credit", ["50,", ",500", ",-500", ",500"]) == [50, -500, 500, -500]
   expect amounts("Debit,Credit", ["50,", ",500", ",-500"]) == [50, -500, 500]
