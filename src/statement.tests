@@ -203,6 +203,55 @@ test "however a file marks its lines, each has its true sign" (
   expect read(file).map(entry => entry.amount) == expected
 }
 
+// What one place says about a line.
+table Word | text: Str | sign: Int? {
+  blank    | ""        | none
+  no_mark  | "Chip"    | none
+  debit    | "DR"      | 1
+  credit   | "CR"      | -1
+  payment  | "Payment" | -1
+}
+
+// Each of these columns may be missing, or anywhere among the others.
+table Place        | title: Str {
+  direction        | "Debit/Credit"
+  untitled         | ""
+  transaction_type | "Transaction Type"
+  plain_type       | "Type"
+}
+
+// `words` has one for each Place.
+data Marked { is_amount_credit: Bool?, words: [Word; 4] }
+
+test "each line takes its first mark, whatever columns there are, in any order" (
+  lines: List<Marked>,
+  positions: [u8?; 4],
+) {
+  places = Place.all.filter(place => positions[Int(place)] is not none)
+  var columns: List<Place?> = [none]  // The amount.
+  for place in places.filter(each => each is not :untitled) {
+    columns.insert(Int(positions[Int(place)] else 0) % (columns.size + 1), place)
+  }
+
+  if places.has(:untitled) { columns.insert((columns.find(none) else 0) + 1, :untitled) }
+
+  var rows = List<Text>(), expected = List<Amount>()
+  for line in lines + [Marked { is_amount_credit: none, words: [Word.blank; 4] }] {
+    suffix = line.is_amount_credit.map(is_credit => if is_credit { Word.credit } else { :debit })
+    cells = columns.map(column => match column {
+      some(place) => "{line.words[Int(place)].text}"
+      none => "10 {suffix?.text else ""}"
+    })
+
+    rows.push(cells.join(","))
+    in_order = [suffix else :blank] + places.map(place => line.words[Int(place)])
+    expected.push(Amount(10) * (in_order.filter_map(word => word.sign).first() else 1))
+  }
+
+  titles = columns.map(column => column?.title else "Amount").join(",")
+  expect amounts(titles, rows.map(row => row[..]), positive) == expected
+}
+
 test "a file with signs keeps them, whatever it calls a payment" {
   expect amounts("Amount,Type", [
     "-5,Payment", "-7,Payment", "2,Refund", "-1,Payment", "-3,Payment",
