@@ -51,7 +51,8 @@
 - A description comes from Description, Transaction Description, Merchant, Merchant Name, Payee, Details, Name or Memo, whichever is first in this list.
 - Amounts come from debit and credit columns if there are both, and otherwise from Billing Amount or Billed Amount, then Amount, then Transaction Amount. If two columns have that title, as `Amount (JPY)` and `Amount (USD)` do, the file is refused unless the later one is blank or the same on every line.
 - Purchases are shown as positive. A file's sign for them is the one given by `--purchases`, or else the one that most of its marked debits have, or else the one that most of its lines have, apart from marked credits. That last sign has to lead by three lines, or the file is refused. Lines of 0.00 don't count, and a file that has only marked credits needs no sign.
-- A line is marked by a debit or a credit column, by DR or CR after its amount, or by a word in a column such as Debit/Credit or Type, or in an untitled one after the amount. Debit, DR, D, DBIT, Purchase and Sale mark debits, and Credit, CR, C and CRDT mark credits. Payment, Refund and Return mark credits if most such lines are positive. Any other line goes by its sign.
+- A line is marked by a debit or a credit column, or else by the first mark that it has in this order: DR or CR on the amount itself, and then a word under a title such as Debit/Credit, in an untitled column after the amount, under Transaction Type, and under Type. A blank, or a word that's no mark, hides nothing.
+- Debit, DR, D, DBIT, Purchase and Sale mark debits, and Credit, CR, C and CRDT mark credits. Payment, Refund and Return mark credits if most such lines are positive, and either way they come before a later column's word. Any other line goes by its sign.
 - A marked line whose sign differs from most of its kind has been reversed, and counts the other way. If half of the credits are negative, those are the reversals.
 - A file that covers more than 45 days is a history. Without `--month`, its lines go under their calendar months, and any that the book has are skipped. One old line is enough to make a history, so if it adds lines, the notice says where they went, and names `--month`.
 - If a statement without `--month` adds lines to a month that has lines dated before the file's earliest, the notice counts those, and names `--month`.

@@ -20,7 +20,8 @@ data Row { line: Size, cells: List<Text>, untrimmed: List<Text> }
 // Where each column is in a row.
 data Header { row: Row, date: Size, description: Size, amounts: AmountColumns }
 
-type AmountColumns = one(amount: Size, direction: Size?) | two(debit: Size, credit: Size)
+// `marks` has the columns that may mark a line as a debit or a credit, with the best first.
+type AmountColumns = one(amount: Size, marks: List<Size>) | two(debit: Size, credit: Size)
 
 // The titles that banks give each column, with the best first.
 const date_titles = [
@@ -125,11 +126,10 @@ fn Row.amount_columns(self) -> AmountColumns? {
   }
 
   amount = try @find_title(amount_titles)
-  untitled = if @cells.get(amount + 1) == "" { Size.of(amount + 1) } else { none }
-  :one(
-    amount,
-    @titles().find_where(names_both_directions) else @find_title(type_titles) else untitled,
-  )
+  var marks = @columns_where(names_both_directions)
+  if @cells.get(amount + 1) == "" { marks.push(amount + 1) }
+  for name in type_titles { marks += @columns_where(title => title == name) }
+  :one(amount, marks)
 }
 
 // Says whether it's a title such as Debit/Credit, CR/DR or Credit Debit Indicator.
@@ -148,6 +148,15 @@ fn Row.find_title(self, wanted: [Str]) -> Size? {
   }
 
   none
+}
+
+fn Row.columns_where(self, is_wanted: fn(Text) -> Bool) -> List<Size> {
+  var columns = List<Size>()
+  for column, title in @titles() {
+    if is_wanted(title) { columns.push(column) }
+  }
+
+  columns
 }
 
 fn entries_in(rows: [Row], header: Header, hints: Hints) -> List<Entry> {
@@ -209,12 +218,12 @@ fn dates_in(rows: [Row], column: Size, given: dates.Order?) -> List<Date> {
 
 fn Row.amount(self, columns: AmountColumns) -> Written {
   match columns {
-    :one(column, direction) => {
+    :one(column, mark_columns) => {
       cell = @cells[column]
       if cell.strip_suffix("CR") is some(number) { return @written(number, :credit) }
       if cell.strip_suffix("DR") is some(number) { return @written(number, :debit) }
-      label = if direction is some(other) { @cells[other].lower_ascii() } else { "" }
-      @written(cell, signs.mark_of(label))
+      marks = mark_columns.map(other => signs.mark_of(@cells[other].lower_ascii()))
+      @written(cell, marks.first_where(mark => mark is not :unmarked) else :unmarked)
     }
     :two(debit_column, credit_column) => {
       (debit, credit) = (@cells[debit_column], @cells[credit_column])
