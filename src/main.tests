@@ -313,6 +313,27 @@ test "a refused file leaves the book as it was" with scenarios {
   })
 }
 
+test "a line above the titles refuses the file, and a heading doesn't" with scenarios {
+  with_machine(() => {
+    above = "2026-11-01,AIRLINE,900.00\n2026-11-04,CAFE,20.00\n"
+    rest = """
+      Date,Description,Amount
+      2026-11-05,FUEL,30.00
+      2026-11-06,GYM,25.00
+      2026-11-03,SHOP,10.00
+      """
+    (first_row, line) = each(("", 1), ("Trans Date,Description,Amount\n", 2))
+    scenarios.write_file("sorted.csv", "{first_row}{above}{rest}")
+    expect refusal("sorted.csv --purchases positive --table")
+      == "can't read the statement: line {line}: it's above the titles: move them to the top"
+    expect scenarios.read_file("book/book.json") is none
+
+    heading = "Account,1234\nClosing date,2026-11-30\nBalance as of,2026-11-30,65.00\n"
+    expect notice_for("{heading}{rest}", "--purchases positive") == "Added 3 lines."
+    expect saved_months() == ["2026-11: 3 for 65.00"]
+  })
+}
+
 test "whatever fails, a statement is added whole or not at all" with scenarios {
   with_machine(() => {
     scenarios.write_file("november.csv", "Date,Description,Amount\n2026-11-03,BUS,2 DR\n")
