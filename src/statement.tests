@@ -115,6 +115,59 @@ test "every line of a statement is read, once" (first: Charge, rest: List<Charge
     == expected
 }
 
+// A row of a file whose titles may be anywhere. The last three aren't lines of the statement.
+type Stray = line(Amount, is_cut_short: Bool) | account | only_a_date | only_an_amount
+
+test "wherever the titles are, every line is read or the first one above them is named" (
+  above: List<Stray>,
+  layout: Layout,
+  is_date_first: Bool,
+) {
+  pattern = if is_date_first { "#,SHOP,$,NOTE" } else { "SHOP,$,#,NOTE" }
+  (amount_title, no_amount) = if layout is :two_columns {
+    ("Debit,Credit", ",")
+  } else {
+    ("Amount", "")
+  }
+
+  var rows = List<Text>()
+  for at, stray in above {
+    (date, amount) = match stray {
+      :line(size, _) => (date_styles[at % date_styles.size], amount_cells(size, layout))
+      :account => {
+        rows.push("Account 1234")
+        continue
+      }
+      :only_a_date => ("2026-11-30", copy no_amount)
+      :only_an_amount => ("Balance", amount_cells(65, layout))
+    }
+
+    full = pattern.replace("#", date).replace("$", amount)
+    rows.push(
+      if stray is :line(_, true) { full.trim_suffix(",NOTE").trim_suffix(",") } else { full }
+    )
+  }
+
+  rows.push(pattern.replace("#", "Date").replace("$", amount_title).replace("SHOP", "Payee"))
+  rows.push(pattern.replace("#", "2026-11-03").replace("$", amount_cells(0, layout)))
+  if above.find_where(stray => stray is :line(_, _)) is some(at) {
+    expect refusal(rows.join("\n"), positive).starts_with("line {at + 1}: it's above the titles")
+  } else {
+    expect summary(rows.join("\n")) == ["2026-11-03 SHOP 0.00"]
+  }
+}
+
+test "a line above the titles is named, whatever else is wrong with it or the file" {
+  (line, titles) = each(
+    ("2026-11-01,AIRLINE,900,5", "Debit,Credit"),
+    ("2026-11-01,AIRLINE,n/a,5", "Debit,Credit"),
+    ("2026-11-01,AIRLINE,900", "Amount,Debit,Credit"),
+    ("2026-11-01,AIRLINE,900,", "Transaction Amount,Billing Amount"),
+    ("2026-11-01,AIRLINE,900,too,many", "Amount"),
+  )
+  expect refusal("{line}\nDate,Description,{titles}\n{each("", "Total")}").starts_with("line 1: ")
+}
+
 test "a payment or a refund that the file marks isn't read as a purchase" {
   (titles, cells) = each(
     ("Amount,Debit/Credit", ["50,D", "100,C", "10,C"]),
