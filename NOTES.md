@@ -45,6 +45,7 @@
 - A month is a statement, and not a calendar month. A statement stays whole, under the month of its last line.
 - A statement's total is the sum of its lines, including payments and refunds.
 - One row that can't be read, such as a footer with a total, refuses the whole file, with its line number.
+- For a row above the titles, an amount column is any that has the title of an amount, a debit or a credit, even if the file's amounts come from another.
 - A description with a line break that's followed by a date refuses the file, with the line where its row starts. So do quotes in any column that join lines which would each be a whole row, with a date and an amount. Other line breaks inside quotes load.
 - A file is UTF-8, or else Latin-1. Its titles and the names of its months are in English, and a year of two digits is in this century.
 - An amount has at most two places, and is less than ten billion. `1,234` is a whole number, and `1.234` is refused.

@@ -38,6 +38,7 @@ A rule matches a line that has all of its words and one of its amounts. The rule
 - **A closing-day fare.** If two statements each have the same fare on closing day, it counts once when they share a month. It also moves with the other lines, and so counts once, when the second statement was downloaded early too.
 - **An unmarked file whose credits lead by three** or more is read with every sign reversed. Load it with `--purchases`.
 - **A returned payment that's a file's only Payment** is read as a credit, if the file's purchases are positive.
+- **Rows above the titles** are skipped, as an account number should be, unless one has a date in the titles' date column and an amount in an amount column. That refuses the file, with the first such line's number. So an earlier section whose columns are in another order is skipped, with no warning.
 - **A two-digit year that comes first** is taken for the day, so `26-12-03` is 26 December 2003.
 - **An older version of the program** refuses a book that has a corrected line. One from before cards refuses any book that this one has saved.
 

@@ -59,6 +59,10 @@ pub fn read(file: [u8], hints: Hints = Hints {}) -> List<Entry> {
   rows = rows_of(text, separator)
   for index, row in rows {
     header = header_in(row) else continue
+    if rows[..index].first_where(each => each.has_date_and_amount(header)) is some(stray) {
+      fail stray.problem("it's above the titles: move them to the top")
+    }
+
     below = rows[index + 1..]
     if below.first_where(each => each.joins_rows(header, "{Char(separator)}")) is some(joined) {
       fail joined.problem("a quote joins it to the next row: remove the stray quotes")
@@ -104,6 +108,17 @@ fn Row.is_entry(self, header: Header) -> Bool {
   if @cells.size < header.row.cells.size { return false }
   _ = @amount(header.amounts) catch Unreadable(_) { return false }
   is_date(@cells[header.date])
+}
+
+// Tells a line from a heading, such as an account number. The row may have any number of cells.
+fn Row.has_date_and_amount(self, header: Header) -> Bool {
+  if not is_date(@cells.get(header.date) else return false) { return false }
+  columns = header.row.columns_where(
+    title => amount_titles.has(title) or debit_titles.has(title) or credit_titles.has(title)
+  )
+  columns.any(
+    column => @cells.get(column) is some(cell) and money.parse(cut_mark(cell).0) is not none
+  )
 }
 
 fn is_date(text: Str) -> Bool {
@@ -219,11 +234,10 @@ fn dates_in(rows: [Row], column: Size, given: dates.Order?) -> List<Date> {
 fn Row.amount(self, columns: AmountColumns) -> Written {
   match columns {
     :one(column, mark_columns) => {
-      cell = @cells[column]
-      if cell.strip_suffix("CR") is some(number) { return @written(number, :credit) }
-      if cell.strip_suffix("DR") is some(number) { return @written(number, :debit) }
+      (number, own_mark) = cut_mark(@cells[column])
+      if own_mark is not :unmarked { return @written(number, own_mark) }
       marks = mark_columns.map(other => signs.mark_of(@cells[other].lower_ascii()))
-      @written(cell, marks.first_where(mark => mark is not :unmarked) else :unmarked)
+      @written(number, marks.first_where(mark => mark is not :unmarked) else :unmarked)
     }
     :two(debit_column, credit_column) => {
       (debit, credit) = (@cells[debit_column], @cells[credit_column])
@@ -238,6 +252,13 @@ fn Row.amount(self, columns: AmountColumns) -> Written {
       @written(debit, :debit)
     }
   }
+}
+
+// Separates an amount from any CR or DR that follows it.
+fn cut_mark(cell: Str) -> (Str, signs.Mark) {
+  if cell.strip_suffix("CR") is some(number) { return (number, :credit) }
+  if cell.strip_suffix("DR") is some(number) { return (number, :debit) }
+  (cell, :unmarked)
 }
 
 fn Row.written(self, cell: Str, mark: signs.Mark) -> Written {
