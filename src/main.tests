@@ -4,6 +4,7 @@ import server/scenarios {
   CommandResult, check_all_or_nothing, check_concurrent, HostProcess, becomes_true, run_command,
   start_command,
 }
+import tasks
 import ./samples
 import ./screen { escape, left, up }
 
@@ -499,5 +500,50 @@ test "a correction is saved, and neither the full statement nor the early one re
     expect load_rows(early).starts_with("Added 0 lines.")
     expect printed()
       == "Category 2026-11 Eating out 47.50 = Spending 47.50 Undecided 56.00 = Statement total 103.50"
+  })
+}
+
+const three_lines: List<Str> = ["11-03,SHOP,10.00", "11-04,CAFE,20.00", "11-05,FUEL,30.00"]
+const december_lines: List<Str> = ["12-03,SHOP,1.00", "12-04,CAFE,2.00", "12-05,FUEL,3.00"]
+
+fn rename_folder(from: Path, to: Path) {
+  scenarios.main_host().run_function(() => io.rename(from, to) catch e { panic("{e}") })
+}
+
+// Leaves a copy under the book's name, so that a lock on the old folder keeps nobody out.
+fn replace_folder(old_name: Path) {
+  saved = scenarios.read_file("book/book.json") else panic("it wasn't saved")
+  rename_folder("book", old_name)
+  scenarios.write_file("book/book.json", saved)
+}
+
+test "a month that's loaded into a replaced folder isn't wiped out" with scenarios {
+  with_machine(() => {
+    _ = load_rows(three_lines)
+    first = start("", "SHOP")
+    replace_folder("old")
+    expect load_rows(december_lines) == "Added 3 lines."
+    press(first, "1\r", "NOT SAVED")
+    press(first, "", "another window")
+    expect quit(first) == 1 and saved_months() == ["2026-11: 3 for 60.00", "2026-12: 3 for 6.00"]
+  })
+}
+
+test "a save that's tried again leaves a new book alone, and waits for its own" with scenarios {
+  with_machine(() => {
+    _ = load_rows(three_lines)
+    first = start("", "SHOP")
+    rename_folder("book", "old")
+    press(first, "1\r", "NOT SAVED")
+    if each(true, false) {
+      expect load_rows(december_lines) == "Added 3 lines."
+      _ = tasks.sleep(5s)
+      expect saved_months() == ["2026-12: 3 for 6.00"] and text_of(first).contains("NOT SAVED")
+      rename_folder("book", "new")
+    }
+
+    rename_folder("old", "book")
+    expect becomes_true(5s, () => not text_of(first).contains("NOT SAVED"))
+    expect printed().contains("Groceries 10.00") and quit(first) == 0
   })
 }
