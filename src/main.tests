@@ -4,6 +4,7 @@ import server/scenarios {
   CommandResult, check_all_or_nothing, check_concurrent, HostProcess, becomes_true, run_command,
   start_command,
 }
+import sim
 import tasks
 import ./samples
 import ./screen { escape, left, up }
@@ -545,5 +546,69 @@ test "a save that's tried again leaves a new book alone, and waits for its own" 
     rename_folder("old", "book")
     expect becomes_true(5s, () => not text_of(first).contains("NOT SAVED"))
     expect printed().contains("Groceries 10.00") and quit(first) == 0
+  })
+}
+
+// Returns each line and each choice that's saved.
+fn saved_work() -> Set<(statement.Entry, book.Choice)> {
+  ledger = book_file.decode(scenarios.read_file("book/book.json") else return Set())
+  Set.of(ledger.lines.flat_map(line => [
+    (line.entry, book.Choice.unmade),
+    (line.entry, line.choice),
+  ]))
+}
+
+type Mishap = nothing | replaced | moved_away
+type Step = open_window | load | file(window: Size) | quit(window: Size)
+
+// Lines are only added and filed, so whatever is missing after a step was saved over.
+test "wherever the folder goes, no copy saves over another's work" (steps: [(Mishap, Step); 6])
+    with scenarios {
+  with_machine(() => {
+    var windows: List<HostProcess> = [start("december.csv", "SHELL")]
+    for at, (mishap, step) in steps {
+      day = (at + 1).zero_pad(2)
+      if scenarios.read_file("book/book.json") is not none {
+        if mishap is :replaced { replace_folder("old{day}") }
+        if mishap is :moved_away { rename_folder("book", "old{day}") }
+      }
+
+      work = saved_work()
+      scenarios.write_file("{day}.csv", "Date,Description,Amount\n2026-11-{day},SHOP,{day} DR")
+      match step {
+        :open_window => windows.push(start_command("--book book {day}.csv", has_terminal: true))
+        :load => _ = run_command("--book book {day}.csv --table")
+        :file(window) => windows[window % windows.size].type_text("1{escape}")
+        :quit(window) => windows[window % windows.size].type_text("q")
+      }
+
+      _ = tasks.sleep(300ms)
+      expect saved_work().has_all(work)
+      settled = saved_work()
+      _ = tasks.sleep(time_between_retries)
+      expect saved_work().has_all(settled)
+    }
+
+    for window in windows { window.signal(:kill) }
+  })
+}
+
+test "a folder that's replaced in the middle of a save isn't saved over" with scenarios {
+  with_machine(() => {
+    _ = load_rows(three_lines)
+    first = start("", "SHOP")
+    operation = each(1..=40)
+    (_, loaded) = sim.pause_at_file_operation(
+      operation,
+      1m,
+      () => quit(first, "1\rq"),
+      _ => {
+        replace_folder("old")
+        load_rows(december_lines)
+      },
+    )
+
+    if operation == 40 { expect loaded is none }  // So no operation was left out.
+    if loaded is not none { expect saved_months().has("2026-12: 3 for 6.00") }
   })
 }
