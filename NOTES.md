@@ -21,6 +21,7 @@
 15. The view never changes where a line is filed, or what a rule or a refund does.
 16. Correcting a line changes no other line's amount, card or month, no choice of mine for another line, and no rule.
 17. Undoing a correction brings back the line exactly as it was, with its split.
+18. No copy of the program ever saves over work that another copy saved and it hasn't seen.
 
 ## Other rules
 **Corrections**
@@ -87,7 +88,8 @@
 - Categories can be added and renamed, but not removed. Only the first ten have keys, and two can't have names that differ only in case.
 - The book doesn't remember that a line was removed, so a file that has it brings it back.
 - After a line is removed, the next one is selected. If a removal leaves the month with no lines on any card, the book's latest month is shown. If the card that's shown disappears, all cards are. An empty book shows no month.
-- A book that was edited by hand only has to add up. An edit that's made while the program is running is overwritten at the next change.
+- A book that was edited by hand only has to add up.
 - Undo goes back to the start of the session, after its statement was loaded.
 - Only one copy of the program can have a book open, though `--table` can read it meanwhile. A damaged book is refused and left as it is.
+- A second copy does get in if the book's folder is moved or replaced. Whichever then finds that the book has changed under it leaves that alone, and its save fails. The same goes for a book that's edited or restored while the program is running. A book that has only gone missing from its folder is saved again.
 - If a save fails, the screen says NOT SAVED and the save is tried again every two seconds. If it still fails on quitting, those changes are lost, and the program says so and exits with 1.

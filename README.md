@@ -12,6 +12,8 @@ Build it with `stet release -o out/spending`, and give it the CSV file that your
 
 Your lines, choices and rules are the *book*, which is saved after every change. Without `--book`, it's in ~/.local/share/spending.
 
+If the book is changed from outside while the screen is open, as when its folder is restored and another window loads into it, the screen says NOT SAVED and leaves that work alone. Quit and start again to see it. Your unsaved changes are then lost.
+
 The file needs a row of titles, with a date, a description, and either an amount or a debit and a credit. If its dates could be day-first or month-first, the program asks you to add `--dates`. If it doesn't mark its debits, the sign that most lines have is taken to mean a purchase, if it leads by at least three lines. Otherwise the program asks you to add `--purchases positive` or `negative`. A statement goes under the month of its last line, unless you add `--month 2026-12`.
 
 You can load a download from mid-cycle, and the full statement later. Lines that went under another month move to the statement's, with your choices and refund links. If the lines that match all fall on one date, they may be separate fares on closing day, so they're added again, with a warning. So is a line whose amount has changed, as by a tip. Remove the extra line with `X`.

@@ -16,6 +16,7 @@ import ./book_file
 import ./cards { CardName, CardView }
 import ./dates
 import ./intake
+import ./seen { Seen }
 import ./signs
 import ./spending
 import ./statement
@@ -47,8 +48,12 @@ Options is cli.Cli {
 const time_to_stop = 5s
 const time_between_retries = 2s
 
+// How long a save waits for another copy's to finish. The screen doesn't respond meanwhile.
+const time_for_turn = 1s
+
 // Nothing else writes the book, or tells the app that it's saved.
-claim never uses files except [files.read, lock_book, save]
+claim never uses files except [files.read, lock_book, replace_file]
+claim never uses replace_file except [save]
 claim never uses App.mark_saved except [try_to_save]
 
 type Failure { message: Text }
@@ -83,17 +88,43 @@ fn load(folder: Path) -> Book {
     fail Failure { message: "can't read the book: {e}" }
   }
 
+  Seen.keep_only(seen.version_of(bytes))
   book_file.decode(bytes) catch e { fail Failure { message: "book.json is damaged: {e.reason}" } }
 }
 
 fn save(folder: Path, ledger: Book) {
   claim if succeeds {
-    any io.save_private(_, bytes) returned _ { bytes == book_file.encode(ledger).bytes }
+    any replace_file(_, bytes) returned _ { bytes == book_file.encode(ledger).bytes }
   }
 
-  io.save_private("{folder}/book.json", book_file.encode(ledger)) catch e {
+  replace_file(folder, book_file.encode(ledger))
+}
+
+fn replace_file(folder: Path, bytes: [u8]) {
+  claim if succeeds { io.update_private returned _ }
+
+  var has_begun = false
+  io.update_private("{folder}/book.json", wait: time_for_turn, found => {
+    claim if succeeds { result == bytes }
+
+    // It's only put in place of a version that this copy has seen.
+    claim if succeeds and found is some(saved) {
+      last Seen.has(asked) returned true and asked == seen.version_of(saved)
+    }
+
+    if found is some(saved) and not Seen.has(seen.version_of(saved)) {
+      fail Failure { message: "can't save the book: it was changed in another window, or by hand" }
+    }
+
+    has_begun = true
+    bytes
+  }) catch io.Error(e) {
+    // The new file may be in place, and the next try mustn't take it for another copy's work.
+    if has_begun { Seen.add(seen.version_of(bytes)) }
     fail Failure { message: "can't save the book: {e}" }
   }
+
+  Seen.keep_only(seen.version_of(bytes))
 }
 
 // Returns the card that a statement is for, as the book spells it.
@@ -227,7 +258,7 @@ fn run(options: Options) -> u8 {
 
 fn main() -> u8 {
   options = cli.read<Options>("spending") catch e { return cli.report(e) }
-  run(options) catch failure {
+  with Seen = seen.Versions.new() { run(options) } catch failure {
     io.report(1, "spending: {system.unquoted_line(failure.message)}")
   }
 }

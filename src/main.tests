@@ -549,6 +549,51 @@ test "a save that's tried again leaves a new book alone, and waits for its own" 
   })
 }
 
+test "a save is tried again, even if it failed with its file in place" with scenarios {
+  with_machine(() => {
+    _ = load_rows(three_lines)
+    program = start("", "SHOP")
+    scenarios.set_disk_fault(:error_after(each(0, 1)))
+    press(program, "1\r", "NOT SAVED")
+    press(program, "2\r", "Filed 30.00")
+    scenarios.set_disk_fault(:ok)
+    expect becomes_true(5s, () => not text_of(program).contains("NOT SAVED"))
+    expect printed().contains("= Spending 30.00") and quit(program) == 0
+  })
+}
+
+test "a book that's put back as it was earlier is left alone, and a missing one is saved again"
+    with scenarios {
+  with_machine(() => {
+    _ = load_rows(three_lines)
+    earlier = scenarios.read_file("book/book.json") else panic("it wasn't saved")
+    program = start("", "SHOP")
+    press(program, "1\r", "Filed 10.00")
+    scenarios.write_file("book/book.json", earlier)
+    press(program, "2\r", "NOT SAVED")
+    expect scenarios.read_file("book/book.json") == earlier
+
+    scenarios.remove_file("book/book.json")
+    expect quit(program) == 0 and printed().contains("= Spending 30.00")
+  })
+}
+
+test "another window's choice is left alone, even if this one once tried to save the same"
+    with scenarios {
+  with_machine(() => {
+    _ = load_rows(three_lines)
+    first = start("", "SHOP")
+    replace_folder("old")
+    second = start("", "SHOP")
+    press(second, "2", "Make it a rule?")
+    press(second, escape, "20.00  CAFE")
+    press(first, "1", "NOT SAVED")
+    press(first, "\r2\r", "Filed 30.00")
+    expect quit(second, "{up}1\x03") == 130
+    expect quit(first) == 1 and printed().contains("Groceries 10.00 = Spending 10.00")
+  })
+}
+
 // Returns each line and each choice that's saved.
 fn saved_work() -> Set<(statement.Entry, book.Choice)> {
   ledger = book_file.decode(scenarios.read_file("book/book.json") else return Set())
