@@ -51,3 +51,56 @@ test "a field that isn't an amount is refused, and the split stays open" {
   _ = screen.press("{up.repeat(3)}\x7f{to_home}\r")
   expect screen.state.book.lines[0].choice == :filed([part(groceries, 1.23), part(home, 1498.77)])
 }
+
+table Keys | text: Str {
+  zero     | "0"
+  one      | "1"
+  cents    | "45"
+  hundreds | "200"
+  comma    | ","
+  point    | "."
+}
+
+type Field = List<Keys> where it.size <= 4
+
+// Returns what the text comes to in a correction, but with a blank or a zero as nothing.
+fn as_corrected(text: Str) -> Amount? {
+  var screen = Screen.new(book_of([("SHOP", 9.99)]))
+  is_refused = screen.press("e{text}\r").contains("Correct the amount")
+  if not is_refused { return screen.state.book.lines[0].entry.amount }
+  is_zero = screen.state.notice.contains("more than zero") and text.trim_chars(zeros).is_empty()
+  if text.is_empty() or is_zero { 0 } else { none }
+}
+
+const zeros = ascii_set("0.,")
+
+test "a split is saved with just what was typed, and the rest where it's put, or else it isn't" (
+  fields: [Field; 2],
+  is_credit: Bool,
+) {
+  (whole, sign) = (Amount(2_000_000), if is_credit { -1 } else { 1 })
+  var screen = Screen.new(book_of([("SHOP", whole * sign)]))
+  _ = screen.press("s")
+  typed = fields.map(field => field.map(keys => keys.text).join("")) + [""]
+  for at, text in typed {
+    name = copy screen.state.book.categories[at + 1]
+    expect screen.press(text).contains("{name} {text}_")
+    _ = screen.press(down)
+  }
+
+  last = each(0..typed.size)
+  _ = screen.press("{up.repeat(typed.size - last)}\r")
+  var sizes = typed.filter_map(text => as_corrected(text))
+  are_amounts = sizes.size == typed.size
+  if are_amounts and typed[last].is_empty() and sizes.sum() < whole {
+    sizes[last] = whole - sizes.sum()
+  }
+
+  if are_amounts and sizes.sum() == whole {
+    split = List.filled_by(sizes.size, at => part(at + 1, sizes[at] * sign))
+    expect screen.state.book.lines[0].choice == :filed(split.filter(each => each.amount != 0))
+  } else {
+    expect not screen.state.has_unsaved_changes and not screen.state.notice.is_empty()
+    expect screen.state.dialog is :split(draft) and draft.typed[1..=typed.size] == typed
+  }
+}

@@ -18,6 +18,9 @@ pub fn SplitDraft.new(ledger: Book, line: Line) -> SplitDraft {
 
 // Ignores a key that wouldn't leave an amount, such as a third digit of cents.
 pub fn SplitDraft.type_char(edit self, category: Category, char: Char) {
+  // No key is dropped.
+  claim @typed[category] == "{(old @typed)[category]}{char}"
+
   longer = "{@typed[category]}{char}"
   if size_of(longer) is not none { @typed[category] = longer }
 }
