@@ -22,6 +22,7 @@
 16. Correcting a line changes no other line's amount, card or month, no choice of mine for another line, and no rule.
 17. Undoing a correction brings back the line exactly as it was, with its split.
 18. No copy of the program ever saves over work that another copy saved and it hasn't seen.
+19. A split is saved with just the amounts that I typed, and the rest where I put it, or else it isn't saved.
 
 ## Other rules
 **Corrections**
@@ -32,6 +33,10 @@
 - If a book was edited to give a split both positive and negative parts, its line has to be filed again before it can be corrected.
 - The book remembers every amount that a line has had, and a file's line matches it at any of them. As many of the file's lines are matched as can be, one for one. The lines of the statement's month go first, then those that the file has at their present amount, then those loaded last.
 - If a file has both a line's present amount and an old one, and only one can be matched, the old one is added. An amount that the line never had is added with the usual warning.
+
+**Splits**
+- A split's field keeps every digit, comma and point, and takes no other character. It's read as a correction's amount is, except that a blank or a zero leaves its category out. A point alone isn't an amount.
+- Enter gives the rest to the selected category, if its field is blank. If any field isn't an amount, the notice names its category and says why, nothing is filled in or saved, and the split stays open.
 
 **Cards**
 - A name's letters and digits may be of any script. Accents count, so `Credit` and `Crédit` are two cards.

@@ -213,12 +213,19 @@ pub fn App.edit_split(edit self, apply: fn(edit SplitDraft)) {
   if edit @dialog is :split(draft) { apply(edit draft) }
 }
 
-// Gives any rest to that category. If the split still doesn't add up, its dialog stays open.
+// Gives any rest to that category. If a field isn't an amount, or the split still doesn't add up,
+// its dialog stays open.
 pub fn App.finish_split(edit self, category: Category) {
   id = @selected_line() else return
   if edit @dialog is :split(draft) {
-    draft.fill(category)
-    split = draft.parts()
+    split = {
+      draft.fill(category)
+      draft.parts()
+    } catch field {
+      @notice = "{@book.categories[field.category]}: {field.reason.message}"
+      return
+    }
+
     @file(id, split)
   }
 }

@@ -1,6 +1,7 @@
 // Asks how much of the selected line goes to each category.
 import extra/term_ui as ui
 import ./app { App }
+import ./book { Book }
 import ./money
 import ./parts { Category }
 import ./split_draft { SplitDraft }
@@ -21,7 +22,7 @@ pub fn show(edit state: App) {
     })
 
     ui.separator()
-    rest_of(draft)
+    rest_of(draft, state.book)
     category = order[state.dialog_row]
     state.edit_split((edit edited) => type_amount(edit edited, category))
     if ui.is_pressed(:enter, help: "rest here, and finish") { state.finish_split(category) }
@@ -30,8 +31,12 @@ pub fn show(edit state: App) {
   })
 }
 
-fn rest_of(draft: SplitDraft) {
-  rest = draft.rest()
+fn rest_of(draft: SplitDraft, ledger: Book) {
+  rest = draft.rest() catch field {
+    name = ledger.categories[field.category]
+    return ui.label("That isn't an amount, under {name}.", style: styles.warning)
+  }
+
   if rest < 0 {
     return ui.label("That's {money.show(-rest)} too much.", style: styles.warning)
   }
@@ -44,10 +49,9 @@ fn rest_of(draft: SplitDraft) {
 }
 
 fn type_amount(edit draft: SplitDraft, category: Category) {
-  for char in "0123456789.".chars {
+  for char in "0123456789.,".chars {
     if ui.is_pressed(:char(char)) { draft.type_char(category, char) }
   }
 
-  if ui.is_pressed(:char(',')) { draft.type_char(category, '.') }
   if ui.is_pressed(:backspace) { draft.erase_char(category) }
 }

@@ -18,10 +18,13 @@ test "a split that's a cent out isn't taken" {
   expect screen.state.book.lines[0].choice == :unmade
 }
 
-test "only an amount can be typed" {
+test "only digits, commas and points can be typed, and each is shown" {
   var screen = Screen.new(book_of([("COSTCO", 20)]))
-  expect screen.press("s.1.25-x").contains("Groceries .12_")
-  expect screen.press("{down}{"9".repeat(30)}").contains("Eating out 9999999999_")
+  shown = screen.press("s.1.25-x")
+  expect shown.contains("Groceries .1.25_") and shown.contains("isn't an amount, under Groceries.")
+  huge = "9".repeat(30)
+  expect screen.press("{"\x7f".repeat(5)}{down}{huge}").contains("Eating out {huge}_")
+  expect screen.press("\r").contains("Eating out: An amount must be more than zero, and less than")
 }
 
 test "a credit is split without typing its sign, and a split can be edited" {

@@ -6,6 +6,9 @@ import ./parts { Category, Part }
 // `typed` has a text for each category. It has no sign, even if the line is a credit.
 pub type SplitDraft { amount: Amount, pub readonly typed: List<Text> }
 
+// What's typed for the category isn't an amount.
+pub data BadField { category: Category, reason: money.Mistyped }
+
 // Starts from the line's own split, if it has one.
 pub fn SplitDraft.new(ledger: Book, line: Line) -> SplitDraft {
   var typed = List.filled(ledger.categories.size, Text())
@@ -16,21 +19,20 @@ pub fn SplitDraft.new(ledger: Book, line: Line) -> SplitDraft {
   SplitDraft { amount: line.entry.amount, typed }
 }
 
-// Ignores a key that wouldn't leave an amount, such as a third digit of cents.
 pub fn SplitDraft.type_char(edit self, category: Category, char: Char) {
-  // No key is dropped.
+  // No key is dropped, even if it leaves no amount. A later key may make it one.
   claim @typed[category] == "{(old @typed)[category]}{char}"
 
-  longer = "{@typed[category]}{char}"
-  if size_of(longer) is not none { @typed[category] = longer }
+  @typed[category].push_char(char)
 }
 
 pub fn SplitDraft.erase_char(edit self, category: Category) { _ = @typed[category].pop() }
 
-fn size_of(typed: Str) -> Amount? { money.parse("0{typed}") }
-
+// A field is read as a correction is, except that it may be blank or zero.
 fn SplitDraft.size_in(self, category: Category) -> Amount {
-  size_of(@typed[category]) else panic("type_char only keeps amounts")
+  typed = @typed[category]
+  if typed.is_empty() or money.parse(typed) == 0 { return 0 }
+  money.parse_magnitude(typed) catch reason { fail BadField { category, reason } }
 }
 
 // Returns what hasn't been given to a category. It's negative if too much has.
