@@ -164,7 +164,7 @@ test "the table can be printed, for every month or for one" with scenarios {
 }
 
 // Loads a statement, and returns the notice.
-fn notice_for(file: Str, options: Str = "") -> Text {
+fn notice_for(file: [u8], options: Str = "") -> Text {
   scenarios.write_file("statement.csv", file)
   result = run_command("--book book statement.csv --table {options}")
   expect result.exit_code == 0
@@ -655,5 +655,47 @@ test "a folder that's replaced in the middle of a save isn't saved over" with sc
 
     if operation == 40 { expect loaded is none }  // So no operation was left out.
     if loaded is not none { expect saved_months().has("2026-12: 3 for 6.00") }
+  })
+}
+
+const positive = "--purchases positive"
+
+// Returns the three lines as a file, with other bytes for one name.
+fn file_with(name: Str, bytes: [u8]) -> List<u8> {
+  rows = three_lines.map(row => "2026-{row}\n").join("")
+  "Date,Description,Amount\n{rows}".bytes.replace(name, bytes)
+}
+
+test "a name that's cut inside a letter doesn't make another line count twice" with scenarios {
+  with_machine(() => {
+    early = file_with("CAFE", "CAFÉ")
+    later = concat([early, "2026-11-06,BOULANGERIE P", [0xc3], ",5.00\n"])
+    _ = notice_for(early, positive)
+    expect notice_for(later, positive) == "Added 1 line. 3 lines were already in the book."
+    expect notice_for(later, positive) == "Added 0 lines. 4 lines were already in the book."
+    expect saved_months() == ["2026-11: 4 for 65.00"]
+  })
+}
+
+// As it was saved when a file that wasn't UTF-8 was read as Latin-1.
+const latin1_book = """
+  \{"categories": ["Card payment"], "rules": [], "lines": [
+    \{"month": "2026-11", "date": "2026-11-03", "description": "JOE\u{92}S", "amount": 10.00},
+    \{"month": "2026-11", "date": "2026-11-04", "description": "CAFE", "amount": 20.00},
+    \{"month": "2026-11", "date": "2026-11-05", "description": "FUEL", "amount": 30.00}]}
+  """
+
+test "a curly apostrophe is the same in UTF-8, in Windows-1252 and in an old book" with scenarios {
+  with_machine(() => {
+    files = [file_with("SHOP", "JOE’S"), file_with("SHOP", concat(["JOE", [0x92], "S"]))]
+    if each(true, false) {
+      _ = notice_for(files[each(0, 1)], positive)
+    } else {
+      scenarios.write_file("book/book.json", latin1_book)
+    }
+
+    expect notice_for(files[each(0, 1)], positive)
+      == "Added 0 lines. 3 lines were already in the book."
+    expect saved_months() == ["2026-11: 3 for 60.00"] and quit(start("", "10.00  JOE’S")) == 0
   })
 }
