@@ -23,6 +23,7 @@
 17. Undoing a correction brings back the line exactly as it was, with its split.
 18. No copy of the program ever saves over work that another copy saved and it hasn't seen.
 19. A split is saved with just the amounts that I typed, and the rest where I put it, or else it isn't saved.
+20. A row's description reads the same, whatever the file's other rows hold.
 
 ## Other rules
 **Corrections**
@@ -53,7 +54,8 @@
 - One row that can't be read, such as a footer with a total, refuses the whole file, with its line number.
 - For a row above the titles, an amount column is any that has the title of an amount, a debit or a credit, even if the file's amounts come from another.
 - A description with a line break that's followed by a date refuses the file, with the line where its row starts. So do quotes in any column that join lines which would each be a whole row, with a date and an amount. Other line breaks inside quotes load.
-- A file is UTF-8, or else Latin-1. Its titles and the names of its months are in English, and a year of two digits is in this century.
+- Each row is UTF-8 if all of its cells are valid, and otherwise Windows-1252, whose five unused bytes load too. A control character from U+0080 to U+009F is taken for the Windows-1252 character of that number, even in UTF-8 and in a saved book. So U+0092 is always a curly apostrophe.
+- A file's titles and the names of its months are in English, and a year of two digits is in this century.
 - An amount has at most two places, and is less than ten billion. `1,234` is a whole number, and `1.234` is refused.
 - A description comes from Description, Transaction Description, Merchant, Merchant Name, Payee, Details, Name or Memo, whichever is first in this list.
 - Amounts come from debit and credit columns if there are both, and otherwise from Billing Amount or Billed Amount, then Amount, then Transaction Amount. If two columns have that title, as `Amount (JPY)` and `Amount (USD)` do, the file is refused unless the later one is blank or the same on every line.

@@ -41,6 +41,7 @@ A rule matches a line that has all of its words and one of its amounts. The rule
 - **An unmarked file whose credits lead by three** or more is read with every sign reversed. Load it with `--purchases`.
 - **A returned payment that's a file's only Payment** is read as a credit, if the file's purchases are positive.
 - **Rows above the titles** are skipped, as an account number should be, unless one has a date in the titles' date column and an amount in an amount column. That refuses the file, with the first such line's number. So an earlier section whose columns are in another order is skipped, with no warning.
+- **Other encodings.** Each row is read as UTF-8 if it's valid, and otherwise as Windows-1252. UTF-16 is refused. In any other encoding, such as Mac Roman or Shift JIS, a name that isn't plain ASCII comes out wrong, and its line counts twice if you also load it in another. The same goes for a UTF-8 row that's itself cut inside a letter, and for a Windows-1252 row that happens to be valid UTF-8, as `JOSÉ’S` is.
 - **A two-digit year that comes first** is taken for the day, so `26-12-03` is 26 December 2003.
 - **An older version of the program** refuses a book that has a corrected line. One from before cards refuses any book that this one has saved.
 

@@ -4,6 +4,7 @@ import json { Json }
 import time { Date, YearMonth }
 import ./book { Book, Categories, Line, LineId }
 import ./cards { CardName }
+import ./encoding
 import ./money { Amount }
 import ./parts { Part }
 import ./rules { Rule }
@@ -62,7 +63,8 @@ pub fn decode(bytes: [u8]) -> Book {
   for line in saved.lines {
     card = cards.named(known, line.card) else line.card
     known.push_unique(card)
-    entry = Entry { date: line.date, description: line.description, amount: line.amount }
+    description = encoding.mend(line.description)
+    entry = Entry { date: line.date, description, amount: line.amount }
     ledger.add_line(line.month, entry, card, line.old_amounts else [])
   }
 

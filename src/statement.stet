@@ -2,11 +2,12 @@
 import csv
 import time { Date }
 import ./dates
+import ./encoding
 import ./money { Amount }
 import ./signs { Sign, Written }
 
 // One line of a statement.
-pub data Entry { date: Date, description: Text, amount: Amount }
+pub data Entry { date: Date, description: encoding.Mended, amount: Amount }
 
 // What the user has said about the file. Whatever they left out is worked out from its lines.
 pub data Hints { dates: dates.Order? = none, purchases: Sign? = none }
@@ -50,11 +51,13 @@ const credit_titles = ["credit", "credit amount", "credits", "money in", "paid i
 const type_titles = ["transaction type", "type"]
 const title_separators = ascii_set("/-_ ")
 const line_breaks = ascii_set("\r\n")
+const byte_order_mark = "\u{feff}"
 
 // Returns every line of the statement, or fails. It never skips one that it can't read, since the
 // total would then be wrong.
 pub fn read(file: [u8], hints: Hints = Hints {}) -> List<Entry> {
-  text = if file.utf8() is some(utf8) { copy utf8 } else { Text.from_latin1(file) }
+  // Latin-1 keeps every byte, so that each row can be decoded by itself once it's been found.
+  text = Text.from_latin1(file.strip_prefix(byte_order_mark) else file)
   separator = csv.guess_separator(text)
   rows = rows_of(text, separator)
   for index, row in rows {
@@ -79,7 +82,7 @@ fn rows_of(text: Str, separator: csv.Separator) -> List<Row> {
   repaired = csv.repair(text, separator, leniency)
   var reader = csv.reader(repaired, separator), rows = List<Row>()
   while (reader.next() catch e { fail Unreadable { reason: "{e}" } }) {
-    row = Row.new(reader.line, reader.row)
+    row = Row.new(reader.line, encoding.decode_row(reader.row))
     if row.cells.any(cell => not cell.is_empty()) { rows.push(row) }
   }
 

@@ -107,7 +107,11 @@ test "every line of a statement is read, once" (first: Charge, rest: List<Charge
     date = Date { year: 2026, month: 12, day: charge.day }
     for _ in 0..if charge.is_repeated { 2 } else { 1 } {
       file += "{date},\"{charge.name.replace("\"", "\"\"")}\",{amount_cells(charge.amount, layout)}\n"
-      expected.push(Entry { date, description: charge.name.trim(), amount: charge.amount })
+      expected.push(Entry {
+        date,
+        description: encoding.mend(charge.name.trim()),
+        amount: charge.amount,
+      })
     }
   }
 
