@@ -96,6 +96,7 @@
 - The book doesn't remember that a line was removed, so a file that has it brings it back.
 - After a line is removed, the next one is selected. If a removal leaves the month with no lines on any card, the book's latest month is shown. If the card that's shown disappears, all cards are. An empty book shows no month.
 - A book that was edited by hand only has to add up.
+- Mending a saved name can change its words, as from `JOE S` to `JOES`. Each rule that matched the old words then gets a copy with the new ones. A line that the rules would still put somewhere else, or leave undecided, is filed by hand where it was.
 - Undo goes back to the start of the session, after its statement was loaded.
 - Only one copy of the program can have a book open, though `--table` can read it meanwhile. A damaged book is refused and left as it is.
 - A second copy does get in if the book's folder is moved or replaced. Whichever then finds that the book has changed under it leaves that alone, and its save fails. The same goes for a book that's edited or restored while the program is running. A book that has only gone missing from its folder is saved again.

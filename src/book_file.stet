@@ -6,6 +6,7 @@ import ./book { Book, Categories, Line, LineId }
 import ./cards { CardName }
 import ./encoding
 import ./money { Amount }
+import ./old_names
 import ./parts { Part }
 import ./rules { Rule }
 import ./statement { Entry }
@@ -72,6 +73,10 @@ pub fn decode(bytes: [u8]) -> Book {
     restore_choice(edit ledger, id, line) catch refusal {
       fail Damaged { reason: "lines[{id}]: {refusal.message}" }
     }
+  }
+
+  old_names.keep_filing(edit ledger, saved.lines.map(line => line.description[..])) catch refusal {
+    panic("the book had already taken those rules: {refusal.message}")
   }
 
   ledger
