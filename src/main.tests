@@ -699,3 +699,15 @@ test "a curly apostrophe is the same in UTF-8, in Windows-1252 and in an old boo
     expect saved_months() == ["2026-11: 3 for 60.00"] and quit(start("", "10.00  JOE’S")) == 0
   })
 }
+
+test "a line is named for its Transaction Details, and not for the cardholder" with scenarios {
+  with_machine(() => {
+    _ = notice_for(
+      "Date,Name,Transaction Details,Amount\n2026-11-03,CARDHOLDER,CAFE,10.00",
+      positive,
+    )
+    expect saved_work().all(((entry, _)) => entry.description == "CAFE")
+    expect notice_for("Date,Transaction Details,Amount\n2026-11-03,CAFE,10.00", positive)
+      == "Added 0 lines. 1 line was already in the book."
+  })
+}
