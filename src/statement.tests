@@ -425,7 +425,8 @@ test "a line is named for its merchant, and not for the cardholder" {
   expect summary(file) == ["2026-11-03 CAFE 10.00"]
 }
 
-// Titles that only a merchant is put under. Name may be the cardholder's, and Memo a note.
+// Titles that only a merchant is put under, with the best first. Name may be the cardholder's, and
+// Memo a note.
 table Seller    | title: Str {
   description   | "Description"
   transaction   | "Transaction Description"
@@ -433,6 +434,7 @@ table Seller    | title: Str {
   merchant_name | "Merchant Name"
   payee         | "Payee"
   details       | "Details"
+  long_details  | "Transaction Details"
 }
 
 test "the merchant's column is found, whatever is beside it, in any order" {
@@ -448,6 +450,17 @@ test "the merchant's column is found, whatever is beside it, in any order" {
   (titles, cells) = (columns.map(column => column.0), columns.map(column => column.1))
   expect summary("Date,{titles.join(",")},Amount\n2026-11-03,{cells.join(",")},10")
     == ["2026-11-03 CAFE 10.00"]
+}
+
+test "of any two titles for a description, the better one is read" {
+  titles = Seller.all.map(seller => seller.title) + ["Name", "Memo"]
+  worse = each(1..titles.size)
+  better = each(0..worse)
+  (columns, cells) = each(
+    ("{titles[better]},{titles[worse]}", "CAFE,OTHER"),
+    ("{titles[worse]},{titles[better]}", "OTHER,CAFE"),
+  )
+  expect summary("Date,{columns},Amount\n2026-11-03,{cells},10") == ["2026-11-03 CAFE 10.00"]
 }
 
 test "two stray quotes don't make a purchase vanish" {
