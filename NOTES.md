@@ -57,7 +57,7 @@
 - Each row is UTF-8 if all of its cells are valid, and otherwise Windows-1252, whose five unused bytes load too. A control character from U+0080 to U+009F is taken for the Windows-1252 character of that number, even in UTF-8 and in a saved book. So U+0092 is always a curly apostrophe.
 - A file's titles and the names of its months are in English, and a year of two digits is in this century.
 - An amount has at most two places, and is less than ten billion. `1,234` is a whole number, and `1.234` is refused.
-- A description comes from Description, Transaction Description, Merchant, Merchant Name, Payee, Details, Name or Memo, whichever is first in this list.
+- A description comes from Description, Transaction Description, Merchant, Merchant Name, Payee, Details, Transaction Details, Name or Memo, whichever is first in this list.
 - Amounts come from debit and credit columns if there are both, and otherwise from Billing Amount or Billed Amount, then Amount, then Transaction Amount. If two columns have that title, as `Amount (JPY)` and `Amount (USD)` do, the file is refused unless the later one is blank or the same on every line.
 - Purchases are shown as positive. A file's sign for them is the one given by `--purchases`, or else the one that most of its marked debits have, or else the one that most of its lines have, apart from marked credits. That last sign has to lead by three lines, or the file is refused. Lines of 0.00 don't count, and a file that has only marked credits needs no sign.
 - A line is marked by a debit or a credit column, or else by the first mark that it has in this order: DR or CR on the amount itself, and then a word under a title such as Debit/Credit, in an untitled column after the amount, under Transaction Type, and under Type. A blank, or a word that's no mark, hides nothing.

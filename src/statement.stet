@@ -41,6 +41,7 @@ const description_titles = [
   "merchant name",
   "payee",
   "details",
+  "transaction details",
   "name",  // Beside any of those, this may be the cardholder.
   "memo",
 ]
