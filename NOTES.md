@@ -1,7 +1,7 @@
 # Notes
 
 ## Open questions
-- **Should a file that has a corrected line at its old amount put that amount back?** Here it doesn't. The line counts once, by rule 6, and keeps what you typed, and the notice says so. The program can't tell the early download from a full statement that disagrees with your receipt.
+None.
 
 ## What must always hold
 1. My category totals plus the undecided lines equal the statement total, to the cent.
@@ -33,6 +33,7 @@
 - A split is scaled from what it is now, so a part that was left out only comes back by undo. Odd cents go to the parts that lost most by rounding, and then to the earlier category. Card payment is the earliest, though it's listed last.
 - If a book was edited to give a split both positive and negative parts, its line has to be filed again before it can be corrected.
 - The book remembers every amount that a line has had, and a file's line matches it at any of them. As many of the file's lines are matched as can be, one for one. The lines of the statement's month go first, then those that the file has at their present amount, then those loaded last.
+- A file that has a corrected line at an old amount doesn't put that amount back, and the notice says so.
 - If a file has both a line's present amount and an old one, and only one can be matched, the old one is added. An amount that the line never had is added with the usual warning.
 
 **Splits**

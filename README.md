@@ -16,9 +16,11 @@ If the book is changed from outside while the screen is open, as when its folder
 
 The file needs a row of titles, with a date, a description, and either an amount or a debit and a credit. If its dates could be day-first or month-first, the program asks you to add `--dates`. If it doesn't mark its debits, the sign that most lines have is taken to mean a purchase, if it leads by at least three lines. Otherwise the program asks you to add `--purchases positive` or `negative`. A statement goes under the month of its last line, unless you add `--month 2026-12`.
 
-You can load a download from mid-cycle, and the full statement later. Lines that went under another month move to the statement's, with your choices and refund links. If the lines that match all fall on one date, they may be separate fares on closing day, so they're added again, with a warning. So is a line whose amount has changed, as by a tip. Remove the extra line with `X`.
+You can load a download from mid-cycle, and the full statement later. Lines that went under another month move to the statement's, with your choices and refund links. If the lines that match all fall on one date, they may be separate fares on closing day, so they're added again, with a warning, even if you corrected them. So is a line whose amount has changed, as by a tip. Remove the extra line with `X`.
 
-If you have the receipt, press `e` on the line and type its right amount, with no sign. The line keeps your choice and its refund links, and a split keeps its proportions. A file that has the line at that amount, or at any that it had before, doesn't add it again, and your amount stands. A correction is refused if a purchase would then be refunded for more than it cost.
+If you have the receipt, press `e` on the line and type its right amount, with no sign. The line keeps your choice and its refund links, and a split keeps its proportions. A file that has the line at that amount, or at any that it had before, matches it, and your amount stands. A correction is refused if a purchase would then be refunded for more than it cost.
+
+Commas and points mean the same in a split as in a correction, so `1,200` is 1,200.00 and `47,5` is 47.50. Enter gives the rest to the selected category. If a field isn't an amount, it says why, and the split stays open.
 
 If a statement went under the wrong month, load it again with `--month`. Its lines move there, and nothing is added. Without `--month`, a file that's wholly in the book changes nothing. The notice tells you when a file of more than 45 days went under calendar months, and when a statement joined a month that has earlier lines.
 
@@ -43,6 +45,7 @@ A rule matches a line that has all of its words and one of its amounts. The rule
 - **Rows above the titles** are skipped, as an account number should be, unless one has a date in the titles' date column and an amount in an amount column. That refuses the file, with the first such line's number. So an earlier section whose columns are in another order is skipped, with no warning.
 - **Other encodings.** Each row is read as UTF-8 if it's valid, and otherwise as Windows-1252. UTF-16 is refused. In any other encoding, such as Mac Roman or Shift JIS, a name that isn't plain ASCII comes out wrong, and its line counts twice if you also load it in another. The same goes for a UTF-8 row that's itself cut inside a letter, and for a Windows-1252 row that happens to be valid UTF-8, as `JOSÉ’S` is.
 - **A two-digit year that comes first** is taken for the day, so `26-12-03` is 26 December 2003.
+- **Lines that an older version misread** stay as they were saved, apart from Windows-1252 names such as `JOE’S`. Loading their file again adds them as they're read now, so remove the old ones with `X`.
 - **An older version of the program** refuses a book that has a corrected line. One from before cards refuses any book that this one has saved.
 
 ## What's proved
@@ -89,19 +92,23 @@ The proofs are about what the book does with the lines, choices and amounts that
 
 ## What's checked as it runs
 - A choice, a rule or a saved book is refused if a split doesn't add up, a category doesn't exist, or a purchase would be refunded for more than it cost. It's proved that a book never holds any of those.
+- Each save looks at the file that it would replace, and is refused unless that's a version which this copy has seen. It's proved that the check is made. Keeping track of those versions is only tested.
 - The proofs are about calls that return, and don't rule out a panic. Indexes and sums that weren't proved safe are checked, and so is that a purchase's parts can cover its refunds.
 
 ## What's only tested
-- Reading a statement, including which columns it uses, which lines are credits, and when its signs or quotes get it refused. This is tried on random files, in many layouts.
+- Reading a statement, including which columns it uses, which lines are credits, each row's encoding, and when its signs, its quotes or a line above its titles get it refused. This is tried on random files, in many layouts.
 - Cleaning up names, that a history is more than 45 days, and the warnings about a changed amount, a guessed month or a wrong card.
 - Which card `--card` picks, that a card's name is the same in any case, and the order of the cards.
 - Adding and renaming a category, which months get a column, and which lines a month lists.
 - Which of several equal lines moves, and that a new statement's matches on one date are added and not moved. This is tried on random downloads, beside a plain model.
 - That a file with corrected lines' old amounts adds none of them again, and that a second load of it changes nothing. This is tried on random files and corrections, beside a search of every way to pair the lines.
 - Reading an amount that you type for a split or a correction, and that correcting a line to the amount that it has changes nothing.
+- That a split is saved with just the amounts that you typed, and the rest where you put it. This is tried on random fields, beside what a correction makes of each.
 - Which rule is proposed, and which purchases are offered for a refund, in what order.
 - Which parts of a split each refund goes back to. This is tried on random returns, beside a plain model.
 - That each other command changes the line, rule or month that's selected. Random steps file, split, refund, correct, adopt, load, remove a line or a month, change the view, rename a card, undo and restart, and every line and each view's cells are then compared with a plain model.
 - The keys, the screen, the notices and the printed table.
 - That a saved book reads back the same, that an older one opens on Main, and that the book is saved before the screen shows a change. This includes a kill, a power loss, a full disk and two copies at once.
+- That no copy saves over another's work. This is tried on random windows and loads, while the book's folder is moved and replaced.
+- That an older book's Windows-1252 names are mended, and that each line which its rules filed stays where it was.
 - A book of 30,000 lines over ten years, with 1,000 rules, and as many lines again on a second card, whose purchases are then all corrected.

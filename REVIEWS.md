@@ -1,4 +1,5 @@
 # Reviews
+Bugs 1, 3, 7, 8 and 9 have since been fixed, and the owner has settled 4 as the program stands. Bugs 2, 5, 6 and 10 are open.
 
 ## 2027-01-07, at 1a43a52
 I ran the built program, on files and in a terminal. It has six bugs, worst first. Unless titles are shown, a file has Date, Description and Amount, and is loaded with `--purchases positive`.
