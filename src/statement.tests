@@ -513,3 +513,9 @@ test "a line break is refused if it's in a description and a date follows it" {
     expect summary("{start},\"{text}\",10,") == ["2026-11-03 {text} 10.00"]
   }
 }
+
+test "tabs and a line break in a name don't get a file refused" {
+  rows = "2026-12-01,\"\t\n\t\",\"0.00\",\n".repeat(2)
+  expect summary("Date,Description,Debit,Credit\n{rows}")
+    == ["2026-12-01  0.00", "2026-12-01  0.00"]
+}
