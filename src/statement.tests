@@ -519,3 +519,15 @@ test "tabs and a line break in a name don't get a file refused" {
   expect summary("Date,Description,Debit,Credit\n{rows}")
     == ["2026-12-01  0.00", "2026-12-01  0.00"]
 }
+
+test "the separator is the one that parts the titles, whatever the other rows hold" {
+  separators = [",", ";", "\t", "|"]
+  separator = each(separators)
+  others = each(separators.filter(other => other != separator)).repeat(each(1, 5))
+  name = each("A{others}B", "A{others}\n{others}B")
+  cell = if name.contains("\n") { "\"{name}\"" } else { copy name }
+  rows = "2026-11-03{separator}{cell}{separator}10\n".repeat(each(1, 2, 25))
+  titles = "Date{separator}Description{separator}Amount\n"
+  expect summary("{titles}{rows}").all(line => line == "2026-11-03 {name} 10.00")
+  expect refusal("{rows}{titles}").starts_with("line 1: it's above the titles")
+}
