@@ -55,6 +55,7 @@ None.
 - One row that can't be read, such as a footer with a total, refuses the whole file, with its line number.
 - For a row above the titles, an amount column is any that has the title of an amount, a debit or a credit, even if the file's amounts come from another.
 - A description with a line break that's followed by a date refuses the file, with the line where its row starts. So do quotes in any column that join lines which would each be a whole row, with a date and an amount. Other line breaks inside quotes load.
+- Cells are parted by commas, semicolons, tabs or bars, whichever gives a row of titles.
 - Each row is UTF-8 if all of its cells are valid, and otherwise Windows-1252, whose five unused bytes load too. A control character from U+0080 to U+009F is taken for the Windows-1252 character of that number, even in UTF-8 and in a saved book. So U+0092 is always a curly apostrophe.
 - A file's titles and the names of its months are in English, and a year of two digits is in this century.
 - An amount has at most two places, and is less than ten billion. `1,234` is a whole number, and `1.234` is refused.

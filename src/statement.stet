@@ -50,6 +50,7 @@ const amount_titles = ["billing amount", "billed amount", "amount", "transaction
 const debit_titles = ["debit", "debit amount", "charges", "money out", "paid out"]
 const credit_titles = ["credit", "credit amount", "credits", "money in", "paid in"]
 const type_titles = ["transaction type", "type"]
+const cell_separators: List<csv.Separator> = [',', ';', '\t', '|']
 const title_separators = ascii_set("/-_ ")
 const line_breaks = ascii_set("\r\n")
 const byte_order_mark = "\u{feff}"
@@ -59,8 +60,7 @@ const byte_order_mark = "\u{feff}"
 pub fn read(file: [u8], hints: Hints = Hints {}) -> List<Entry> {
   // Latin-1 keeps every byte, so that each row can be decoded by itself once it's been found.
   text = Text.from_latin1(file.strip_prefix(byte_order_mark) else file)
-  separator = csv.guess_separator(text)
-  rows = rows_of(text, separator)
+  (separator, rows) = split_by_titles(text)
   for index, row in rows {
     header = header_in(row) else continue
     if rows[..index].first_where(each => each.has_date_and_amount(header)) is some(stray) {
@@ -76,6 +76,17 @@ pub fn read(file: [u8], hints: Hints = Hints {}) -> List<Entry> {
   }
 
   fail Unreadable { reason: "no row has the titles Date, Description and Amount" }
+}
+
+// What the other rows hold can mislead the guess, so a separator that finds the titles comes first.
+fn split_by_titles(text: Str) -> (csv.Separator, List<Row>) {
+  guess = csv.guess_separator(text)
+  for separator in [guess] + cell_separators.filter(other => other != guess) {
+    rows = rows_of(text, separator) catch Unreadable(_) { continue }
+    if rows.any(row => header_in(row) is not none) { return (separator, rows) }
+  }
+
+  (guess, rows_of(text, guess))
 }
 
 fn rows_of(text: Str, separator: csv.Separator) -> List<Row> {
