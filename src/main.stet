@@ -46,7 +46,7 @@ Options is cli.Cli {
 
 // How long the program has to finish after a signal such as SIGTERM.
 const time_to_stop = 5s
-const time_between_retries = 2s
+pub const time_between_retries = 2s
 
 // How long a save waits for another copy's to finish. The screen doesn't respond meanwhile.
 const time_for_turn = 1s
