@@ -32,6 +32,18 @@ test "a choice can be changed, cleared and undone" {
   expect screen.state.book.value == three_lines()
 }
 
+test "x says so if there's no choice to clear, and changes nothing" {
+  ledger = samples.november_book([
+    ("03", "SHOP", 60),
+    ("04", "CAFE", 15),
+    ("05", "SHOP", 15),
+    ("09", "SHOP", -15),
+  ])
+  var screen = Screen.in_november(ledger)
+  expect screen.press("x").contains("This line has no choice of yours to clear.")
+  expect screen.state.book.value == ledger and not screen.state.has_unsaved_changes
+}
+
 test "the arrows move between months" {
   var ledger = three_lines()
   ledger.add_line(november, entry("2026-11-05", "BAKERY", 3))

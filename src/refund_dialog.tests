@@ -1,6 +1,8 @@
 import ./book { Book }
-import ./samples { amex, book_of, entry, file_under, groceries, home, november, part, visa }
-import ./screen { Screen, down, escape }
+import ./samples {
+  amex, book_of, entry, file_under, groceries, home, november, november_book, part, visa,
+}
+import ./screen { Screen, down, escape, up }
 
 // The credit is December's first line, and the likeliest purchase is November's.
 fn with_a_credit() -> Book {
@@ -29,6 +31,33 @@ test "another purchase can be picked, or none" {
 test "it says so if there's nothing to offer" {
   var screen = Screen.new(book_of([("PAYMENT THANK YOU", -500)]))
   expect screen.press("r").contains("No earlier purchase looks like this credit's.")
+}
+
+test "each offer says how it's like the credit" {
+  var screen = Screen.in_november(november_book([
+    ("03", "SHOP", 60),
+    ("04", "CAFE", 15),
+    ("05", "SHOP", 15),
+    ("09", "SHOP", -15),
+  ]))
+  expect screen.press("nnnr").contains("""
+    │ 2026-11-05 SHOP 15.00 ? name, amount │
+    │ 2026-11-03 SHOP 60.00 ? name │
+    │ 2026-11-04 CAFE 15.00 ? amount │
+    """)
+}
+
+test "a refund that's corrected leaves less of its purchase to offer" {
+  var screen = Screen.in_november(november_book([
+    ("03", "SHOP", 60),
+    ("05", "SHOP", -20),
+    ("06", "SHOP", -10),
+    ("09", "SHOP", -30),
+  ]))
+  expect screen.press("nr\rr\rr").contains("2026-11-03 SHOP 60.00 ? name, amount")
+  _ = screen.press(escape)
+  expect screen.press("{up}{up}e20.01\r").contains("Corrected from -20.00 to -20.01.")
+  expect screen.press("{down}{down}r").contains("No earlier purchase looks like this credit's.")
 }
 
 test "a refund counts on its own card, under its purchase's categories" {

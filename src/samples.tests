@@ -39,6 +39,16 @@ pub fn book_of(lines: [(Str, Amount)]) -> Book {
   ledger
 }
 
+// Returns a book with these lines on November's statement, each on the day that's given.
+pub fn november_book(lines: [(Str, Str, Amount)]) -> Book {
+  var ledger = Book.new()
+  for (day, description, amount) in lines {
+    ledger.add_line(november, entry("2026-11-{day}", description, amount))
+  }
+
+  ledger
+}
+
 // Returns a book with November's statement for each of two cards. Visa's lines are 0 to 3.
 pub fn two_cards() -> Book {
   lines: List<(CardName, Str, Str, Amount)> = [

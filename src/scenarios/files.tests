@@ -1,7 +1,7 @@
 // Loading files with odd titles or encodings, and refusing those that can't be read.
 import server/scenarios
 import ./machine {
-  file_of, load_rows, notice_for, positive, quit, refusal, saved_months, saved_work, start,
+  file_of, load_rows, notice_for, positive, printed, quit, refusal, saved_months, saved_work, start,
   three_lines, with_machine,
 }
 
@@ -48,6 +48,34 @@ test "a line above the titles refuses the file, and a heading doesn't" with scen
     heading = "Account,1234\nClosing date,2026-11-30\nBalance as of,2026-11-30,65.00\n"
     expect notice_for("{heading}{rest}", "--purchases positive") == "Added 3 lines."
     expect saved_months() == ["2026-11: 3 for 65.00"]
+  })
+}
+
+test "a file whose titles can't be found says why, and makes no book" with scenarios {
+  with_machine(() => {
+    unclosed = "Date;Description;Amount\n2026-11-03;SHOP;10,00\n2026-11-04;\"CAFE;20,00\n"
+    utf16 = concat([[0xff, 0xfe], file_of(three_lines).bytes.flat_map(byte => [byte, 0])])
+    (file, reason) = each(
+      (copy unclosed.bytes, "a quote isn't closed, on line 3"),
+      (utf16, "no row has the titles Date, Description and Amount"),
+    )
+    scenarios.write_file("bad.csv", file)
+    expect refusal("bad.csv {positive} --table") == "can't read the statement: {reason}"
+    expect scenarios.read_file("book/book.json") is none
+  })
+}
+
+test "a file with other titles, semicolons and pounds needs no options" with scenarios {
+  with_machine(() => {
+    file = """
+      Posted Date;Trans. Date;Payee;Paid out;Paid in
+      01/12/2026;28/11/2026;SHOP;£1.200,50;
+      02/12/2026;30/11/2026;SHOP;;£200,50
+      """
+    expect notice_for(file) == "Added 2 lines."
+    expect saved_work().map(((entry, _)) => "{entry.date}") == ["2026-11-28", "2026-11-30"]
+    expect printed()
+      == "Category 2026-11 = Spending 0.00 Undecided 1,000.00 = Statement total 1,000.00"
   })
 }
 

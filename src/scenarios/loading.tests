@@ -140,3 +140,25 @@ test "two statements that end in one month are pointed out, and can be parted" w
     expect saved_months() == ["2026-10: 2 for 22.50", "2026-11: 2 for 40.00"]
   })
 }
+
+test "a notice with many parts has them in order" with scenarios {
+  with_machine(() => {
+    early: List<Str> = ["11-20,BISTRO,40.00", "11-25,SHOP,20.00"]
+    _ = load_rows(early, "--card Visa")
+    _ = load_rows(["11-10,BUS,2.50", "12-01,FUEL,1.00"], "--card Visa")
+    expect quit(start("--month 2026-11", "BISTRO"), "e47.50\rq") == 0
+
+    full = early + ["12-01,FUEL,52.30", "12-05,CAFE,10.00"]
+    _ = load_rows(full, "--card Amex")
+    expect load_rows(full, "--card Visa")
+      == "Added 2 lines. 2 lines moved from November 2026."
+        + " Your correction stands for 1 line that the file has at an old amount."
+        + " Check the card: most of this file is also on Amex."
+        + " Check for a repeat: the book had another amount for 1 line,"
+        + " starting with 2026-12-01 FUEL."
+        + " December 2026 has 1 earlier line."
+        + " If that's another statement, load it again with --month."
+    expect printed("--card Visa")
+      == "Category 2026-12 = Spending 0.00 Undecided 133.30 = Statement total 133.30"
+  })
+}

@@ -58,3 +58,15 @@ test "the table can be printed, for every month or for one" with scenarios {
     expect run_command("--book book --month 2026-11 --table").stdout == november
   })
 }
+
+test "with no --book, the book is kept under HOME, which has to be set" with scenarios {
+  with_machine(() => {
+    expect run_command("december.csv --table") == CommandResult {
+      exit_code: 1,
+      stderr: "spending: HOME isn't set, so name a folder with --book\n",
+    }
+
+    expect run_command("HOME=home december.csv --table").exit_code == 0
+    expect scenarios.read_file("home/.local/share/spending/book.json")?.contains("SHELL") == true
+  })
+}
