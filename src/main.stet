@@ -16,6 +16,7 @@ import ./book_file
 import ./cards { CardName, CardView }
 import ./dates
 import ./intake
+import ./load_receipt { Receipt }
 import ./seen { Seen }
 import ./signs
 import ./spending
@@ -140,12 +141,7 @@ fn card_to_load(known: [CardName], given: CardName?) -> CardName {
   known.first() else cards.main
 }
 
-fn add_statement(
-  edit ledger: Book,
-  path: Path,
-  card: CardName,
-  options: Options,
-) -> intake.Receipt {
+fn add_statement(edit ledger: Book, path: Path, card: CardName, options: Options) -> Receipt {
   claim if succeeds { statement.read returned _ }
 
   file = io.read(path) catch e { fail Failure { message: "can't read the statement: {e}" } }

@@ -3,7 +3,7 @@ import time { Date, YearMonth }
 import ./book { Book, LineId }
 import ./cards { CardName }
 import ./dates
-import ./intake { Receipt }
+import ./load_receipt { Receipt }
 import ./merchant { Merchant }
 import ./money
 import ./parts { Part }
