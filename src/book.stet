@@ -1,4 +1,6 @@
 // Everything that the household has loaded and decided.
+part proofs/book
+
 import time { YearMonth }
 import unicode
 import ./cards { CardName, CardView }
@@ -42,7 +44,7 @@ pub data Line {
   entry: Entry,
   merchant: Merchant,
   choice: Choice = :unmade,
-  // The credits that are set against this line, so that a frame needn't search the book for them.
+  // The credits that are set against this line, so that nothing need search the book for them.
   refunds: List<LineId> = [],
   // What it was for before each correction, oldest first. A file may still have it at any of these.
   old_amounts: List<Amount> = [],
@@ -146,11 +148,6 @@ pub fn Line.is_in(self, month: YearMonth, view: CardView) -> Bool {
   claim result == (@month == month and (view is :household or view == :only(@card)))
 
   @month == month and view.shows(@card)
-}
-
-// Returns how much this line gives back on that purchase.
-fn Line.refund_on(self, purchase: LineId) -> Amount {
-  if @choice == :refund_of(purchase) { -@entry.amount } else { 0 }
 }
 
 pub table Refusal  | message: Str {
@@ -303,6 +300,26 @@ pub fn Book.file(edit self, id: LineId, take split: List<Part>) {
   set_choice(edit @lines, id, :filed(split.sorted_by(part => part.category)))
 }
 
+// Returns what a purchase's refunds come to.
+fn Book.given_back(self, purchase: LineId) -> Money {
+  require purchase < @lines.size
+
+  claim result == refunded(@lines, purchase)
+
+  proof refunded_is_listed(self, purchase)
+  -@lines[purchase].refunds.sum(id => @lines[id].entry.amount)
+}
+
+// Returns the most that this credit could refund of a purchase, beside its other refunds.
+pub fn Book.room_for(self, credit: LineId, purchase: LineId) -> Money {
+  left = @lines[purchase].entry.amount - @given_back(purchase)
+  if @lines[credit].choice == :refund_of(purchase) {
+    left - @lines[credit].entry.amount
+  } else {
+    left
+  }
+}
+
 // Records that a credit is a refund of a purchase.
 pub fn Book.link_refund(edit self, id: LineId, purchase: LineId) {
   require id < @lines.size
@@ -322,9 +339,7 @@ pub fn Book.link_refund(edit self, id: LineId, purchase: LineId) {
   credit = @lines[id].entry.amount
   cost = @lines.get(purchase)?.entry.amount else fail Refusal.not_a_refund
   if credit >= 0 or cost <= 0 { fail Refusal.not_a_refund }
-
-  others = @lines.sum(line => line.refund_on(purchase)) - @lines[id].refund_on(purchase)
-  if others - credit > cost { fail Refusal.over_refunded }
+  if -credit > @room_for(id, purchase) { fail Refusal.over_refunded }
   set_choice(edit @lines, id, :refund_of(purchase))
 }
 
@@ -372,7 +387,7 @@ pub fn Book.correct(edit self, id: LineId, size: Magnitude) {
 
   var line = copy @lines[id].value
   amount: Amount = if line.entry.amount < 0 { -size } else { size }
-  if not refunds_allow(@lines, id, amount) { fail Refusal.over_refunded }
+  if not @refunds_allow(id, amount) { fail Refusal.over_refunded }
   if line.choice is :filed(split) {
     if parts.has_both_signs(split) { fail Refusal.mixed_split }
     line.choice = :filed(parts.divide(amount, split))
@@ -402,11 +417,10 @@ pub spec fn can_correct(lines: [Frozen<Line>], id: LineId, size: Magnitude) -> B
 }
 
 // Says whether every purchase would still cover its refunds, if the line had this amount.
-fn refunds_allow(lines: [Frozen<Line>], id: LineId, amount: Amount) -> Bool {
-  if amount > 0 { return lines.sum(line => line.refund_on(id)) <= amount }
-  :refund_of(purchase) = lines[id].choice else return true
-  others = lines.sum(line => line.refund_on(purchase)) - lines[id].refund_on(purchase)
-  others - amount <= lines[purchase].entry.amount
+fn Book.refunds_allow(self, id: LineId, amount: Amount) -> Bool {
+  if amount > 0 { return @given_back(id) <= amount }
+  :refund_of(purchase) = @lines[id].choice else return true
+  -amount <= @room_for(id, purchase)
 }
 
 pub spec fn Book.would_adopt(self, rule: Rule) -> Bool {
@@ -595,6 +609,13 @@ spec fn are_renumbered(
 
 // Every choice is stored through here, which keeps each purchase's `refunds` up to date.
 fn set_choice(edit lines: List<Frozen<Line>>, id: LineId, take choice: Choice) {
+  proved require id < lines.size and every purchase, line in lines {
+    are_in_turn(lines, line.refunds)
+      and (not line.refunds.has(id) or lines[id].choice == :refund_of(purchase))
+  }
+
+  claim every line in lines { are_in_turn(lines, line.refunds) }
+
   if lines[id].choice is :refund_of(purchase) {
     lines[purchase].edit_value(line => line.refunds.retain(refund => refund != id))
   }

@@ -1,6 +1,5 @@
 // Finds the purchases that a credit may be a refund of.
 import ./book { Book, LineId }
-import ./money { Money }
 
 // `shared_words` counts the words of the purchase's name that the credit has too.
 pub data Offer { purchase: LineId, shared_words: Size, is_same_amount: Bool }
@@ -13,9 +12,8 @@ pub fn offers(ledger: Book, credit: LineId) -> List<Offer> {
   var found = List<Offer>()
   if refund.entry.amount >= 0 { return found }
 
-  taken = other_refunds(ledger, credit)
   for id, line in ledger.lines {
-    left = line.entry.amount - (taken.get(id) else 0)
+    left = ledger.room_for(credit, id)
     if line.entry.date > refund.entry.date or left < -refund.entry.amount { continue }
     offer = Offer {
       purchase: id,
@@ -33,16 +31,4 @@ pub fn offers(ledger: Book, credit: LineId) -> List<Offer> {
   })
 
   found.reversed()
-}
-
-// Returns how much of each purchase the other credits have refunded.
-fn other_refunds(ledger: Book, credit: LineId) -> Map<LineId, Money> {
-  var taken = Map<LineId, Money>()
-  for id, line in ledger.lines {
-    if id != credit and line.choice is :refund_of(purchase) {
-      taken.get_or_insert(purchase, 0) -= line.entry.amount
-    }
-  }
-
-  taken
 }

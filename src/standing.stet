@@ -1,7 +1,5 @@
 // Where a line's money goes, and why. What the rules decide is worked out here each time and is
 // never stored, so it can't take the place of a choice.
-part proofs/standing
-
 import ./book { Book, Line, LineId }
 import ./money { Money }
 import ./parts { Category, Part }
@@ -114,9 +112,9 @@ pub proof fn refunds_overdraw_no_category(ledger: Book, purchase: LineId, catego
 
   spec refunds = ledger.lines[purchase].refunds
   spec credits = refunds.map(id => ledger.lines[id].entry.amount)
-  sum_of_refunds(ledger, purchase, id => given_back(ledger, id, purchase, category).units)
+  book.sum_of_refunds(ledger, purchase, id => given_back(ledger, id, purchase, category).units)
   prove taken == -refunds.sum(id => given_back(ledger, id, purchase, category))
-  refunded_is_listed(ledger, purchase)
+  book.refunded_is_listed(ledger, purchase)
   prove book.refunded(ledger.lines, purchase) == -credits.sum()
   prove bought == on_its_own(ledger.lines[purchase], ledger.rules).parts
   if refunds.is_empty() or bought.is_empty() {

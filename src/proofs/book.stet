@@ -1,10 +1,10 @@
 // Lemmas that turn a sum over the whole book into a sum over one purchase's refunds.
-part of standing
+part of book
 
-proof fn refunded_is_listed(ledger: Book, purchase: LineId) {
+pub proof fn refunded_is_listed(ledger: Book, purchase: LineId) {
   require purchase < ledger.lines.size
 
-  claim book.refunded(ledger.lines, purchase)
+  claim refunded(ledger.lines, purchase)
     == -ledger.lines[purchase].refunds.map(id => ledger.lines[id].entry.amount).sum()
 
   sum_of_refunds(
@@ -19,7 +19,7 @@ proof fn refunded_is_listed(ledger: Book, purchase: LineId) {
 }
 
 // A sum over the book is a sum over a purchase's refunds, if no other line adds to it.
-proof fn sum_of_refunds(ledger: Book, purchase: LineId, term: fn(Int) -> Int) {
+pub proof fn sum_of_refunds(ledger: Book, purchase: LineId, term: fn(Int) -> Int) {
   require purchase < ledger.lines.size
   require every id, line in ledger.lines { line.choice == :refund_of(purchase) or term(id) == 0 }
 
