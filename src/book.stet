@@ -128,15 +128,15 @@ spec fn can_refund(lines: [Frozen<Line>], id: LineId, purchase: LineId) -> Bool 
     and refunded(lines, purchase) + more <= bought.entry.amount
 }
 
+// It's the same line, apart from what was decided about it. This covers any field that's added.
+spec fn has_same_details(was: Line, now: Line) -> Bool {
+  now == Line { ..was, choice: now.choice, refunds: now.refunds }
+}
+
 // The lines are the same, apart from the choice for one of them.
 spec fn differ_only_in_choice(before: [Frozen<Line>], after: [Frozen<Line>], id: Int) -> Bool {
   before.size == after.size and every at in 0..before.size {
-    after[at].entry == before[at].entry
-      and after[at].card == before[at].card
-      and after[at].month == before[at].month
-      and after[at].old_amounts == before[at].old_amounts
-      and after[at].merchant == before[at].merchant
-      and (at == id or after[at].choice == before[at].choice)
+    has_same_details(before[at], after[at]) and (at == id or after[at].choice == before[at].choice)
   }
 }
 
@@ -364,11 +364,8 @@ pub fn Book.correct(edit self, id: LineId, size: Magnitude) {
   // The line keeps all but its amount and the sizes of its parts.
   claim if succeeds {
     now = @lines[id]
-    now.entry == Entry { ..was.entry, amount: if was.entry.amount < 0 { -size } else { size } }
-      and now.card == was.card
-      and now.month == was.month
-      and now.merchant == was.merchant
-      and now.refunds == was.refunds
+    entry = Entry { ..was.entry, amount: if was.entry.amount < 0 { -size } else { size } }
+    now.value == Line { ..was.value, entry, choice: now.choice, old_amounts: now.old_amounts }
       and (was.choice is :filed(_) or now.choice == was.choice)
   }
 
@@ -464,10 +461,7 @@ pub spec fn lacks_only(before: [Frozen<Line>], removed: Int, after: [Frozen<Line
   after.size == before.size - 1 and every id, line in before {
     if id != removed {
       after.get(shifted(id, removed)) is some(kept)
-        and kept.card == line.card
-        and kept.month == line.month
-        and kept.entry == line.entry
-        and kept.old_amounts == line.old_amounts
+        and has_same_details(line, kept)
         and match line.choice {
           :refund_of(purchase) if purchase == removed => kept.choice is :unmade
           :refund_of(purchase) =>
@@ -515,9 +509,7 @@ fn Book.remove_lines(edit self, removed: [Bool]) {
     }
 
     new_ids.push(if removed[id] { none } else { rest.lines.size })
-    if not removed[id] {
-      rest.add_line(line.month, line.entry, line.card, line.old_amounts)
-    }
+    if not removed[id] { rest.add_undecided(line) }
   }
 
   for id, line in @lines {
@@ -549,15 +541,20 @@ fn Book.remove_lines(edit self, removed: [Bool]) {
   self = rest
 }
 
+fn Book.add_undecided(edit self, line: Line) {
+  claim @lines.size == (old @lines).size + 1 and identical(@lines[..@lines.size - 1], old @lines)
+  claim @lines.last() is some(added) and has_same_details(line, added) and added.choice is :unmade
+  claim has_same_setup(self, old self)
+
+  @lines.push(Frozen.of(Line { ..line, choice: :unmade, refunds: [] }))
+}
+
 // Just the lines that weren't removed are left, in order, with their months, choices and links.
 pub spec fn keeps_the_rest(before: [Frozen<Line>], removed: [Bool], after: [Frozen<Line>]) -> Bool {
   after.size == kept_before(removed, before.size) and every id, line in before {
     if removed.get(id) == false {
       after.get(kept_before(removed, id)) is some(kept)
-        and kept.card == line.card
-        and kept.month == line.month
-        and kept.entry == line.entry
-        and kept.old_amounts == line.old_amounts
+        and has_same_details(line, kept)
         and is_kept(removed, line.choice, kept.choice)
     }
   }
@@ -596,10 +593,7 @@ spec fn are_renumbered(
       none => removed.get(id) == true
       some(number) => removed.get(id) == false
         and number < after.size
-        and after[number].card == line.card
-        and after[number].month == line.month
-        and after[number].entry == line.entry
-        and after[number].old_amounts == line.old_amounts
+        and has_same_details(line, after[number])
         and every earlier in 0..id {
           if new_ids[earlier] is some(other) { other < number }
         }
