@@ -1,5 +1,5 @@
 // Everything that the household has loaded and decided.
-part proofs/book
+part removal, proofs/book, proofs/removal
 
 import time { YearMonth }
 import unicode
@@ -441,164 +441,6 @@ pub fn Book.remove_rule(edit self, id: RuleId) {
   claim identical(@rules, (old @rules).without(id))
 
   _ = @rules.remove(id)
-}
-
-// Takes out one line. Every other keeps its month and its choice, and each refund keeps its
-// purchase unless that's the line.
-pub fn Book.remove_line(edit self, id: LineId) {
-  require id < @lines.size
-
-  claim succeeds and has_same_setup(self, old self)
-  claim lacks_only(old @lines, id, @lines)
-
-  removed = List.filled_by(@lines.size, at => at == id)
-  prove every at in 0..=removed.size { kept_before(removed, at) == shifted(at, id) }
-
-  @remove_lines(removed)
-}
-
-pub spec fn lacks_only(before: [Frozen<Line>], removed: Int, after: [Frozen<Line>]) -> Bool {
-  after.size == before.size - 1 and every id, line in before {
-    if id != removed {
-      after.get(shifted(id, removed)) is some(kept)
-        and has_same_details(line, kept)
-        and match line.choice {
-          :refund_of(purchase) if purchase == removed => kept.choice is :unmade
-          :refund_of(purchase) =>
-            kept.choice is :refund_of(now) and now == shifted(purchase, removed)
-          else => kept.choice == line.choice
-        }
-    }
-  }
-}
-
-spec fn shifted(id: Int, removed: Int) -> Int {
-  if id > removed { id - 1 } else { id }
-}
-
-// Takes out a month that was loaded by mistake, from the cards that are shown.
-pub fn Book.remove_month(edit self, month: YearMonth, view: CardView) {
-  claim succeeds and has_same_setup(self, old self)
-  claim keeps_the_rest(old @lines, (old @lines).map(line => line.is_in(month, view)), @lines)
-  claim every line in @lines { not line.is_in(month, view) }
-
-  @remove_lines(@lines.map(line => line.is_in(month, view)))
-}
-
-// Takes out each line whose place in `removed` is true. A refund of one of them loses its link.
-fn Book.remove_lines(edit self, removed: [Bool]) {
-  require removed.size == @lines.size
-
-  spec before = (old self).lines
-  claim succeeds and has_same_setup(self, old self)
-  claim keeps_the_rest(before, removed, @lines)
-  claim every line in @lines { keeps_month(before, removed, line.card, line.month) }
-
-  var rest = Book { categories: @categories, rules: @rules }, new_ids = List<LineId?>()
-  for id, line in @lines {
-    invariant has_same_setup(rest, self)
-      and new_ids.size == id
-      and rest.lines.size == kept_before(removed, id)
-    invariant are_renumbered(before[..id], removed, new_ids, rest.lines)
-    invariant every at, new_id in new_ids {
-      if new_id is some(number) { number == kept_before(removed, at) }
-    }
-
-    invariant every each in rest.lines {
-      each.choice is :unmade and keeps_month(before, removed, each.card, each.month)
-    }
-
-    new_ids.push(if removed[id] { none } else { rest.lines.size })
-    if not removed[id] { rest.add_undecided(line) }
-  }
-
-  for id, line in @lines {
-    invariant every at, each in new_ids {
-      if each is some(number) {
-        if at < id {
-          is_kept(removed, before[at].choice, rest.lines[number].choice)
-        } else {
-          rest.lines[number].choice is :unmade
-        }
-      }
-    }
-
-    invariant every at, each in new_ids {
-      if each is some(number) { refunded(rest.lines, number) <= refunded(before[..id], at) }
-    }
-
-    new_id = new_ids[id] else continue
-    match line.choice {
-      :unmade => {}
-      :filed(split) => rest.file(new_id, split)
-      :refund_of(purchase) => {
-        prove refunded(before[..id], purchase) - line.entry.amount <= refunded(before, purchase)
-        rest.link_refund(new_id, new_ids[purchase] else continue)
-      }
-    }
-  }
-
-  self = rest
-}
-
-fn Book.add_undecided(edit self, line: Line) {
-  claim @lines.size == (old @lines).size + 1 and identical(@lines[..@lines.size - 1], old @lines)
-  claim @lines.last() is some(added) and has_same_details(line, added) and added.choice is :unmade
-  claim has_same_setup(self, old self)
-
-  @lines.push(Frozen.of(Line { ..line, choice: :unmade, refunds: [] }))
-}
-
-// Just the lines that weren't removed are left, in order, with their months, choices and links.
-pub spec fn keeps_the_rest(before: [Frozen<Line>], removed: [Bool], after: [Frozen<Line>]) -> Bool {
-  after.size == kept_before(removed, before.size) and every id, line in before {
-    if removed.get(id) == false {
-      after.get(kept_before(removed, id)) is some(kept)
-        and has_same_details(line, kept)
-        and is_kept(removed, line.choice, kept.choice)
-    }
-  }
-}
-
-spec fn keeps_month(
-  before: [Frozen<Line>],
-  removed: [Bool],
-  card: CardName,
-  month: YearMonth,
-) -> Bool {
-  any id, line in before {
-    removed.get(id) == false and line.card == card and line.month == month
-  }
-}
-
-// Counts the earlier lines that stay when others are removed. That's a line's new id.
-spec fn kept_before(removed: [Bool], id: Int) -> Int {
-  if 0 <= id <= removed.size { removed[..id].count(is_removed => not is_removed) } else { 0 }
-}
-
-spec fn is_kept(removed: [Bool], was: Choice, now: Choice) -> Bool {
-  :refund_of(purchase) = was else return now == was
-  if removed.get(purchase) == true { return now is :unmade }
-  now is :refund_of(id) and id == kept_before(removed, purchase)
-}
-
-spec fn are_renumbered(
-  before: [Frozen<Line>],
-  removed: [Bool],
-  new_ids: [LineId?],
-  after: [Frozen<Line>],
-) -> Bool {
-  new_ids.size == before.size and every id, line in before {
-    match new_ids[id] {
-      none => removed.get(id) == true
-      some(number) => removed.get(id) == false
-        and number < after.size
-        and has_same_details(line, after[number])
-        and every earlier in 0..id {
-          if new_ids[earlier] is some(other) { other < number }
-        }
-    }
-  }
 }
 
 // Every choice is stored through here, which keeps each purchase's `refunds` up to date.
