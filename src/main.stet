@@ -11,16 +11,16 @@ import terminal
 import time { YearMonth }
 import extra/term_ui as ui
 import ./app { App }
+import ./autosave
 import ./book { Book }
-import ./book_file
 import ./cards { CardName, CardView }
 import ./dates
 import ./intake
 import ./load_receipt { Receipt }
-import ./seen { Seen }
 import ./signs
 import ./spending
 import ./statement
+import ./storage
 import ./view
 import ./wording
 
@@ -47,15 +47,11 @@ Options is cli.Cli {
 
 // How long the program has to finish after a signal such as SIGTERM.
 const time_to_stop = 5s
-pub const time_between_retries = 2s
-
-// How long a save waits for another copy's to finish. The screen doesn't respond meanwhile.
-const time_for_turn = 1s
 
 // Nothing else writes the book, or tells the app that it's saved.
-claim never uses files except [files.read, lock_book, replace_file]
-claim never uses replace_file except [save]
-claim never uses App.mark_saved except [try_to_save]
+claim never uses files except [files.read, storage.lock, storage.replace_file]
+claim never uses storage.replace_file except [storage.save]
+claim never uses App.mark_saved except [autosave.try_to_save]
 
 type Failure { message: Text }
 
@@ -67,65 +63,6 @@ fn book_folder(options: Options) -> Path {
   }
 
   usual else fail Failure { message: "HOME isn't set, so name a folder with --book" }
-}
-
-// Two copies of the program would overwrite each other's choices, so only one may have the book.
-fn lock_book(folder: Path) -> io.Lock {
-  {
-    io.make_folders(folder)
-    io.lock("{folder}/", 0s)
-  } catch e {
-    if e.reason is :busy {
-      fail Failure { message: "the book is open in another window" }
-    }
-
-    fail Failure { message: "can't open the book: {e}" }
-  }
-}
-
-fn load(folder: Path) -> Book {
-  bytes = io.read("{folder}/book.json") catch e {
-    if e.reason is :missing { return Book.new() }
-    fail Failure { message: "can't read the book: {e}" }
-  }
-
-  Seen.keep_only(seen.version_of(bytes))
-  book_file.decode(bytes) catch e { fail Failure { message: "book.json is damaged: {e.reason}" } }
-}
-
-fn save(folder: Path, ledger: Book) {
-  claim if succeeds {
-    any replace_file(_, bytes) returned _ { bytes == book_file.encode(ledger).bytes }
-  }
-
-  replace_file(folder, book_file.encode(ledger))
-}
-
-fn replace_file(folder: Path, bytes: [u8]) {
-  claim if succeeds { io.update_private returned _ }
-
-  var has_begun = false
-  io.update_private("{folder}/book.json", wait: time_for_turn, found => {
-    claim if succeeds { result == bytes }
-
-    // It's only put in place of a version that this copy has seen.
-    claim if succeeds and found is some(saved) {
-      last Seen.has(asked) returned true and asked == seen.version_of(saved)
-    }
-
-    if found is some(saved) and not Seen.has(seen.version_of(saved)) {
-      fail Failure { message: "can't save the book: it was changed in another window, or by hand" }
-    }
-
-    has_begun = true
-    bytes
-  }) catch io.Error(e) {
-    // The new file may be in place, and the next try mustn't take it for another copy's work.
-    if has_begun { Seen.add(seen.version_of(bytes)) }
-    fail Failure { message: "can't save the book: {e}" }
-  }
-
-  Seen.keep_only(seen.version_of(bytes))
 }
 
 // Returns the card that a statement is for, as the book spells it.
@@ -162,16 +99,16 @@ fn first_view(known: [CardName], given: CardName?) -> CardView {
 // Loads the book, adds the statement if there is one, and chooses the month and the card to show.
 fn open_book(folder: Path, options: Options) -> App {
   // A refused file leaves the book as it was.
-  claim before save(_, _) { add_statement returned _ }
+  claim before storage.save(_, _) { add_statement returned _ }
 
-  var ledger = load(folder), wanted = options.month, notice = ""
+  var ledger = storage.load(folder), wanted = options.month, notice = ""
   known = ledger.cards()
   if options.statement is some(file) {
     card = card_to_load(known, options.card)
     receipt = add_statement(edit ledger, file.path(), card, options)
 
     // Even if no line is new, the run that added them may have failed to sync the file.
-    save(folder, ledger)
+    storage.save(folder, ledger)
     own_months = ledger.lines.filter(line => line.card == card).map(line => line.month)
     wanted = if own_months.has(receipt.month) { receipt.month } else { own_months.max() }
     if options.card is not none and not known.has(card) { notice = "{card} is a new card. " }
@@ -192,33 +129,11 @@ fn open_book(folder: Path, options: Options) -> App {
   app
 }
 
-// A change is saved before the frame that shows it is painted. After a failure, the user can keep
-// working, and the save is tried again every so often.
-fn autosave(folder: Path, edit app: App) {
-  // Afterward the book is saved, or else there's a problem for the screen to show.
-  claim not app.has_unsaved_changes or app.save_problem is not none
-
-  if app.has_unsaved_changes and app.save_problem is none { try_to_save(folder, edit app) }
-  if app.save_problem is not none and ui.every("retry", time_between_retries) {
-    try_to_save(folder, edit app)
-  }
-}
-
-fn try_to_save(folder: Path, edit app: App) {
-  // A change only counts as saved once the book that has it has been written.
-  claim before App.mark_saved(marked) {
-    last save(into, ledger) returned _ and into == folder and identical(ledger, marked.book.value)
-  }
-
-  save(folder, app.book) catch failure { return app.mark_save_failed(failure.message) }
-  app.mark_saved()
-}
-
 // Takes over the terminal, runs the view until it ends, and then puts the terminal back.
 fn run_on_screen(folder: Path, edit app: App) -> ui.Ending {
   (ending, received) = terminal.full_screen(time_to_stop, screen => with ScreenIo = screen.io() {
     ui.run(edit app, (edit draft, edit provider) => with ui.View = edit provider {
-      autosave(folder, edit draft)
+      autosave.before_frame(folder, edit draft)
       view.show(edit draft)
     })
   }) catch e {
@@ -240,12 +155,12 @@ fn print_table(app: App, only: YearMonth?) -> u8 {
 fn run(options: Options) -> u8 {
   folder = book_folder(options)
   only_reads = options.prints_table and options.statement is none
-  _lock = if only_reads { none } else { some(lock_book(folder)) }
+  _lock = if only_reads { none } else { some(storage.lock(folder)) }
   var app = open_book(folder, options)
   if options.prints_table { return print_table(app, options.month) }
 
   ending = run_on_screen(folder, edit app)
-  if app.has_unsaved_changes { save(folder, app.book) }
+  if app.has_unsaved_changes { storage.save(folder, app.book) }
   match ending {
     :quit => 0
     :interrupted => 130  // as a shell reports Ctrl-C
@@ -254,7 +169,12 @@ fn run(options: Options) -> u8 {
 
 fn main() -> u8 {
   options = cli.read<Options>("spending") catch e { return cli.report(e) }
-  with Seen = seen.Versions.new() { run(options) } catch failure {
-    io.report(1, "spending: {system.unquoted_line(failure.message)}")
+  with storage.KnownVersions = storage.Fingerprints.new() { run(options) } catch e {
+    message = match e {
+      Failure(failure) => failure.message
+      storage.Problem(problem) => problem.message
+    }
+
+    io.report(1, "spending: {system.unquoted_line(message)}")
   }
 }

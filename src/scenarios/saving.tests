@@ -5,7 +5,7 @@ import server/scenarios {
 }
 import sim
 import tasks
-import ../main { time_between_retries }
+import ../autosave { time_between_retries }
 import ../screen { escape, up }
 import ./machine {
   load_rows, press, printed, quit, refusal, saved_months, saved_work, start, text_of, three_lines,
