@@ -12,6 +12,7 @@ import ./statement { Entry }
 // `guess` is what the user should know about how the added lines' months were chosen.
 // `also_on` has the other cards that have most of the file, if it added lines.
 // `outdated` counts the corrected lines that the file has at an old amount.
+// `new_card` is the file's card, if the user named one that the book lacked. main.stet fills it in.
 pub data Receipt {
   month: YearMonth,
   added: Size,
@@ -23,6 +24,7 @@ pub data Receipt {
   guess: Guess? = none,
   also_on: List<CardName> = [],
   outdated: Size = 0,
+  new_card: CardName? = none,
 }
 
 // `earlier_lines` counts the month's lines from before the file, which may be another statement's.

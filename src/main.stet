@@ -87,7 +87,15 @@ fn add_statement(edit ledger: Book, path: Path, card: CardName, options: Options
     fail Failure { message: "can't read the statement: {e.reason}" }
   }
 
-  intake.add(edit ledger, entries, options.month, card)
+  is_new = options.card is not none and ledger.lines.all(line => line.card != card)
+  receipt = intake.add(edit ledger, entries, options.month, card)
+  Receipt { ..receipt, new_card: if is_new { card } else { none } }
+}
+
+// If all of a file's lines were skipped, its card may have none in its month.
+fn month_after_load(ledger: Book, card: CardName, loaded: YearMonth) -> YearMonth? {
+  own_months = ledger.lines.filter(line => line.card == card).map(line => line.month)
+  if own_months.has(loaded) { loaded } else { own_months.max() }
 }
 
 fn first_view(known: [CardName], given: CardName?) -> CardView {
@@ -96,36 +104,35 @@ fn first_view(known: [CardName], given: CardName?) -> CardView {
   fail Failure { message: "the book has no card named {name}, only {wording.card_list(known)}" }
 }
 
-// Loads the book, adds the statement if there is one, and chooses the month and the card to show.
-fn open_book(folder: Path, options: Options) -> App {
-  // A refused file leaves the book as it was.
-  claim before storage.save(_, _) { add_statement returned _ }
-
-  var ledger = storage.load(folder), wanted = options.month, notice = ""
-  known = ledger.cards()
-  if options.statement is some(file) {
-    card = card_to_load(known, options.card)
-    receipt = add_statement(edit ledger, file.path(), card, options)
-
-    // Even if no line is new, the run that added them may have failed to sync the file.
-    storage.save(folder, ledger)
-    own_months = ledger.lines.filter(line => line.card == card).map(line => line.month)
-    wanted = if own_months.has(receipt.month) { receipt.month } else { own_months.max() }
-    if options.card is not none and not known.has(card) { notice = "{card} is a new card. " }
-    notice += wording.receipt(receipt)
-  }
-
+// Starts on that month and card, or else on the latest month and all cards.
+fn start_app(take ledger: Book, wanted: YearMonth?, card: CardName?) -> App {
   months = ledger.months()
   latest = months.last()
     else fail Failure { message: "the book is empty: name a statement's CSV file" }
-  shown = first_view(ledger.cards(), options.card)
+  shown = first_view(ledger.cards(), card)
   month = wanted else latest
   if not months.has(month) {
     fail Failure { message: "the book has no lines for {month}" }
   }
 
-  var app = App.new(ledger, month, shown)
-  app.notice = notice
+  App.new(ledger, month, shown)
+}
+
+// Loads the book, and adds and saves the statement if there is one.
+fn open_book(folder: Path, options: Options) -> App {
+  // A refused file leaves the book as it was.
+  claim before storage.save(_, _) { add_statement returned _ }
+
+  var ledger = storage.load(folder)
+  file = options.statement else return start_app(ledger, options.month, options.card)
+  card = card_to_load(ledger.cards(), options.card)
+  receipt = add_statement(edit ledger, file.path(), card, options)
+
+  // Even if no line is new, the run that added them may have failed to sync the file.
+  storage.save(folder, ledger)
+  month = month_after_load(ledger, card, receipt.month)
+  var app = start_app(ledger, month, options.card)
+  app.notice = wording.receipt(receipt)
   app
 }
 

@@ -60,7 +60,9 @@ pub fn card_list(names: [CardName]) -> Text {
 }
 
 pub fn receipt(loaded: Receipt) -> Text {
-  var text = "Added {lines(loaded.added)}."
+  var text = ""
+  if loaded.new_card is some(card) { text += "{card} is a new card. " }
+  text += "Added {lines(loaded.added)}."
   if loaded.moved > 0 {
     months = loaded.moved_from.map(each => month(each)).join(" and ")
     text += " {lines(loaded.moved)} moved from {months}."
