@@ -18,6 +18,9 @@ pub data Unreadable { reason: Text }
 // line breaks at their ends.
 data Row { line: Size, cells: List<Text>, untrimmed: List<Text> }
 
+// A file's rows, on either side of its first row of titles.
+data Sheet { separator: csv.Separator, above: List<Row>, header: Header, below: List<Row> }
+
 // Where each column is in a row.
 data Header { row: Row, date: Size, description: Size, amounts: AmountColumns }
 
@@ -59,34 +62,46 @@ const byte_order_mark = "\u{feff}"
 // total would then be wrong.
 pub fn read(file: [u8], hints: Hints = Hints {}) -> List<Entry> {
   // Latin-1 keeps every byte, so that each row can be decoded by itself once it's been found.
-  text = Text.from_latin1(file.strip_prefix(byte_order_mark) else file)
-  (separator, rows) = split_by_titles(text)
-  for index, row in rows {
-    header = header_in(row) else continue
-    if rows[..index].first_where(each => each.has_date_and_amount(header)) is some(stray) {
-      fail stray.problem("it's above the titles: move them to the top")
-    }
-
-    below = rows[index + 1..]
-    if below.first_where(each => each.joins_rows(header, "{Char(separator)}")) is some(joined) {
-      fail joined.problem("a quote joins it to the next row: remove the stray quotes")
-    }
-
-    return entries_in(below, header, hints)
+  sheet = find_sheet(Text.from_latin1(file.strip_prefix(byte_order_mark) else file))
+  if sheet.above.first_where(row => row.may_be_line(sheet.header)) is some(stray) {
+    fail stray.problem("it's above the titles: move them to the top")
   }
 
-  fail Unreadable { reason: "no row has the titles Date, Description and Amount" }
+  separator = "{Char(sheet.separator)}"
+  if sheet.below.first_where(row => row.joins_rows(sheet.header, separator)) is some(joined) {
+    fail joined.problem("a quote joins it to the next row: remove the stray quotes")
+  }
+
+  entries_in(sheet.below, sheet.header, hints)
 }
 
-// What the other rows hold can mislead the guess, so a separator that finds the titles comes first.
-fn split_by_titles(text: Str) -> (csv.Separator, List<Row>) {
+// What the other rows hold can mislead the guess at the separator, so each is tried until one gives
+// titles. If none does, a fault that the guess ran into is the likeliest reason, such as an open
+// quote. The others' faults may only come from cutting the rows in the wrong places.
+fn find_sheet(text: Str) -> Sheet {
+  var problem = Unreadable { reason: "no row has the titles Date, Description and Amount" }
   guess = csv.guess_separator(text)
   for separator in [guess] + cell_separators.filter(other => other != guess) {
-    rows = rows_of(text, separator) catch Unreadable(_) { continue }
-    if rows.any(row => header_in(row) is not none) { return (separator, rows) }
+    rows = rows_of(text, separator) catch fault {
+      if separator == guess { problem = fault }
+      continue
+    }
+
+    if sheet_of(rows, separator) is some(sheet) { return sheet }
   }
 
-  (guess, rows_of(text, guess))
+  fail problem
+}
+
+fn sheet_of(take rows: List<Row>, separator: csv.Separator) -> Sheet? {
+  for at in 0..rows.size {
+    header = header_in(rows[at]) else continue
+    above = copy rows[..at]
+    rows.remove_range(0, at + 1)
+    return Sheet { separator, above, header, below: rows }
+  }
+
+  none
 }
 
 fn rows_of(text: Str, separator: csv.Separator) -> List<Row> {
@@ -116,17 +131,20 @@ fn Row.joins_rows(self, header: Header, separator: Str) -> Bool {
   text = @untrimmed.join(separator)
   unquoted =
     text.split_in(line_breaks).map(line => line.split_text(separator).map(cell => copy cell))
-  unquoted.count(cells => Row.new(@line, cells).is_entry(header)) > 1
+  unquoted.count(cells => Row.new(@line, cells).is_whole_line(header)) > 1
 }
 
-fn Row.is_entry(self, header: Header) -> Bool {
+// This is the strict test, for text inside quotes. That's most often a note with line breaks, which
+// mustn't get a good file refused. So it needs every cell, and an amount that could be loaded.
+fn Row.is_whole_line(self, header: Header) -> Bool {
   if @cells.size < header.row.cells.size { return false }
   _ = @amount(header.amounts) catch Unreadable(_) { return false }
   is_date(@cells[header.date])
 }
 
-// Tells a line from a heading, such as an account number. The row may have any number of cells.
-fn Row.has_date_and_amount(self, header: Header) -> Bool {
+// This is the loose test, for a row above the titles. One that fails it is skipped as a heading,
+// and a line mustn't be, even if it's damaged. So any width and any amount column will do.
+fn Row.may_be_line(self, header: Header) -> Bool {
   if not is_date(@cells.get(header.date) else return false) { return false }
   columns = header.row.columns_where(
     title => amount_titles.has(title) or debit_titles.has(title) or credit_titles.has(title)
