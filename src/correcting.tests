@@ -2,10 +2,8 @@
 import ./book { Book }
 import ./money { Amount }
 import ./samples { amex, entry, groceries, home, november, part, visa }
-import ./screen { Screen, down, escape, up }
+import ./screen { Screen, backspace, down, escape, up }
 import ./cards
-
-const backspace = "\x7f"
 
 fn add_statement(edit ledger: Book, card: cards.CardName) {
   lines: List<(Str, Str, Amount)> = [
@@ -23,12 +21,6 @@ fn one_card() -> Book {
   var ledger = Book.new()
   add_statement(edit ledger, cards.main)
   ledger
-}
-
-fn Screen.spending_page(edit self) -> Text {
-  shown = @press("\t")
-  _ = @press("\t\t")
-  shown
 }
 
 test "a tip is added to a line, which keeps its choice and stays selected" {

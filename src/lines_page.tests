@@ -110,10 +110,10 @@ test "removing lines around a purchase's refunds" {
     ("Xy", "40.00", "40.00"),
     ("{down}Xy", "70.00", "70.00"),
   ] {
-    shown = screen.press("{keys}\t")
+    _ = screen.press(keys)
+    shown = screen.spending_page()
     expect shown.contains("Groceries {groceries_row}") and shown.contains("Home –")
     expect shown.contains("= Statement total {total}")
-    _ = screen.press("\t\t")
   }
 
   expect screen.press("{up}Xy").contains("Filed 0.00 + undecided -30.00 (1 line)")

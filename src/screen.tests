@@ -11,6 +11,7 @@ pub const down = "\x1b[B"
 pub const right = "\x1b[C"
 pub const left = "\x1b[D"
 pub const escape = "\x1b"
+pub const backspace = "\x7f"
 
 pub data Screen { state: App, session: ui.Session }
 
@@ -34,4 +35,11 @@ pub fn Screen.press(edit self, keys: Str) -> Text {
 pub fn Screen.file(edit self, key: Str) -> Text {
   _ = @press(key)
   @press(escape)
+}
+
+// Turns from Lines to Spending and back, and returns what Spending showed.
+pub fn Screen.spending_page(edit self) -> Text {
+  shown = @press("\t")
+  _ = @press("\t\t")
+  shown
 }

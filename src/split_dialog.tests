@@ -1,6 +1,6 @@
 import ./money { Amount }
 import ./samples { book_of, eating_out, groceries, home, part }
-import ./screen { Screen, down, escape, up }
+import ./screen { Screen, backspace, down, escape, up }
 
 test "Enter gives the rest to the selected category, and a rule is proposed" {
   var screen = Screen.new(book_of([("COSTCO", 200), ("COSTCO", 10.01)]))
@@ -13,7 +13,7 @@ test "Enter gives the rest to the selected category, and a rule is proposed" {
 test "a split that's a cent out isn't taken" {
   var screen = Screen.new(book_of([("COSTCO", 20)]))
   expect screen.press("s10{down}10.01\r").contains("That's 0.01 too much.")
-  expect screen.press("{"\x7f".repeat(5)}9,99\r").contains("0.01 is left.")
+  expect screen.press("{backspace.repeat(5)}9,99\r").contains("0.01 is left.")
   _ = screen.press(escape)
   expect screen.state.book.lines[0].choice == :unmade
 }
@@ -23,7 +23,7 @@ test "only digits, commas and points can be typed, and each is shown" {
   shown = screen.press("s.1.25-x")
   expect shown.contains("Groceries .1.25_") and shown.contains("isn't an amount, under Groceries.")
   huge = "9".repeat(30)
-  expect screen.press("{"\x7f".repeat(5)}{down}{huge}").contains("Eating out {huge}_")
+  expect screen.press("{backspace.repeat(5)}{down}{huge}").contains("Eating out {huge}_")
   expect screen.press("\r").contains("Eating out: An amount must be more than zero, and less than")
 }
 
@@ -51,7 +51,7 @@ test "a field that isn't an amount is refused, and the split stays open" {
   expect shown.contains("Groceries 1.234") and shown.contains("Home _")
   expect shown.contains("Groceries: Type an amount such as 47.50")
 
-  _ = screen.press("{up.repeat(3)}\x7f{to_home}\r")
+  _ = screen.press("{up.repeat(3)}{backspace}{to_home}\r")
   expect screen.state.book.lines[0].choice == :filed([part(groceries, 1.23), part(home, 1498.77)])
 }
 

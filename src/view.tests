@@ -94,10 +94,9 @@ test "v steps through the cards, and the heading, the lines and the table keep t
     shown = screen.press("v")
     expect shown.starts_with("November 2026 · {name} Lines") and shown.count("Nov CAFE") == cafes
     expect shown.contains("= statement {total}") and shown.contains("q quit")
-    sums = screen.press("\t")
+    sums = screen.spending_page()
     expect sums.contains("= Statement total {total}")
     expect sums.contains("\non Amex 57.00\non Visa 75.00\n") == (name == "All cards")
-    _ = screen.press("\t\t")
   }
 
   expect not screen.state.has_unsaved_changes
