@@ -71,7 +71,7 @@ spec fn Dialog.is_current(self, ledger: Book) -> Bool {
   if self is :rule(draft) { identical(draft.previewed_book, ledger) }
 }
 
-pub fn App.new(take ledger: Book, month: YearMonth, view: CardView = :household) -> App {
+pub fn App.new(take ledger: Book, month: YearMonth, view: CardView) -> App {
   var app = App { book: Frozen.of(ledger), month, view }
   app.show_month(month)
   app

@@ -168,7 +168,7 @@ pub fn Book.add_line(
   edit self,
   month: YearMonth,
   take entry: Entry,
-  card: CardName = cards.main,
+  card: CardName,
   take old_amounts: List<Amount> = [],
 ) {
   claim @lines.size == (old @lines).size + 1 and identical(@lines[..@lines.size - 1], old @lines)

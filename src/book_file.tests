@@ -38,7 +38,7 @@ test "whatever a book holds, it reads back as it was" (
   }
 
   for (month, entry) in lines {
-    ledger.add_line(month, entry)
+    ledger.add_line(month, entry, cards.main)
     samples.file_under(edit ledger, ledger.lines.size - 1, category)
   }
 

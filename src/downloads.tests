@@ -39,7 +39,7 @@ fn decide_all(edit ledger: Book) {
 // Loads a file, checks that no choice or refund link has changed, and decides the new lines.
 fn load_and_decide(edit ledger: Book, file: [Entry]) {
   before = ledger.lines.map(line => (line.entry, line.choice))
-  _ = intake.add(edit ledger, file)
+  _ = intake.add(edit ledger, file, none, cards.main)
   expect ledger.lines[..before.size].map(line => (line.entry, line.choice)) == before
   decide_all(edit ledger)
 }
@@ -87,8 +87,8 @@ test "there's a warning just when a download leaves a line counted twice" (seen:
   }
 
   var ledger = Book.new()
-  _ = intake.add(edit ledger, early)
-  notice = wording.receipt(intake.add(edit ledger, full))
+  _ = intake.add(edit ledger, early, none, cards.main)
+  notice = wording.receipt(intake.add(edit ledger, full, none, cards.main))
   expect notice.contains("Check for") == (ledger.lines.size > full.size)
 }
 

@@ -17,8 +17,8 @@ import ./statement { Entry }
 pub fn add(
   edit ledger: Book,
   entries: [Entry],
-  given_month: YearMonth? = none,
-  card: CardName = cards.main,
+  given_month: YearMonth?,
+  card: CardName,
 ) -> Receipt {
   require not entries.is_empty()
 

@@ -1,3 +1,4 @@
+import ./cards
 import ./samples { book_of, december, eating_out, entry, groceries, november, rule, transport }
 import ./screen { Screen, down, escape, left, right, up }
 
@@ -46,7 +47,7 @@ test "x says so if there's no choice to clear, and changes nothing" {
 
 test "the arrows move between months" {
   var ledger = three_lines()
-  ledger.add_line(november, entry("2026-11-05", "BAKERY", 3))
+  ledger.add_line(november, entry("2026-11-05", "BAKERY", 3), cards.main)
   var screen = Screen.new(ledger)
   expect screen.press(left).contains("November 2026 →") and screen.press(left).contains("BAKERY")
   expect screen.press(right).contains("← December 2026")
@@ -66,14 +67,14 @@ test "a line that a rule explains is passed over, and a tie is presented with it
 
 test "lines are listed by date, and a key files the one that's shown" {
   var ledger = three_lines()
-  ledger.add_line(december, entry("2026-11-30", "BAKERY", 3))
+  ledger.add_line(december, entry("2026-11-30", "BAKERY", 3), cards.main)
   var screen = Screen.new(ledger)
   expect screen.file("1").contains("30 Nov BAKERY 3.00 Groceries hand\n01 Dec SAFEWAY 12.34 ?")
 }
 
 test "undo goes back to the month of the change" {
   var ledger = three_lines()
-  ledger.add_line(november, entry("2026-11-05", "BAKERY", 3))
+  ledger.add_line(november, entry("2026-11-05", "BAKERY", 3), cards.main)
   var screen = Screen.new(ledger)
   _ = screen.file("1")
   expect screen.press("{left}u").contains("01 Dec SAFEWAY 12.34 ?")
@@ -94,7 +95,7 @@ test "X names the line, which is removed only after y, and can be brought back" 
 
 test "a month goes with its last line" {
   var ledger = three_lines()
-  ledger.add_line(november, entry("2026-11-05", "BAKERY", 3))
+  ledger.add_line(november, entry("2026-11-05", "BAKERY", 3), cards.main)
   var screen = Screen.new(ledger)
   shown = screen.press("{down}{down}XyXyXy")
   expect shown.starts_with("November 2026 Lines") and shown.contains("BAKERY")

@@ -228,7 +228,7 @@ fn Trial.new() -> Trial {
     model.lines.push(Line { card, month, entry: each, merchant: Merchant.of(each.description) })
   }
 
-  Trial { state: App.new(ledger, december), model }
+  Trial { state: App.new(ledger, december, :household), model }
 }
 
 fn Trial.check(self) {
@@ -258,7 +258,7 @@ fn Trial.restart(edit self, change: fn(edit Book) fails book.Refusal) {
   var ledger = book_file.decode(book_file.encode(@state.book))
   expect ledger == @state.book.value
   change(edit ledger)
-  (@state, @past) = (App.new(ledger, december), [])
+  (@state, @past) = (App.new(ledger, december, :household), [])
 }
 
 fn Trial.show_month(edit self, month: YearMonth) {

@@ -1,4 +1,5 @@
 import ./book { Book }
+import ./cards
 import ./samples {
   amex, book_of, entry, file_under, groceries, home, november, november_book, part, visa,
 }
@@ -7,8 +8,8 @@ import ./screen { Screen, down, escape, up }
 // The credit is December's first line, and the likeliest purchase is November's.
 fn with_a_credit() -> Book {
   var ledger = book_of([("TARGET RETURN", -20)])
-  ledger.add_line(november, entry("2026-11-05", "TARGET 0042", 20))
-  ledger.add_line(november, entry("2026-11-09", "TARGET 0042", 75))
+  ledger.add_line(november, entry("2026-11-05", "TARGET 0042", 20), cards.main)
+  ledger.add_line(november, entry("2026-11-09", "TARGET 0042", 75), cards.main)
   file_under(edit ledger, 1, home)
   ledger
 }

@@ -1,3 +1,4 @@
+import ./cards
 import ./samples { book_of }
 
 fn offered(ledger: Book, credit: LineId) -> List<LineId> {
@@ -34,14 +35,14 @@ test "only what's left of a purchase is offered" {
 
 test "a purchase on the credit's own day is offered" {
   var ledger = book_of([("GAP", -20)])
-  ledger.add_line(samples.december, samples.entry("2026-12-01", "GAP", 20))
+  ledger.add_line(samples.december, samples.entry("2026-12-01", "GAP", 20), cards.main)
   expect offered(ledger, 0) == [1]
 }
 
 test "the credit's own card comes first, even if another's purchase is likelier" {
   var ledger = book_of([("GAP", 20), ("GAP", 50), ("CAFE", 20)])
   for line in copy ledger.lines { ledger.add_line(line.month, line.entry, samples.visa) }
-  ledger.add_line(samples.december, samples.entry("2026-12-09", "GAP", -20))
+  ledger.add_line(samples.december, samples.entry("2026-12-09", "GAP", -20), cards.main)
   expect offered(ledger, 6) == [0, 1, 2, 3, 4, 5]
 }
 

@@ -3,7 +3,7 @@ import ./samples { book_of, december, entry, home, november, part }
 test "removing a month keeps the other months' choices and refunds" {
   var ledger = book_of([("GAP", 50), ("GAP", -5)])
   for amount in [Amount(70), -7, -8] {
-    ledger.add_line(november, entry("2026-11-05", "GAP", amount))
+    ledger.add_line(november, entry("2026-11-05", "GAP", amount), cards.main)
   }
 
   ledger.file(2, [part(home, 70)])

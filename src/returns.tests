@@ -1,6 +1,7 @@
 // Refunds random split purchases a piece at a time. The model is written from NOTES.md, and calls
 // none of the code that it checks.
 import ./book { Book, LineId }
+import ./cards
 import ./money { Money }
 import ./parts { Part }
 import ./rules { Rule }
@@ -19,7 +20,7 @@ data Order { split: Split, is_by_rule: Bool, refunds: List<Refund> }
 fn add_order(edit ledger: Book, shop: Str, order: Order) -> LineId {
   purchase = ledger.lines.size
   split = List.filled_by(order.split.size, at => part(at + 1, Money.units(order.split[at])))
-  ledger.add_line(december, entry("2026-12-01", shop, split.sum(each => each.amount)))
+  ledger.add_line(december, entry("2026-12-01", shop, split.sum(each => each.amount)), cards.main)
   if order.is_by_rule {
     ledger.adopt(Rule { words: [copy shop], amounts: :any_purchase, like: split })
   } else {
@@ -27,7 +28,11 @@ fn add_order(edit ledger: Book, shop: Str, order: Order) -> LineId {
   }
 
   for refund in order.refunds {
-    ledger.add_line(december, entry("2026-12-0{refund.day}", shop, Money.units(-refund.cents)))
+    ledger.add_line(
+      december,
+      entry("2026-12-0{refund.day}", shop, Money.units(-refund.cents)),
+      cards.main,
+    )
     ledger.link_refund(ledger.lines.size - 1, purchase) catch :over_refunded {}
   }
 
@@ -37,15 +42,15 @@ fn add_order(edit ledger: Book, shop: Str, order: Order) -> LineId {
 test "refunds overdraw no category, and a full return leaves nothing" (order: Order, day: Day) {
   var ledger = Book.new()
   purchase = add_order(edit ledger, "GAP", order)
-  kept = totals.of(ledger, december).by_category
+  kept = totals.of(ledger, december, :household).by_category
   expect kept.all(amount => amount >= 0)
 
   if kept.sum() > 0 {
-    ledger.add_line(december, entry("2026-12-0{day}", "GAP", -kept.sum()))
+    ledger.add_line(december, entry("2026-12-0{day}", "GAP", -kept.sum()), cards.main)
     ledger.link_refund(ledger.lines.size - 1, purchase)
   }
 
-  expect totals.of(ledger, december).by_category.all(amount => amount == 0)
+  expect totals.of(ledger, december, :household).by_category.all(amount => amount == 0)
 }
 
 // Returns the cents that a refund takes from each part.

@@ -33,7 +33,11 @@ pub fn entry(date: Str, description: Str, amount: Amount) -> Entry {
 pub fn book_of(lines: [(Str, Amount)]) -> Book {
   var ledger = Book.new()
   for index, (description, amount) in lines {
-    ledger.add_line(december, entry("2026-12-{(index + 1).zero_pad(2)}", description, amount))
+    ledger.add_line(
+      december,
+      entry("2026-12-{(index + 1).zero_pad(2)}", description, amount),
+      cards.main,
+    )
   }
 
   ledger
@@ -43,7 +47,7 @@ pub fn book_of(lines: [(Str, Amount)]) -> Book {
 pub fn november_book(lines: [(Str, Str, Amount)]) -> Book {
   var ledger = Book.new()
   for (day, description, amount) in lines {
-    ledger.add_line(november, entry("2026-11-{day}", description, amount))
+    ledger.add_line(november, entry("2026-11-{day}", description, amount), cards.main)
   }
 
   ledger

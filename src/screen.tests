@@ -16,7 +16,7 @@ pub const backspace = "\x7f"
 pub data Screen { state: App, session: ui.Session }
 
 pub fn Screen.new(take ledger: Book, size: (Int, Int) = (80, 24)) -> Screen {
-  Screen { state: App.new(ledger, december), session: ui.Session.new(size) }
+  Screen { state: App.new(ledger, december, :household), session: ui.Session.new(size) }
 }
 
 pub fn Screen.in_november(take ledger: Book, shown: CardView = :household) -> Screen {

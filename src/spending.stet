@@ -13,7 +13,7 @@ pub type Heading = category(Category) | spending | undecided | statement | card(
 // A row has an amount for each month.
 pub data Row { heading: Heading, title: Text, amounts: List<Money> }
 
-pub fn rows(ledger: Book, months: [YearMonth], view: CardView = :household) -> List<Row> {
+pub fn rows(ledger: Book, months: [YearMonth], view: CardView) -> List<Row> {
   spec count = ledger.categories.size
 
   claim are_in_order(result.map(row => row.heading), count)
@@ -130,7 +130,7 @@ fn amount(ledger: Book, month: YearMonth, column: Totals, heading: Heading) -> M
 }
 
 // Leaves out the categories that have nothing in any of the months.
-pub fn as_text(ledger: Book, months: [YearMonth], view: CardView = :household) -> Text {
+pub fn as_text(ledger: Book, months: [YearMonth], view: CardView) -> Text {
   var cells: List<List<Text>> = [["Category"] + months.map(month => "{month}")]
   for row in rows(ledger, months, view) {
     if row.heading is :category(_) and row.amounts.all(each => each == 0) { continue }

@@ -2,12 +2,12 @@ import ./samples { book_of, december, entry, file_under, groceries, home, novemb
 
 test "the table has a column for each month, which adds up to its statement" {
   var ledger = book_of([("TARGET", 1500), ("PAYMENT", -80), ("WHO KNOWS", 7.25), ("SAFEWAY", -5)])
-  ledger.add_line(november, entry("2026-11-05", "SAFEWAY", 80))
+  ledger.add_line(november, entry("2026-11-05", "SAFEWAY", 80), cards.main)
   ledger.file(0, [part(groceries, 300), part(home, 1200)])
   file_under(edit ledger, 1, book.card_payment)
   file_under(edit ledger, 4, groceries)
   ledger.link_refund(3, 4)
-  expect as_text(ledger, [november, december]) == """
+  expect as_text(ledger, [november, december], :household) == """
     Category           2026-11   2026-12
     Groceries            80.00    295.00
     Home                  0.00  1,200.00
@@ -21,10 +21,11 @@ test "the table has a column for each month, which adds up to its statement" {
 
 test "a category is printed even if its months cancel out" {
   var ledger = book_of([("IKEA", -80)])
-  ledger.add_line(november, entry("2026-11-05", "IKEA", 80))
+  ledger.add_line(november, entry("2026-11-05", "IKEA", 80), cards.main)
   file_under(edit ledger, 1, home)
   ledger.link_refund(0, 1)
-  expect as_text(ledger, [november, december]).contains("Home                 80.00   -80.00\n")
+  expect as_text(ledger, [november, december], :household)
+    .contains("Home                 80.00   -80.00\n")
 }
 
 test "the household's table gives each card's total, and a card's has just its own lines" {
@@ -32,7 +33,7 @@ test "the household's table gives each card's total, and a card's has just its o
   ledger.add_line(december, entry("2026-12-04", "SHOP", -30), samples.amex)
   file_under(edit ledger, 0, home)
   ledger.link_refund(8, 0)
-  expect as_text(ledger, [november, december]) == """
+  expect as_text(ledger, [november, december], :household) == """
     Category           2026-11  2026-12
     Home                 60.00   -30.00
     = Spending           60.00   -30.00

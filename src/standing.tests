@@ -1,4 +1,5 @@
 import ./book_file
+import ./cards
 import ./money { Amount, Money }
 import ./samples {
   book_of, clothing, december, eating_out, entry, file_under, groceries, home, november, part, rule,
@@ -54,10 +55,10 @@ const order: List<Part> = [part(groceries, 30), part(clothing, 70)]
 // size. They're matched last first.
 fn with_refunds(split: [Part], refunds: [(Int, Amount)]) -> Book {
   var ledger = Book.new()
-  ledger.add_line(november, entry("2026-11-01", "TARGET", parts.total(split)))
+  ledger.add_line(november, entry("2026-11-01", "TARGET", parts.total(split)), cards.main)
   ledger.file(0, split)
   for (day, size) in refunds {
-    ledger.add_line(november, entry("2026-11-{day.zero_pad(2)}", "TARGET", -size))
+    ledger.add_line(november, entry("2026-11-{day.zero_pad(2)}", "TARGET", -size), cards.main)
   }
 
   for id in reverse 1..ledger.lines.size { ledger.link_refund(id, 0) }
@@ -65,7 +66,7 @@ fn with_refunds(split: [Part], refunds: [(Int, Amount)]) -> Book {
 }
 
 fn groceries_and_clothing(ledger: Book) -> (Money, Money) {
-  sums = totals.of(ledger, november).by_category
+  sums = totals.of(ledger, november, :household).by_category
   (sums[groceries], sums[clothing])
 }
 
@@ -98,7 +99,7 @@ test "a full return leaves no odd cent" {
 
 test "saved refunds follow a rule's split, each in its own month" {
   var saved = with_refunds([part(home, 100)], [(2, 30)])
-  saved.add_line(december, entry("2026-12-01", "TARGET", -35))
+  saved.add_line(december, entry("2026-12-01", "TARGET", -35), cards.main)
   saved.link_refund(2, 0)
 
   var ledger = book_file.decode(book_file.encode(saved))
@@ -106,7 +107,7 @@ test "saved refunds follow a rule's split, each in its own month" {
   expect in_book(ledger, 2).parts == [part(home, -35)]
   ledger.clear_choice(0)
   expect groceries_and_clothing(ledger) == (0, 70)
-  expect totals.of(ledger, december).by_category[clothing] == -35
+  expect totals.of(ledger, december, :household).by_category[clothing] == -35
 }
 
 // Such a split can't be typed, but a book that was edited to have one is read.

@@ -1,11 +1,12 @@
 import time { YearMonth }
 import ./book { Book }
+import ./cards
 import ./samples { book_of, entry, file_under, groceries, home, november, part }
 import ./screen { Screen, escape, left }
 
 test "the table shows this month beside the earlier ones" {
   var ledger = book_of([("SAFEWAY", 50), ("IKEA", 100), ("WHO KNOWS", 7)])
-  ledger.add_line(november, entry("2026-11-05", "SAFEWAY", 80))
+  ledger.add_line(november, entry("2026-11-05", "SAFEWAY", 80), cards.main)
   file_under(edit ledger, 0, groceries)
   file_under(edit ledger, 1, home)
   file_under(edit ledger, 3, groceries)
@@ -39,7 +40,11 @@ test "credits keep their sign, on the line, in the heading and in the table" {
 test "if the months don't all fit, the latest are shown" {
   var ledger = Book.new()
   for month in 1..=12 {
-    ledger.add_line(YearMonth { year: 2026, month }, entry("2026-01-01", "RENT", Money(month)))
+    ledger.add_line(
+      YearMonth { year: 2026, month },
+      entry("2026-01-01", "RENT", Money(month)),
+      cards.main,
+    )
   }
 
   var screen = Screen.new(ledger)

@@ -16,7 +16,7 @@ pub data Totals {
   statement: Money = 0,
 }
 
-pub fn of(ledger: Book, month: YearMonth, view: CardView = :household) -> Totals {
+pub fn of(ledger: Book, month: YearMonth, view: CardView) -> Totals {
   // Category totals plus undecided lines equal the statement total, to the cent.
   claim result.by_category.sum() + result.undecided == result.statement
   claim result.statement == statement_total(ledger, month, view)

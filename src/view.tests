@@ -12,7 +12,7 @@ fn awkward_book(has_two_cards: Bool = false) -> Book {
     ("\x1b[2J日本\n酒", 9_999_999_999.99),
     ("UBER", -9_999_999_999.99),
   ])
-  ledger.add_line(november, entry("2026-11-05", "UBER TRIP", 20.01))
+  ledger.add_line(november, entry("2026-11-05", "UBER TRIP", 20.01), cards.main)
   if has_two_cards {
     ledger.add_line(samples.december, entry("2026-12-09", "UBER", 0), "楽天".repeat(6))
   }
@@ -43,7 +43,7 @@ test "whatever is pressed, the totals hold, the book can be saved, and undo take
     }
 
     for month in screen.state.book.months() {
-      sums = totals.of(screen.state.book, month)
+      sums = totals.of(screen.state.book, month, :household)
       loaded: money.Money = if month == november { 20.01 } else { 0 }
       gone = removed.filter(line => line.month == month).sum(line => line.entry.amount)
       expect sums.by_category.sum() + sums.undecided == loaded - gone
