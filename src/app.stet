@@ -32,7 +32,7 @@ pub type Dialog =
   | rule(RuleDraft)
 
 // Where the user was before a change, for undo.
-data Version { book: Frozen<Book>, month: YearMonth, view: CardView, selected: Size }
+data UndoStep { book: Frozen<Book>, month: YearMonth, view: CardView, selected: Size }
 
 pub type App {
   pub readonly book: Frozen<Book>,
@@ -49,7 +49,7 @@ pub type App {
   pub notice: Text = "",
   pub readonly has_unsaved_changes: Bool = false,
   pub readonly save_problem: Text? = none,
-  past: List<Version> = [],
+  past: List<UndoStep> = [],
 }
   // A preview is never shown of any book but this one.
   claim @dialog.is_current(@book)
@@ -62,9 +62,9 @@ pub type App {
   // Each change is one step for undo, which keeps the book as it was.
   claim every method except [undo] {
     (identical(@book, old @book) and identical(@past, old @past))
-      or (@past.last() is some(version)
-        and identical(version.book, old @book)
-        and identical(@past, old @past + [version]))
+      or (@past.last() is some(step)
+        and identical(step.book, old @book)
+        and identical(@past, old @past + [step]))
   }
 
 spec fn Dialog.is_current(self, ledger: Book) -> Bool {
@@ -356,17 +356,16 @@ pub fn App.clear_choice(edit self) {
 }
 
 pub fn App.undo(edit self) {
-  claim if (old @past).last() is some(version) {
-    identical(@book, version.book) and identical(@past + [version], old @past)
+  claim if (old @past).last() is some(step) {
+    identical(@book, step.book) and identical(@past + [step], old @past)
   } else {
     identical(@book, old @book) and @past.is_empty()
   }
 
-  if @past.pop() is some(version) {
+  if @past.pop() is some(step) {
     @close_preview()
     shows_all = @view is :household
-    (@book, @month, @view, @selected) =
-      (version.book, version.month, version.view, version.selected)
+    (@book, @month, @view, @selected) = (step.book, step.month, step.view, step.selected)
     if shows_all { @widen_view() }
     @has_unsaved_changes = true
     @notice = "Undone."
@@ -399,7 +398,7 @@ fn App.change(edit self, apply: fn(edit Book) fails book.Refusal) -> Bool {
   }
 
   @close_preview()
-  @past.push(Version { book: @book, month: @month, view: @view, selected: @selected })
+  @past.push(UndoStep { book: @book, month: @month, view: @view, selected: @selected })
   @book = Frozen.of(changed)
   @has_unsaved_changes = true
   true

@@ -4,7 +4,7 @@ part proofs/intake
 import time { YearMonth }
 import ./book { Book, Line, LineId }
 import ./cards { CardName }
-import ./corrections
+import ./pairing
 import ./load_plan {
   Download, Plan, can_move, copies, copies_among, copies_in, has_all, is_loaded, is_statement,
 }
@@ -38,7 +38,7 @@ pub fn add(
 
   // The claims that follow count a corrected line at the amount that the file has it at.
   spec before =
-    corrections.as_in_file((old ledger).lines, card, entries, month_for(entries, given_month))
+    pairing.as_in_file((old ledger).lines, card, entries, month_for(entries, given_month))
 
   // If the file has no line's old amount, those are just the book's lines.
   claim if has_no_old_amount(old ledger.lines, card, entries) {
@@ -98,7 +98,7 @@ pub fn add(
   }
 
   download = Download.new(card, entries, given_month)
-  seen = corrections.as_in_file(ledger.lines, card, entries, download.month)
+  seen = pairing.as_in_file(ledger.lines, card, entries, download.month)
   plan = load_plan.of(seen, download)
   receipt = load_receipt.of(ledger, seen, download, plan)
   carry_out(edit ledger, download, plan)
@@ -172,7 +172,7 @@ spec fn month_for(entries: [Entry], given_month: YearMonth?) -> YearMonth {
 
 spec fn has_no_old_amount(lines: [Frozen<Line>], card: CardName, entries: [Entry]) -> Bool {
   every line in lines {
-    line.card != card or every entry in entries { not corrections.used_to_be(line, entry) }
+    line.card != card or every entry in entries { not pairing.used_to_be(line, entry) }
   }
 }
 

@@ -2,7 +2,7 @@
 import time { Date, YearMonth }
 import ./book { Book, Line }
 import ./cards { CardName }
-import ./corrections
+import ./pairing
 import ./load_plan { Download, Plan, missing_from }
 import ./statement { Entry }
 
@@ -87,7 +87,7 @@ fn guess_for(lines: [Frozen<Line>], download: Download) -> Guess? {
 fn others_with_most(ledger: Book, download: Download) -> List<CardName> {
   ledger.cards().filter(other => {
     if other == download.card { return false }
-    seen = corrections.as_in_file(ledger.lines, other, download.entries, download.month)
+    seen = pairing.as_in_file(ledger.lines, other, download.entries, download.month)
     missing_from(seen, other, download.entries).size * 2 < download.entries.size
   })
 }

@@ -1,4 +1,4 @@
-// Finds corrected lines in a file that has their old amounts, so that none of them looks new.
+// Pairs a file's entries with the book's lines, so that a corrected line's old amount isn't new.
 import time { YearMonth }
 import ./book { Line, LineId }
 import ./cards { CardName }
