@@ -3,7 +3,7 @@ import extra/term_ui as ui
 import extra/tui { Run }
 import ./app { App }
 import ./book { Book, LineId }
-import ./card_column
+import ./line_table
 import ./money
 import ./refunds
 import ./rules
@@ -11,12 +11,11 @@ import ./standing { Reason }
 import ./styles
 import ./wording
 
-const usual_columns = [
-  ui.TableColumn { title: "Date", width: :fixed(6) },
-  ui.TableColumn { title: "Merchant" },
-  ui.TableColumn { title: "Amount", width: :fixed(13), align: :right },
-  ui.TableColumn { title: "Category" },
-  ui.TableColumn { title: "By", width: :fixed(6) },
+type OwnColumn = category | decided_by
+
+const own_columns = [
+  (OwnColumn.category, ui.TableColumn { title: "Category" }),
+  (OwnColumn.decided_by, ui.TableColumn { title: "By", width: :fixed(6) }),
 ]
 
 // The keys in the order of a keyboard. Each files a line under the category of that number.
@@ -24,14 +23,14 @@ const category_keys = "1234567890"
 
 pub fn show(edit state: App) {
   rows = state.rows()
-  columns = usual_columns + card_column.of(state.shown_cards())
+  columns = line_table.columns(:page, own_columns, state.shown_cards())
   state.selected = ui.table_list(
     "lines",
-    columns,
+    columns.map(column => column.heading),
     rows.size,
     state.selected,
     takes_focus: false,
-    (row, column) => cell(state.book, rows[row], column, columns[column].align),
+    (row, at) => cell(state.book, rows[row], columns[at]),
   )
 
   if rows.is_empty() and state.view is :only(card) { ui.text("{card} has no lines this month.") }
@@ -59,20 +58,13 @@ table decided_by(reason: Reason) -> Str {
   :as_refund(_)   => "refund"
 }
 
-fn cell(ledger: Book, id: LineId, column: Size, align: ui.Align) {
-  line = ledger.lines[id]
+fn cell(ledger: Book, id: LineId, column: line_table.Column<OwnColumn>) {
   now = standing.in_book(ledger, id)
   style = if now.is_undecided() { styles.undecided } else { styles.plain }
-  text = match column {
-    0 => wording.day(line.entry.date)
-    1 => line.merchant.text()
-    2 => money.show(line.entry.amount)
-    3 => wording.filing(ledger, now.parts)
-    4 => decided_by(now.reason)
-    else => line.card
-  }
-
-  ui.label(text, style: style, align: align)
+  column.draw(ledger.lines[id], style, own => match own {
+    :category => wording.filing(ledger, now.parts)
+    :decided_by => decided_by(now.reason)
+  })
 }
 
 fn details(ledger: Book, id: LineId) {

@@ -3,22 +3,20 @@ import extra/term_ui as ui
 import extra/tui { Run, Style }
 import ./app { App }
 import ./book { Book }
-import ./card_column
-import ./money
+import ./line_table
 import ./preview { Effect, Outcome }
 import ./rule_draft { RuleDraft }
 import ./styles
 import ./wording
 
-const usual_columns = [
-  ui.TableColumn { title: "Date", width: :fixed(10) },
-  ui.TableColumn { title: "Merchant", width: :weighted(3) },
-  ui.TableColumn { title: "Amount", width: :fixed(10), align: :right },
-  ui.TableColumn { title: "With this rule", width: :weighted(4) },
+type OwnColumn = | effect
+
+const own_columns = [
+  (OwnColumn.effect, ui.TableColumn { title: "With this rule", width: :weighted(4) }),
 ]
 
 pub fn show(edit state: App) {
-  columns = usual_columns + card_column.of(state.book.cards())
+  columns = line_table.columns(:dialog, own_columns, state.book.cards())
   ui.dialog("rule", "Make it a rule?", width: :percent(96), height: :percent(80), () => {
     :rule(draft) = state.dialog else return
     ui.text(wording.rule(state.book, draft.rule), style: styles.strong)
@@ -27,17 +25,10 @@ pub fn show(edit state: App) {
     ui.styled_text(summary(draft.outcomes))
     state.dialog_row = ui.table_list(
       "outcomes",
-      columns,
+      columns.map(column => column.heading),
       draft.outcomes.size,
       state.dialog_row,
-      (row, column) => {
-        outcome = draft.outcomes[row]
-        ui.label(
-          cell(state.book, outcome, column),
-          style: style_of(outcome.effect),
-          align: columns[column].align,
-        )
-      },
+      (row, at) => cell(state.book, draft.outcomes[row], columns[at]),
     )
 
     ui.separator()
@@ -97,15 +88,10 @@ fn summary(outcomes: [Outcome]) -> List<Run> {
   runs
 }
 
-fn cell(ledger: Book, outcome: Outcome, column: Size) -> Text {
-  line = ledger.lines[outcome.line]
-  match column {
-    0 => "{line.entry.date}"
-    1 => line.merchant.text()
-    2 => money.show(line.entry.amount)
-    3 => describe(ledger, outcome)
-    else => line.card
-  }
+fn cell(ledger: Book, outcome: Outcome, column: line_table.Column<OwnColumn>) {
+  column.draw(ledger.lines[outcome.line], style_of(outcome.effect), own => match own {
+    :effect => describe(ledger, outcome)
+  })
 }
 
 fn describe(ledger: Book, outcome: Outcome) -> Text {
