@@ -45,31 +45,31 @@ README.md's limits give the known cases in which a file's lines are misread, mis
 - A month that's left with no lines disappears.
 
 **Rules**
-- Two ranges are equally specific.
+- A range includes both of its ends, and two ranges are equally specific.
 - A new rule reaches back into earlier months, and its preview shows those lines too. The Rules page lists every card's lines, whatever the view.
 - A proposed rule is for purchases or for credits, and never both, so a refund isn't filed by its purchase's rule.
 - It's the broadest rule that would file the line as you did and contradicts the fewest of your choices, not counting refund links. It starts from the words of the name that similar choices share, then narrows the amounts, and then adds words.
 - Its range goes from half the least of the similar amounts to twice the greatest, but only halfway to one that you filed elsewhere.
 - A rule from a split leaves out a category whose share rounds to nothing. Two rules disagree about a line if they'd put any cent of it in different categories, or for a line of 0.00, if they name different ones.
-- No rule is proposed if your rules already agree with the choice, if the line has no name but THE, from a refund, or from a split that no rule could make, which only an edited book has. Nor is one proposed against a rule that has all of the line's words and its exact amount, which has to be removed first.
+- No rule is proposed if your rules already agree with the choice, if the line has no name apart from THE, from a refund, or from a split that no rule could make, which only an edited book has. Nor is one proposed against a rule that has all of the line's words and its exact amount, which has to be removed first.
 
 **Splits and corrections**
 - A split's field keeps every digit, comma and point, and takes no other character. A blank or a zero leaves its category out, and a point alone isn't an amount. Enter only fills in the selected field if it's blank, and if every field can be read.
 - A corrected amount has no currency sign.
-- A corrected split is scaled from what it is now, so a part that was left out only comes back by undo.
+- A corrected split is scaled from what it is now, and loses any part that comes to nothing. That part only comes back by undo.
 - In a corrected split or a shared refund, odd cents go to the parts that lost most by rounding, and then to the earlier category. Card payment is the earliest, though it's listed last.
 
 **Refunds**
-- A purchase is offered if it's no later than the credit, has enough left to refund, and shares a word of its name or has just that amount left. Its name is its first two words apart from THE, or fewer if a number comes among them.
+- A purchase is offered if it's no later than the credit, has enough left to refund, and shares a word of its name or has just that amount left. Its name is its first two words apart from THE, and ends sooner where a number or the like was stripped.
 - Those on the credit's own card come before the rest. In each group, those with both likenesses come first, then the name alone, and the latest first among equals.
 - A refund follows its purchase if that's filed again, by hand or by a rule.
 - Each refund is set against what the earlier ones, on any card, have left of each part. If just one part has exactly that amount left, it takes the whole refund. Otherwise the refund is shared in proportion to what's left. A refund lists only the categories that it takes something from.
 - If a book was edited to give a purchase a negative part, only the refund that completes its return takes that part back.
 
 **Cards and categories**
-- A card's name takes Unicode's letters and digits, but no combining mark, which most Hindi, Tamil and Thai words have. Accents count, so `Credit` and `Crédit` are two cards.
-- A card can be renamed to its own name in another case. If an edited book spells a card in two ways, its first line's spelling is kept.
-- In a book with one card, the heading gives its name, unless that's Main.
+- A card's name takes Unicode's letters and digits, within the limit that README.md gives. Accents count, so `Credit` and `Crédit` are two cards.
+- A card can be renamed to its own name in another case, but not to another card's. If an edited book spells a card in two ways, its first line's spelling is kept.
+- In a book with one card, the heading gives its name, unless that's Main. A book from before cards has all of its lines on Main.
 - Categories can't be removed. Only the first ten have keys, and two can't have names that differ only in case.
 
 **Removing and undoing**

@@ -1,6 +1,8 @@
 // Starting and ending the program, and printing its table.
 import server/scenarios { CommandResult, run_command }
-import ./machine { quit, refusal, start, with_machine }
+import ../samples
+import ../screen { down, escape }
+import ./machine { press, quit, refusal, start, with_machine }
 
 const enter_full_screen = "\x1b[?1049h"
 const leave_full_screen = "\x1b[?1049l"
@@ -68,5 +70,39 @@ test "with no --book, the book is kept under HOME, which has to be set" with sce
 
     expect run_command("HOME=home december.csv --table").exit_code == 0
     expect scenarios.read_file("home/.local/share/spending/book.json")?.contains("SHELL") == true
+  })
+}
+
+test "README.md's first month runs as it's shown" with scenarios {
+  with_machine(() => {
+    scenarios.write_file("november.csv", samples.november_file)
+    scenarios.write_file("december.csv", samples.december_file)
+    program = start("november.csv", "Added 15 lines.")
+    press(program, "1", "SAFEWAY, any purchase → Groceries")
+    press(program, "\r", "48.30  SHELL")
+    press(program, "3\r2\r8\r", "132.40  TARGET")
+    press(program, "s100{down.repeat(3)}\r", "Make it a rule?")
+    press(program, escape, "39.99  AMZN")
+    press(program, "4\r0\r3\r2\r5\r7\r", "Every line of this month is decided.")
+    expect quit(program) == 0
+    expect run_command("--book book --table").stdout == """
+      Category           2026-11
+      Groceries           247.19
+      Eating out           43.84
+      Transport           122.95
+      Home                 72.39
+      Bills               118.63
+      Clothing            149.00
+      Fun                  15.49
+      = Spending          769.49
+      Card payment       -612.50
+      Undecided             0.00
+      = Statement total   156.99
+
+      """
+
+    next = start("december.csv", "(4 lines) = statement 335.95")
+    press(next, "r\r", "-149.00 Clothing")
+    expect quit(next) == 0
   })
 }
